@@ -1,0 +1,22 @@
+# Notes
+
+## Open questions
+The brief leaves these open. Each says what the program does for now.
+- **What are "limits on orbital planes"?** The least and the most planes to use. Planes are always
+  evenly spaced around the equator, and are filled as equally as the fleet's size allows.
+- **What is a "simple" ratio?** One whose track repeats within `--max-days`, which is 10 unless given.
+- **How is evenness measured?** As the shortest wait between one satellite and the next on the same
+  track, divided by the longest such wait in the fleet.
+- **Which comes first, few tracks or even gaps?** Few tracks. `--tracks` asks for more.
+- **Do meetings away from the equator count?** No. They depend on the inclination, which the planner
+  doesn't give. A northbound and a southbound satellite at one equator crossing do count.
+
+## Rules that must always hold
+1. No fleet that I'm offered ever has two satellites at the same equator crossing together.
+2. Satellites are listed on one track only if one retraces the other after the delay that's shown,
+   and the tracks that are counted as distinct really are.
+3. Every angle and time is an exact fraction. Nothing is rounded.
+4. Every fleet has the size that I asked for, and keeps to my limits on rates, days and planes.
+5. The gaps that I'm shown are the real waits between satellites, and on each track they add up to
+   one repeat cycle.
+6. The timetable has every equator crossing in its period, once each and in order of time.
