@@ -1,0 +1,22 @@
+import ./fraction { Fraction }
+
+fn listed(low: Fraction, high: Fraction, days: Count) -> Text {
+  with_cycle(Rates { low, high }, days).map(ratio => "{ratio}").join(" ")
+}
+
+test "both ends of the range count" {
+  expect listed(Fraction(14, 1), Fraction(16, 1), 1) == "14/1 15/1 16/1"
+  expect listed(Fraction(233, 16), Fraction(233, 16), 16) == "233/16"
+}
+
+test "a ratio belongs only to its shortest cycle" {
+  expect listed(Fraction(14, 1), Fraction(15, 1), 4) == "57/4 59/4"
+  expect listed(Fraction(14, 1), Fraction(14, 1), 2) == ""
+}
+
+test "a rate of 0 isn't an orbit" { expect listed(Fraction(0, 1), Fraction(1, 1), 1) == "1/1" }
+
+test "too many orbits are refused" {
+  rate = Fraction(each(max_count, Int.max_value()), 1)
+  expect with_cycle(Rates { low: rate, high: rate }, 2) fails TooLarge {}
+}
