@@ -1,0 +1,18 @@
+// Lemmas that turn a congruence into an equation, and back.
+
+// If `a` and `b` are congruent, this is how many moduli apart they are.
+pub spec fn laps(a: Int, b: Int, modulus: Int) -> Int {
+  require modulus > 0
+
+  a.floor_div(modulus) - b.floor_div(modulus)
+}
+
+pub proof fn to_equation(a: Int, b: Int, modulus: Int) {
+  require modulus > 0, a.floor_mod(modulus) == b.floor_mod(modulus)
+  claim a - b == laps(a, b, modulus) * modulus
+}
+
+pub proof fn from_equation(a: Int, b: Int, times: Int, modulus: Int) {
+  require modulus > 0, a - b == times * modulus
+  claim a.floor_mod(modulus) == b.floor_mod(modulus)
+}

@@ -1,0 +1,73 @@
+part of motion
+
+// A sum of a satellite's angles that doesn't change as it moves.
+spec fn Motion.track_sum(self, satellite: Satellite) -> Int {
+  @ratio.orbits * satellite.node + @ratio.days * satellite.phase
+}
+
+proof fn solution_retraces(
+  motion: Motion,
+  leader: Satellite,
+  follower: Satellite,
+  solution: i128,
+  delay: Int,
+) {
+  require motion.track_of(leader) == motion.track_of(follower)
+  require solution
+    == motion.x * (leader.phase - follower.phase) - motion.y * (follower.node - leader.node)
+  require delay == solution.floor_mod(motion.turn)
+  claim motion.retraces(leader, follower, delay)
+
+  spec orbits = motion.ratio.orbits
+  spec days = motion.ratio.days
+  spec lead = leader.phase - follower.phase
+  spec shift = follower.node - leader.node
+  spec apart = laps(motion.track_sum(follower), motion.track_sum(leader), motion.turn)
+  spec cycles = solution.floor_div(motion.turn)
+  spec phase_laps = -(motion.y * apart + orbits * cycles)
+  spec node_laps = motion.x * apart + days * cycles
+  to_equation(motion.track_sum(follower), motion.track_sum(leader), motion.turn)
+  prove delay == motion.x * lead - motion.y * shift - cycles * motion.turn
+  prove orbits * shift - days * lead == apart * motion.turn
+  prove orbits * delay - lead == phase_laps * motion.turn
+  prove shift - days * delay == node_laps * motion.turn
+
+  prove every time: Int {
+    motion.phase_at(follower, time + delay) == motion.phase_at(leader, time)
+  } by {
+    from_equation(
+      follower.phase + orbits * (time + delay),
+      leader.phase + orbits * time,
+      phase_laps,
+      motion.turn,
+    )
+  }
+
+  prove every time: Int {
+    motion.node_at(follower, time + delay) == motion.node_at(leader, time)
+  } by {
+    from_equation(
+      follower.node - days * (time + delay),
+      leader.node - days * time,
+      node_laps,
+      motion.turn,
+    )
+  }
+}
+
+// Only satellites with the same `track_of` can retrace each other, whatever the delay.
+pub proof fn retracing_shares_track(motion: Motion, a: Satellite, b: Satellite, delay: Int) {
+  require motion.retraces(a, b, delay)
+  claim motion.track_of(a) == motion.track_of(b)
+
+  prove motion.phase_at(b, 0 + delay) == motion.phase_at(a, 0)
+  prove motion.node_at(b, 0 + delay) == motion.node_at(a, 0)
+
+  spec phase = b.phase + motion.ratio.orbits * delay
+  spec node = b.node - motion.ratio.days * delay
+  to_equation(phase, a.phase, motion.turn)
+  to_equation(node, a.node, motion.turn)
+  spec times = motion.ratio.orbits * laps(node, a.node, motion.turn)
+    + motion.ratio.days * laps(phase, a.phase, motion.turn)
+  from_equation(motion.track_sum(b), motion.track_sum(a), times, motion.turn)
+}
