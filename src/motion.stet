@@ -16,8 +16,8 @@ const max_turn = 1 << 60
 // An angle or a time, in a Motion's units.
 pub type Units = Int where 0 <= it <= max_turn
 
-// Where a satellite is at time 0. `node` is the longitude at which its plane rises through the
-// equator, and `phase` is how far the satellite has gone past that point.
+// Where a satellite is, at time 0 unless it's been advanced. `node` is the longitude at which its
+// plane rises through the equator, and `phase` is how far the satellite has gone past that point.
 pub data Satellite { node: Units, phase: Units }
 
 pub type Motion {
@@ -98,6 +98,16 @@ pub spec fn Motion.phase_at(self, satellite: Satellite, time: Int) -> Int {
 
 pub spec fn Motion.node_at(self, satellite: Satellite, time: Int) -> Int {
   (satellite.node - @ratio.days * time).floor_mod(@turn)
+}
+
+// Returns where the satellite is at a later time.
+pub fn Motion.advance(self, satellite: Satellite, time: Units) -> Satellite {
+  claim result.node == @node_at(satellite, time) and result.phase == @phase_at(satellite, time)
+
+  Satellite {
+    node: Int((satellite.node - i128(@ratio.days) * time).floor_mod(@turn)),
+    phase: Int((satellite.phase + i128(@ratio.orbits) * time).floor_mod(@turn)),
+  }
 }
 
 // Wherever the leader is, the follower is there `delay` ticks later, and heading the same way.

@@ -1,0 +1,111 @@
+part of crossings
+
+spec fn first_time(motion: Motion, satellite: Satellite) -> Int {
+  (-satellite.phase / motion.ratio.orbits).floor_mod(motion.half_orbit)
+}
+
+spec fn first_crossing(motion: Motion, satellite: Satellite) -> (Units, Units) {
+  time = first_time(motion, satellite)
+  (time, longitude_at(motion, satellite, time))
+}
+
+proof fn scaled_remainder(n: Int, scale: Int, modulus: Int) {
+  require scale > 0, modulus > 0
+  claim (scale * n).floor_mod(scale * modulus) == scale * n.floor_mod(modulus)
+
+  from_equation(scale * n, scale * n.floor_mod(modulus), n.floor_div(modulus), scale * modulus)
+}
+
+proof fn remainder_of_double(n: Int, modulus: Int) {
+  require modulus > 0
+  claim (n.floor_mod(modulus) == 0)
+    == (n.floor_mod(2 * modulus) == 0 or n.floor_mod(2 * modulus) == modulus)
+
+  spec rest = n.floor_mod(2 * modulus)
+  from_equation(n, rest, 2 * n.floor_div(2 * modulus), modulus)
+  from_equation(rest, rest - modulus, 1, modulus)
+}
+
+// Adding the same number to both sides doesn't change whether they're congruent.
+proof fn shifted(a: Int, b: Int, shift: Int, modulus: Int) {
+  require modulus > 0
+  claim ((a + shift).floor_mod(modulus) == (b + shift).floor_mod(modulus))
+    == (a.floor_mod(modulus) == b.floor_mod(modulus))
+
+  if a.floor_mod(modulus) == b.floor_mod(modulus) {
+    to_equation(a, b, modulus)
+    from_equation(a + shift, b + shift, laps(a, b, modulus), modulus)
+  } else if (a + shift).floor_mod(modulus) == (b + shift).floor_mod(modulus) {
+    to_equation(a + shift, b + shift, modulus)
+    from_equation(a, b, laps(a + shift, b + shift, modulus), modulus)
+  }
+}
+
+proof fn crosses_each_half_orbit(motion: Motion, satellite: Satellite, time: Int) {
+  require crosses_on_ticks(motion, satellite)
+  claim is_on_equator(motion, satellite, time)
+    == (time.floor_mod(motion.half_orbit) == first_time(motion, satellite))
+
+  spec orbits = motion.ratio.orbits
+  spec since = satellite.phase / orbits
+  spec rest = (since + time).floor_mod(2 * motion.half_orbit)
+  scaled_remainder(since + time, orbits, 2 * motion.half_orbit)
+  prove satellite.phase + orbits * time == orbits * (since + time)
+  prove motion.phase_at(satellite, time) == orbits * rest
+  prove is_on_equator(motion, satellite, time) == (rest == 0 or rest == motion.half_orbit)
+  remainder_of_double(since + time, motion.half_orbit)
+  prove -satellite.phase / orbits == -since
+  shifted(time, -since, since, motion.half_orbit)
+}
+
+proof fn crosses_once_in(motion: Motion, satellite: Satellite, half: Int, time: Int) {
+  require crosses_on_ticks(motion, satellite)
+  require half * motion.half_orbit <= time < (half + 1) * motion.half_orbit
+  claim is_on_equator(motion, satellite, time)
+    == (time == half * motion.half_orbit + first_time(motion, satellite))
+
+  crosses_each_half_orbit(motion, satellite, time)
+  from_equation(time, time - half * motion.half_orbit, half, motion.half_orbit)
+}
+
+proof fn longitude_drifts(motion: Motion, satellite: Satellite, time: Int) {
+  claim longitude_at(motion, satellite, time)
+    == (
+      satellite.node + satellite.phase + (motion.ratio.orbits - motion.ratio.days) * time
+    ).floor_mod(motion.turn)
+
+  spec node = satellite.node - motion.ratio.days * time
+  spec phase = satellite.phase + motion.ratio.orbits * time
+  from_equation(
+    node + phase,
+    node.floor_mod(motion.turn) + phase.floor_mod(motion.turn),
+    node.floor_div(motion.turn) + phase.floor_div(motion.turn),
+    motion.turn,
+  )
+}
+
+proof fn meeting_shares_first_crossing(motion: Motion, a: Satellite, b: Satellite, time: Int) {
+  require crosses_on_ticks(motion, a), crosses_on_ticks(motion, b), meet_at(motion, a, b, time)
+  claim first_crossing(motion, a) == first_crossing(motion, b)
+
+  crosses_each_half_orbit(motion, a, time)
+  crosses_each_half_orbit(motion, b, time)
+  spec first = first_time(motion, a)
+  spec drift = motion.ratio.orbits - motion.ratio.days
+  longitude_drifts(motion, a, time)
+  longitude_drifts(motion, b, time)
+  longitude_drifts(motion, a, first)
+  longitude_drifts(motion, b, first)
+  shifted(a.node + a.phase, b.node + b.phase, drift * time, motion.turn)
+  shifted(a.node + a.phase, b.node + b.phase, drift * first, motion.turn)
+}
+
+proof fn other_first_crossings_never_meet(motion: Motion, a: Satellite, b: Satellite) {
+  require crosses_on_ticks(motion, a), crosses_on_ticks(motion, b)
+  require first_crossing(motion, a) != first_crossing(motion, b)
+  claim never_meet(motion, a, b)
+
+  prove every time: Int { not meet_at(motion, a, b, time) } by {
+    if meet_at(motion, a, b, time) { meeting_shares_first_crossing(motion, a, b, time) }
+  }
+}
