@@ -118,6 +118,10 @@ pub spec fn Motion.retraces(self, leader: Satellite, follower: Satellite, delay:
   }
 }
 
+pub spec fn Motion.never_retraces(self, leader: Satellite, follower: Satellite) -> Bool {
+  every delay: Int { not @retraces(leader, follower, delay) }
+}
+
 // Returns a number that names the satellite's ground track.
 pub fn Motion.track_of(self, satellite: Satellite) -> Units {
   Int((i128(@ratio.orbits) * satellite.node + i128(@ratio.days) * satellite.phase) % @turn)

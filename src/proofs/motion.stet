@@ -56,7 +56,7 @@ proof fn solution_retraces(
 }
 
 // Only satellites with the same `track_of` can retrace each other, whatever the delay.
-pub proof fn retracing_shares_track(motion: Motion, a: Satellite, b: Satellite, delay: Int) {
+proof fn retracing_shares_track(motion: Motion, a: Satellite, b: Satellite, delay: Int) {
   require motion.retraces(a, b, delay)
   claim motion.track_of(a) == motion.track_of(b)
 
@@ -70,4 +70,13 @@ pub proof fn retracing_shares_track(motion: Motion, a: Satellite, b: Satellite, 
   spec times = motion.ratio.orbits * laps(node, a.node, motion.turn)
     + motion.ratio.days * laps(phase, a.phase, motion.turn)
   from_equation(motion.track_sum(b), motion.track_sum(a), times, motion.turn)
+}
+
+pub proof fn other_tracks_never_retrace(motion: Motion, a: Satellite, b: Satellite) {
+  require motion.track_of(a) != motion.track_of(b)
+  claim motion.never_retraces(a, b)
+
+  prove every delay: Int { not motion.retraces(a, b, delay) } by {
+    if motion.retraces(a, b, delay) { retracing_shares_track(motion, a, b, delay) }
+  }
 }
