@@ -31,7 +31,24 @@ proof fn solution_retraces(
   prove orbits * shift - days * lead == apart * motion.turn
   prove orbits * delay - lead == phase_laps * motion.turn
   prove shift - days * delay == node_laps * motion.turn
+  retraces_by_laps(motion, leader, follower, delay, phase_laps, node_laps)
+}
 
+// To retrace the leader for ever, it's enough to reach its starting place, whole turns aside.
+proof fn retraces_by_laps(
+  motion: Motion,
+  leader: Satellite,
+  follower: Satellite,
+  delay: Int,
+  phase_laps: Int,
+  node_laps: Int,
+) {
+  require follower.phase + motion.ratio.orbits * delay - leader.phase == phase_laps * motion.turn
+  require follower.node - motion.ratio.days * delay - leader.node == node_laps * motion.turn
+  claim motion.retraces(leader, follower, delay)
+
+  spec orbits = motion.ratio.orbits
+  spec days = motion.ratio.days
   prove every time: Int {
     motion.phase_at(follower, time + delay) == motion.phase_at(leader, time)
   } by {
@@ -53,6 +70,34 @@ proof fn solution_retraces(
       motion.turn,
     )
   }
+}
+
+// Two followers of one leader retrace each other, after the difference of their delays.
+pub proof fn followers_retrace(
+  motion: Motion,
+  leader: Satellite,
+  a: Satellite,
+  a_delay: Int,
+  b: Satellite,
+  b_delay: Int,
+  cycles: Int,
+) {
+  require motion.retraces(leader, a, a_delay), motion.retraces(leader, b, b_delay)
+  claim motion.retraces(a, b, b_delay - a_delay + cycles * motion.turn)
+
+  spec orbits = motion.ratio.orbits
+  spec days = motion.ratio.days
+  prove motion.phase_at(a, 0 + a_delay) == motion.phase_at(leader, 0)
+    and motion.phase_at(b, 0 + b_delay) == motion.phase_at(leader, 0)
+  prove motion.node_at(a, 0 + a_delay) == motion.node_at(leader, 0)
+    and motion.node_at(b, 0 + b_delay) == motion.node_at(leader, 0)
+  to_equation(b.phase + orbits * b_delay, a.phase + orbits * a_delay, motion.turn)
+  to_equation(b.node - days * b_delay, a.node - days * a_delay, motion.turn)
+  spec phase_laps =
+    laps(b.phase + orbits * b_delay, a.phase + orbits * a_delay, motion.turn) + orbits * cycles
+  spec node_laps =
+    laps(b.node - days * b_delay, a.node - days * a_delay, motion.turn) - days * cycles
+  retraces_by_laps(motion, a, b, b_delay - a_delay + cycles * motion.turn, phase_laps, node_laps)
 }
 
 // Only satellites with the same `track_of` can retrace each other, whatever the delay.
