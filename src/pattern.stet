@@ -1,0 +1,79 @@
+// Places a fleet's satellites, in a chain along each track.
+//
+// The planes are evenly spaced, so the Earth turns from one to the next in 1/planes of a day. That
+// time is a slot. A satellite that trails another by `step` slots is `step` planes further east,
+// and is behind in phase by the part of an orbit that's flown in that time. Those are all the
+// solutions of
+//   orbits * node_step + days * phase_step = 0    (mod 1 turn)
+// which is the condition for sharing a track.
+import ./fleet { Fleet }
+import ./fraction { Natural, Positive }
+import ./motion { Motion, Satellite }
+import ./ratios { Ratio }
+import ./request { Count }
+
+pub data Pattern { ratio: Ratio, satellites: Count, planes: Count, tracks: Count, step: Positive }
+  where planes <= satellites,
+    tracks <= satellites,
+    step <= planes * ratio.days,
+    fills_planes(step, planes, tracks)
+
+// A chain visits only one plane in every `step.gcd(planes)`. So the planes fall into that many
+// sets, and each set needs an equal share of the tracks.
+pub fn fills_planes(step: Positive, planes: Count, tracks: Count) -> Bool {
+  tracks % step.gcd(planes) == 0
+}
+
+// Fails with a Meeting if two of the satellites would share an equator crossing.
+pub fn Pattern.fleet(self) -> Fleet {
+  claim if succeeds {
+    result.satellites.size == @satellites and result.motion.ratio == @ratio
+  }
+
+  motion = @motion()
+  Fleet(motion, @place(motion))
+}
+
+// This is fine enough for each slot, each shift between tracks and each crossing to be whole.
+pub fn Pattern.motion(self) -> Motion { Motion(@ratio, @planes * @tracks) }
+
+// Returns how far each satellite of a chain is from the one before it, in node and in phase.
+pub fn Pattern.offsets(self, motion: Motion) -> Satellite {
+  @trailing(motion, Satellite { node: 0, phase: 0 }, @step)
+}
+
+fn Pattern.place(self, motion: Motion) -> List<Satellite> {
+  claim result.size == @satellites
+
+  // Each chain starts where the last one in its set of planes stopped, which keeps the planes
+  // level.
+  var next_slots: List<Natural> = List.filled_by(@step.gcd(@planes), set => set)
+  var placed = List<Satellite>()
+  for track in 0..@tracks {
+    invariant placed.size == track * (@satellites / @tracks) + min(track, @satellites % @tracks)
+
+    origin = Satellite { node: 0, phase: @track_phase(motion, track) }
+    length = @satellites / @tracks + if track < @satellites % @tracks { 1 } else { 0 }
+    edit slot = next_slots[track % next_slots.size]
+    for _ in 0..length {
+      placed.push(@trailing(motion, origin, slot))
+      slot = (slot + @step) % (@planes * @ratio.days)
+    }
+  }
+
+  placed
+}
+
+// To trail by some slots is to lead by the rest of the cycle.
+fn Pattern.trailing(self, motion: Motion, leader: Satellite, slots: Natural) -> Satellite {
+  motion.advance(leader, motion.turn - slots * (motion.day / @planes))
+}
+
+// A phase of 1/days of a turn leads back to the same track, so the tracks divide that up evenly.
+// But if orbits + days is odd, two tracks that are half of it apart share their equator crossings,
+// where satellites from opposite planes could meet. Every other track is then moved aside.
+fn Pattern.track_phase(self, motion: Motion, track: Natural) -> Natural {
+  could_meet = (@ratio.orbits + @ratio.days) % 2 == 1 and @tracks % 2 == 0 and @planes % 2 == 0
+  half_spacings = track * if could_meet { @tracks + 1 } else { 2 }
+  half_spacings % (2 * @tracks) * (motion.day / (2 * @tracks))
+}
