@@ -77,3 +77,7 @@ pub fn extremes(gaps: [Units]) -> Extremes {
 
 // This is 1 if all the gaps are equal, and nears 0 as the satellites bunch up.
 pub fn Extremes.evenness(self) -> Fraction { Fraction(@shortest, @longest) }
+
+pub fn Extremes.is_more_even_than(self, other: Extremes) -> Bool {
+  i128(@shortest) * other.longest > i128(other.shortest) * @longest
+}

@@ -1,0 +1,100 @@
+// Chooses the step that spaces a pattern's chains most evenly, without placing any satellites.
+import ./fraction { Positive }
+import ./gaps { Extremes }
+import ./pattern { fills_planes }
+import ./ratios { Ratio }
+import ./request { Count }
+
+// All that the choice of a step depends on. With `avoids_halfway`, no two satellites of a chain may
+// be half a cycle apart.
+pub data Shape {
+  days: Count,
+  planes: Count,
+  satellites: Count,
+  tracks: Count,
+  avoids_halfway: Bool,
+} where planes <= satellites, tracks <= satellites
+
+// A step, and the gaps that it leaves, in slots.
+pub data Choice { step: Positive, gaps: Extremes }
+
+// Half a cycle is then an odd number of half days and of half orbits. So a satellite that trails
+// another by that much is in the opposite plane and the opposite phase, and they meet head on.
+pub fn meets_halfway(ratio: Ratio) -> Bool { ratio.orbits % 2 == 1 and ratio.days % 2 == 1 }
+
+// A track has one slot for each plane on each day, so no fleet in these planes has fewer tracks.
+pub fn fewest_tracks(days: Count, planes: Count, satellites: Count, avoids_halfway: Bool) -> Count {
+  satellites.ceil_div(longest_chain(days * planes, 1, avoids_halfway))
+}
+
+// Returns the smallest of the most even steps, or none if every step makes two satellites meet.
+pub fn Shape.best_step(self) -> Choice? {
+  longest = @satellites.ceil_div(@tracks)
+  if longest > longest_chain(@slots(), 1, @avoids_halfway) { return none }
+
+  ideal = @ideal_gaps()
+  var best = @with_step(1)
+
+  // The steps past halfway mirror these.
+  for step in 2..=@slots() / 2 {
+    if best.gaps == ideal { break }
+    if longest > longest_chain(@slots(), step, @avoids_halfway) { continue }
+    if not fills_planes(step, @planes, @tracks) { continue }
+    choice = @with_step(step)
+    if choice.gaps.is_more_even_than(best.gaps) { best = choice }
+  }
+
+  best
+}
+
+// No step is more even than this, as gaps are whole slots.
+pub fn Shape.ideal_gaps(self) -> Extremes {
+  Extremes {
+    shortest: @slots() / @satellites.ceil_div(@tracks),
+    longest: @slots().ceil_div(@satellites / @tracks),
+  }
+}
+
+fn Shape.slots(self) -> Positive { @days * @planes }
+
+// Chains differ in length by one at most, and adding a satellite only splits a gap.
+fn Shape.with_step(self, step: Positive) -> Choice {
+  shortest = chain_gaps(@slots(), step, @satellites.ceil_div(@tracks)).shortest
+  longest = chain_gaps(@slots(), step, @satellites / @tracks).longest
+  Choice { step, gaps: Extremes { shortest, longest } }
+}
+
+// Returns how many satellites a chain holds before it comes back to its first slot, or to the slot
+// half a cycle from that one.
+fn longest_chain(slots: Positive, step: Positive, avoids_halfway: Bool) -> Positive {
+  period = slots / slots.gcd(step)
+  if avoids_halfway and period % 2 == 0 { period / 2 } else { period }
+}
+
+// By the three-gap theorem, a chain's gaps are its first satellite's distances to the nearest one
+// on each side, and perhaps their sum. Euclid's algorithm finds those two without visiting the
+// rest.
+fn chain_gaps(slots: Positive, step: Positive, length: Positive) -> Extremes {
+  require length <= longest_chain(slots, step, false)
+
+  if length == 1 { return Extremes { shortest: slots, longest: slots } }
+  var near = Neighbor { index: 1, distance: step }
+  var far = Neighbor { index: 1, distance: slots - step }
+  loop {
+    if far.distance < near.distance { swap(edit near, edit far) }
+    next_index = near.index + far.index
+    if next_index >= length {
+      longest = if next_index == length { far.distance } else { near.distance + far.distance }
+      return Extremes { shortest: near.distance, longest }
+    }
+
+    // Each `near.index` satellites later, another lands `near.distance` closer on the far side.
+    times = min((far.distance - 1) / near.distance, (length - 1 - far.index) / near.index)
+    far = Neighbor {
+      index: far.index + times * near.index,
+      distance: far.distance - times * near.distance,
+    }
+  }
+}
+
+data Neighbor { index: Positive, distance: Positive }
