@@ -1,12 +1,12 @@
 // The command. Only this module reads arguments or prints.
 import cli
 import io
-import ./ratios
 import ./request { Request }
+import ./search
 
 fn run(wanted: Request) {
-  for days in 1..=wanted.max_days {
-    for ratio in ratios.with_cycle(wanted.rates, days) { Console.print("{ratio}") }
+  for pattern in search.best_patterns(wanted) {
+    Console.print("{pattern.ratio} planes={pattern.planes} tracks={pattern.tracks}")
   }
 }
 

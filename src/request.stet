@@ -12,13 +12,24 @@ pub data TooLarge {}
 // Spaces a fleet of satellites so that they retrace shared ground tracks.
 pub data Request {
   rates: Rates,          // orbits a day, as in 14..15, 14.2..14.6 or 43/3
+  satellites: Count,     // the size of the fleet
+  planes: PlaneLimits,   // how many orbital planes to use, as in 2..6 or 4
   max_days: Count = 10,  // the longest repeat cycle to try
+  tracks: Count?,        // use this many ground tracks, and not the fewest possible
+  top: Count = 10,       // how many fleets to list
 }
   where rates.low.numerator > 0, "--rates has to be above 0",
-    not rates.high.is_below(rates.low), "--rates has to give its lower end first"
+    not rates.high.is_below(rates.low), "--rates has to give its lower end first",
+    planes.low <= planes.high, "--planes has to give its lower end first",
+    planes.low <= satellites, "--planes asks for more planes than there are satellites",
+    (tracks else 1) <= satellites, "--tracks asks for more tracks than there are satellites"
 
 pub Request is cli.Cli {
-  rates as "-r --rates LOW..HIGH", max_days as "-d --max-days DAYS"
+  rates as "-r --rates LOW..HIGH",
+  satellites as "-n --satellites N",
+  planes as "-p --planes LOW..HIGH",
+  max_days as "-d --max-days DAYS",
+  tracks as "-t --tracks N"
 }
 
 // Orbits a day, with both ends included.
@@ -39,6 +50,24 @@ pub Rates is FromText {
   fn read(text: Str) -> Rates? {
     (low, high) = range_ends(text)
     Rates { low: try fraction.parse(low), high: try fraction.parse(high) }
+  }
+}
+
+pub data PlaneLimits { low: Count, high: Count }
+
+pub PlaneLimits is Shown {
+  fn text(self) -> Text { "{@low}..{@high}" }
+}
+
+pub PlaneLimits is FromText {
+  misfit = "must be a count or a range, such as 4 or 2..6, between 1 and 1000000000"
+
+  fn read(text: Str) -> PlaneLimits? {
+    (low, high) = range_ends(text)
+    PlaneLimits {
+      low: try Count.of(try low.parse_digits(10)),
+      high: try Count.of(try high.parse_digits(10)),
+    }
   }
 }
 

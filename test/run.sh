@@ -18,10 +18,10 @@ expect_text() {
   grep -qF -- "$2" "$1" || { echo "expected '$2' in $1, but got: $(cat "$1")"; exit 1; }
 }
 
-expect_exit 0 "$PROGRAM" --rates 14..15
-expect_text out 43/3
+expect_exit 0 "$PROGRAM" --rates 14..15 --satellites 6 --planes 2..3
+expect_text out 29/2
 
-expect_exit 2 "$PROGRAM" --rates 15..14
+expect_exit 2 "$PROGRAM" --rates 15..14 --satellites 6 --planes 2..3
 expect_text err 'lower end first'
 
 expect_exit 0 "$PROGRAM" --help
