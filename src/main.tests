@@ -1,5 +1,5 @@
 // These tests run the real main on a simulated machine.
-import server/scenarios { CommandResult, run_command }
+import server/scenarios { CommandResult, run_command, start_command }
 
 fn with_tool(scene: fn()) { scenarios.run(main, autostart: false, scene) }
 
@@ -10,10 +10,74 @@ fn expect_refusal(arguments: Str, words: Str) {
   expect outcome.stderr.contains(words)
 }
 
-test "lists the best fleets" with scenarios {
+const uneven_fleet = """
+  Angles are in turns, with longitudes to the east. Times are in days.
+
+  Candidate fleets, best first
+  fleet  orbits/days  planes  tracks  node step  phase step  shortest gap  longest gap  evenness
+  1      29/2         2       1       1/2        3/4         1/2           1            1/2
+  2      14/1         2       2       1/2        0           1/2           1            1/2
+
+  Fleet 1: 3 satellites on 1 track, in 2 planes 1/2 turn apart, making 29 orbits in 2 days
+  Gaps: 2 of length 1/2, 1 of length 1
+  track  satellite  plane  node  phase  delay  gap to next
+  1      1          1      0     0      0      1/2
+  1      2          2      1/2   3/4    1/2    1/2
+  1      3          1      0     1/2    1      1
+
+  Equator crossings in the first orbit, until day 2/29
+  time     satellite  track  heading  longitude
+  0        1          1      north    0
+  0        3          1      south    1/2
+  1/58     2          1      north    14/29
+  1/29     1          1      south    27/58
+  1/29     3          1      north    28/29
+  3/58     2          1      south    55/58
+
+  """
+
+test "lists the best fleets, and shows the first" with scenarios {
   with_tool(() => {
-    expect run_command("-r 14..14.5 -n 6 -p 2..3 -d 3 --top 2")
-      == CommandResult { stdout: "29/2 planes=3 tracks=1\n43/3 planes=3 tracks=1\n" }
+    expect run_command("-r 14..14.5 -n 3 -p 2 -d 2") == CommandResult { stdout: uneven_fleet }
+  })
+}
+
+test "--fleet shows another of the listed fleets" with scenarios {
+  with_tool(() => {
+    expect run_command("-r 14..14.5 -n 3 -p 2 -d 2 -f 2").stdout
+      .contains("Fleet 2: 3 satellites on 2 tracks")
+    expect_refusal("-r 14..14.5 -n 3 -p 2 -d 2 -f 3", "past the last fleet, which is 2")
+  })
+}
+
+test "--whole-cycle gives every crossing until the tracks repeat" with scenarios {
+  with_tool(() => {
+    expect run_command("-r 3/2 -n 1 -p 1 --whole-cycle").stdout.ends_with("""
+      Equator crossings in the whole cycle, until day 2
+      time  satellite  track  heading  longitude
+      0     1          1      north    0
+      1/3   1          1      south    1/6
+      2/3   1          1      north    1/3
+      1     1          1      south    1/2
+      4/3   1          1      north    2/3
+      5/3   1          1      south    5/6
+
+      """)
+  })
+}
+
+test "a reader that goes away ends the tool with 141" with scenarios {
+  with_tool(() => {
+    process = start_command("-r 14 -n 3 -p 3")
+    process.close_output()
+    expect process.wait_for_exit(1m) == 141
+  })
+}
+
+test "limits that no fleet fits end with 1" with scenarios {
+  with_tool(() => {
+    expect run_command("-r 14 -n 6 -p 2 -t 1")
+      == CommandResult { exit_code: 1, stderr: "onetrack: no fleet fits these limits\n" }
   })
 }
 

@@ -1,0 +1,140 @@
+// Writes out fleets. Track counts, delays and gaps are measured on the fleet that a pattern builds.
+import unicode
+import ./crossings { Crossing, Meeting }
+import ./fleet { Fleet }
+import ./fraction { Fraction }
+import ./gaps
+import ./motion { Units }
+import ./pattern { Pattern }
+import ./timetable
+
+pub const units = "Angles are in turns, with longitudes to the east. Times are in days.\n"
+
+// Builds a fleet that the search has offered.
+pub fn safe_fleet(pattern: Pattern) -> Fleet {
+  pattern.fleet() catch Meeting(_) { panic("the search offered a fleet whose satellites meet") }
+}
+
+pub fn candidates(patterns: [Pattern]) -> Text {
+  var rows: List<List<Text>> = [
+    [
+      "fleet", "orbits/days", "planes", "tracks", "node step", "phase step", "shortest gap",
+      "longest gap", "evenness",
+    ],
+  ]
+  for index, pattern in patterns {
+    fleet = safe_fleet(pattern)
+    motion = fleet.motion
+    offsets = pattern.offsets(motion)
+    extremes = gaps.extremes(gaps.in_fleet(fleet))
+    rows.push([
+      "{index + 1}",
+      "{pattern.ratio}",
+      "{pattern.planes}",
+      "{fleet.tracks.size}",
+      "{motion.in_turns(offsets.node)}",
+      "{motion.in_turns(offsets.phase)}",
+      "{motion.in_days(extremes.shortest)}",
+      "{motion.in_days(extremes.longest)}",
+      "{extremes.evenness()}",
+    ])
+  }
+
+  "Candidate fleets, best first\n" + unicode.format_table(rows, [])
+}
+
+// Describes one fleet, and lists each track's satellites in the order that they pass.
+pub fn details(number: Int, pattern: Pattern, fleet: Fleet) -> Text {
+  motion = fleet.motion
+  var rows: List<List<Text>> = [
+    ["track", "satellite", "plane", "node", "phase", "delay", "gap to next"],
+  ]
+  for track_index, track in fleet.tracks {
+    waits = gaps.on_track(motion, fleet.satellites, track)
+    for place, follower in track.followers {
+      satellite = fleet.satellites[follower.index]
+      rows.push([
+        "{track_index + 1}",
+        "{follower.index + 1}",
+        "{satellite.node / (motion.turn / pattern.planes) + 1}",
+        "{motion.in_turns(satellite.node)}",
+        "{motion.in_turns(satellite.phase)}",
+        "{motion.in_days(follower.delay)}",
+        "{motion.in_days(waits[place])}",
+      ])
+    }
+  }
+
+  "Fleet {number}: {summary(pattern, fleet)}\nGaps: {gap_counts(fleet)}\n"
+    + unicode.format_table(rows, [])
+}
+
+fn summary(pattern: Pattern, fleet: Fleet) -> Text {
+  satellites = fleet.satellites.size.with_noun("satellite")
+  tracks = fleet.tracks.size.with_noun("track")
+  planes = if pattern.planes == 1 {
+    "1 plane"
+  } else {
+    "{pattern.planes.with_commas()} planes {Fraction(1, pattern.planes)} turn apart"
+  }
+
+  orbits = pattern.ratio.orbits.with_noun("orbit")
+  "{satellites} on {tracks}, in {planes}, making {orbits} in {pattern.ratio.days.with_noun("day")}"
+}
+
+fn gap_counts(fleet: Fleet) -> Text {
+  var counts = Map<Units, Int>()
+  for gap in gaps.in_fleet(fleet) { counts.increment(gap) }
+  counts
+    .map((gap, count) => "{count.with_commas()} of length {fleet.motion.in_days(gap)}")
+    .join(", ")
+}
+
+// Passes on the timetable a line at a time, since a whole cycle may be too long to hold.
+pub fn write_timetable<E>(fleet: Fleet, whole_cycle: Bool, add: fn([u8]) fails E) fails E {
+  motion = fleet.motion
+  halves = if whole_cycle { 2 * motion.ratio.orbits } else { 2 }
+  period = if whole_cycle { "whole cycle" } else { "first orbit" }
+  add("Equator crossings in the {period}, until day {motion.in_days(halves * motion.half_orbit)}\n")
+
+  var track_numbers = List.filled(fleet.satellites.size, 0)
+  for track_index, track in fleet.tracks {
+    for follower in track.followers { track_numbers[follower.index] = track_index + 1 }
+  }
+
+  // No time is longer than a cycle's ticks over a day's.
+  time_width = "{motion.turn}/{motion.day}".size
+  add(timetable_line(time_width, "time", "satellite", "track", "heading", "longitude"))
+  for half in 0..halves {
+    for entry in timetable.in_half_orbit(fleet, half) {
+      Crossing { time, longitude, heading } = entry.crossing
+      add(
+        timetable_line(
+          time_width,
+          "{motion.in_days(time)}",
+          "{entry.index + 1}",
+          "{track_numbers[entry.index]}",
+          heading.name,
+          "{motion.in_turns(longitude)}",
+        )
+      )
+    }
+  }
+}
+
+fn timetable_line(
+  time_width: Size,
+  time: Str,
+  satellite: Str,
+  track: Str,
+  heading: Str,
+  longitude: Str,
+) -> Text {
+  cells = [
+    time.pad_end(max(time_width, 4)),
+    satellite.pad_end(9),
+    track.pad_end(5),
+    heading.pad_end(7),
+  ]
+  "{cells.join("  ")}  {longitude}\n"
+}
