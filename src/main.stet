@@ -3,20 +3,25 @@ import cli
 import io
 import ./report
 import ./request { Request, TooLarge }
-import ./search
+import ./search { Findings }
 
 data NoFleet {}
 data NotListed { listed: Size }
 
-// Nothing is printed until the request is known to have an answer.
+// Whatever could refuse the request comes before the first line is printed.
 fn run(wanted: Request) {
-  patterns = search.best_patterns(wanted)
-  if patterns.is_empty() { fail NoFleet {} }
-  chosen = patterns.get(wanted.fleet - 1) else fail NotListed { listed: patterns.size }
-  candidates = report.candidates(patterns)
+  Findings { offered, rejected } = search.find(wanted)
+  rejections = if rejected.is_empty() { "" } else { "\n{report.rejections(rejected)}" }
+  if offered.is_empty() {
+    if not rejected.is_empty() { io.with_stdout(add => add("{report.units}{rejections}")) }
+    fail NoFleet {}
+  }
+
+  chosen = offered.get(wanted.fleet - 1) else fail NotListed { listed: offered.size }
+  candidates = report.candidates(offered)
   fleet = report.safe_fleet(chosen)
   io.with_stdout(add => {
-    add("{report.units}\n{candidates}\n")
+    add("{report.units}\n{candidates}{rejections}\n")
     add("{report.details(wanted.fleet, chosen, fleet)}\n")
     report.write_timetable(fleet, wanted.whole_cycle, add)
   })

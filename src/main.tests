@@ -74,6 +74,28 @@ test "a reader that goes away ends the tool with 141" with scenarios {
   })
 }
 
+const head_on = """
+  Rejected fleets, in which two satellites meet on the equator
+  orbits/days  planes  tracks  node step  phase step  satellites  time  longitude
+  15/1         4       1       1/4        1/4         1 and 3     0     0
+
+  """
+
+test "a fleet whose satellites meet is rejected, and a safe one is offered" with scenarios {
+  with_tool(() => {
+    outcome = run_command("-r 15 -n 4 -p 4")
+    expect outcome.exit_code == 0
+    expect outcome.stdout.contains("\n\n{head_on}\nFleet 1: 4 satellites on 2 tracks")
+  })
+}
+
+test "if every fleet is rejected, only the rejections are printed" with scenarios {
+  with_tool(() => {
+    outcome = run_command("-r 15 -n 4 -p 4 -t 1")
+    expect (outcome.exit_code, outcome.stdout) == (1, "{report.units}\n{head_on}")
+  })
+}
+
 test "limits that no fleet fits end with 1" with scenarios {
   with_tool(() => {
     expect run_command("-r 14 -n 6 -p 2 -t 1")

@@ -43,6 +43,38 @@ pub fn candidates(patterns: [Pattern]) -> Text {
   "Candidate fleets, best first\n" + unicode.format_table(rows, [])
 }
 
+// Lists the rejected fleets, each with a crossing at which two of its satellites meet.
+pub fn rejections(patterns: [Pattern]) -> Text {
+  var rows: List<List<Text>> = [
+    [
+      "orbits/days", "planes", "tracks", "node step", "phase step", "satellites", "time",
+      "longitude",
+    ],
+  ]
+  for pattern in patterns {
+    motion = pattern.motion()
+    offsets = pattern.offsets(motion)
+    meeting = meeting_in(pattern)
+    rows.push([
+      "{pattern.ratio}",
+      "{pattern.planes}",
+      "{pattern.tracks}",
+      "{motion.in_turns(offsets.node)}",
+      "{motion.in_turns(offsets.phase)}",
+      "{meeting.first + 1} and {meeting.second + 1}",
+      "{motion.in_days(meeting.time)}",
+      "{motion.in_turns(meeting.longitude)}",
+    ])
+  }
+
+  "Rejected fleets, in which two satellites meet on the equator\n" + unicode.format_table(rows, [])
+}
+
+fn meeting_in(pattern: Pattern) -> Meeting {
+  _ = pattern.fleet() catch Meeting(meeting) { return meeting }
+  panic("the search rejected a fleet that's safe")
+}
+
 // Describes one fleet, and lists each track's satellites in the order that they pass.
 pub fn details(number: Int, pattern: Pattern, fleet: Fleet) -> Text {
   motion = fleet.motion

@@ -5,29 +5,68 @@ import ./ratios { Ratio }
 import ./request { Count, Request }
 import ./steps { Choice, Shape }
 
-// Returns the best safe patterns, best first.
-pub fn best_patterns(wanted: Request) -> List<Pattern> {
+// Both lists are best first. The rejected patterns would have been offered, but two of their
+// satellites meet.
+pub data Findings { offered: List<Pattern>, rejected: List<Pattern> }
+
+pub fn find(wanted: Request) -> Findings {
   claim if succeeds {
-    every pattern in result { keeps_limits(pattern, wanted) }
+    every pattern in result.offered { keeps_limits(pattern, wanted) }
   }
 
-  var offered = Shortlist { wanted }
+  var offered = Shortlist { wanted }, rejected = Shortlist { wanted }
   for days in 1..=wanted.max_days {
     found = ratios.with_cycle(wanted.rates, days)
 
     // Ratios with the same cycle have the same best step, unless only one of them meets halfway.
-    for avoids_halfway in [false, true] {
-      alike = found.filter(ratio => steps.meets_halfway(ratio) == avoids_halfway)
+    for meets_halfway in [false, true] {
+      alike = found.filter(ratio => steps.meets_halfway(ratio) == meets_halfway)
       if alike.is_empty() { continue }
       for planes in wanted.planes.low..=min(wanted.planes.high, wanted.satellites) {
-        shape = shape_for(wanted, days, planes, avoids_halfway)
-        if not offered.has_room_for(Rank(shape, shape.ideal_gaps(), alike[0])) { continue }
-        if shape.best_step() is some(choice) { offered.add_each(alike, shape, choice) }
+        consider(alike, planes, edit offered, edit rejected)
       }
     }
   }
 
-  offered.entries.map(entry => entry.pattern)
+  Findings {
+    offered: offered.entries.map(entry => entry.pattern),
+    rejected: rejected.entries
+      .filter(entry => offered.has_room_for(entry.rank))
+      .map(entry => entry.pattern),
+  }
+}
+
+// Solves one number of planes, for ratios that have the same best step.
+fn consider(alike: [Ratio], planes: Count, edit offered: Shortlist, edit rejected: Shortlist) {
+  proved require offered.wanted == rejected.wanted, are_allowed(alike, planes, offered.wanted)
+  claim offered.wanted == old offered.wanted and rejected.wanted == old rejected.wanted
+
+  slowest = alike[0]
+
+  // Keeping the satellites apart can only make a fleet worse, so begin without that rule.
+  free_shape = shape_for(offered.wanted, slowest.days, planes, false)
+  if not offered.has_room_for(Rank(free_shape, free_shape.ideal_gaps(), slowest)) { return }
+  free = free_shape.best_step() else return
+
+  // To meet, two satellites have to be in opposite planes.
+  if not steps.meets_halfway(slowest) or planes % 2 == 1 {
+    offered.add_each(alike, free_shape, free)
+    return
+  }
+
+  shape = shape_for(offered.wanted, slowest.days, planes, true)
+  if shape.best_step() is some(safe) {
+    offered.add_each(alike, shape, safe)
+    if not Rank(free_shape, free.gaps, slowest).beats(Rank(shape, safe.gaps, slowest)) { return }
+  }
+
+  rejected.add_each(alike, free_shape, free)
+}
+
+spec fn are_allowed(alike: [Ratio], planes: Count, wanted: Request) -> Bool {
+  wanted.planes.low <= planes <= wanted.planes.high and every ratio in alike {
+    wanted.rates.has(ratio.orbits, ratio.days) and ratio.days <= wanted.max_days
+  }
 }
 
 pub spec fn keeps_limits(pattern: Pattern, wanted: Request) -> Bool {
@@ -69,13 +108,8 @@ fn Shortlist.has_room_for(self, rank: Rank) -> Bool {
 
 // The ratios come slowest first, so once one doesn't make the list, the rest won't.
 fn Shortlist.add_each(edit self, alike: [Ratio], shape: Shape, choice: Choice) {
-  proved require every ratio in alike {
-    @wanted.rates.has(ratio.orbits, ratio.days) and ratio.days <= @wanted.max_days
-  }
-
-  proved require shape.satellites == @wanted.satellites,
-    @wanted.planes.low <= shape.planes <= @wanted.planes.high,
-    @wanted.tracks is none or @wanted.tracks == shape.tracks
+  proved require are_allowed(alike, shape.planes, @wanted), shape.satellites == @wanted.satellites
+  proved require @wanted.tracks is none or @wanted.tracks == shape.tracks
 
   Shape { satellites, planes, tracks, .. } = shape
   for ratio in alike {

@@ -54,10 +54,20 @@ test "the search finds what building every fleet finds" {
     PlaneLimits { low: 2, high: 2 },
   )
   wanted = from_14_to_15(satellites, planes, Count.of(each(0, 1, 2)), each(1, 3, 100))
-  expect best_patterns(wanted) == best_by_building(wanted)
+  found = find(wanted)
+  expect found.offered == best_by_building(wanted)
+  for candidate in found.rejected { expect candidate.fleet() fails Meeting { .. } }
 }
 
 test "one satellite is a fleet" {
-  found = best_patterns(from_14_to_15(1, PlaneLimits { low: 1, high: 3 }, none, 10))
+  found = find(from_14_to_15(1, PlaneLimits { low: 1, high: 3 }, none, 10)).offered
   expect found.map(one => "{one.ratio}") == ["14/1", "15/1", "29/2", "43/3", "44/3"]
+}
+
+test "a rejected fleet is only mentioned if it would have been listed" {
+  planes = PlaneLimits { low: 2, high: 3 }
+  expect find(from_14_to_15(6, planes, none, 1)).rejected == []
+  expect find(from_14_to_15(6, planes, none, 2)).rejected.map(one => "{one.ratio}") == ["43/3"]
+  expect find(from_14_to_15(6, planes, none, 10)).rejected.map(one => "{one.ratio}")
+    == ["43/3", "15/1"]
 }
