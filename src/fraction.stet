@@ -20,6 +20,22 @@ pub fn Fraction.is_below(self, other: Fraction) -> Bool {
   i128(@numerator) * other.denominator < i128(other.numerator) * @denominator
 }
 
+// Returns the fraction with the smallest denominator in a range, with both ends included. It
+// follows the two continued fractions for as long as they agree.
+pub fn simplest_between(low: Fraction, high: Fraction) -> Fraction {
+  require not high.is_below(low)
+
+  whole = low.numerator / low.denominator
+  if low.denominator == 1 { return low }
+  if whole < high.numerator / high.denominator { return Fraction(whole + 1, 1) }
+
+  rest = simplest_between(
+    Fraction(high.denominator, high.numerator % high.denominator),
+    Fraction(low.denominator, low.numerator % low.denominator),
+  )
+  Fraction(whole * rest.numerator + rest.denominator, rest.numerator)
+}
+
 // Reads a whole number, a decimal or a quotient, such as 14, 14.25 or 43/3. Returns none for
 // anything else, or if there are too many digits to hold exactly.
 pub fn parse(text: Str) -> Fraction? {

@@ -32,3 +32,25 @@ test "fractions that a float can't tell apart are ordered" {
   expect Fraction(most - 2, most - 1).is_below(Fraction(most - 1, most))
   expect not Fraction(most - 1, most).is_below(Fraction(most - 1, most))
 }
+
+test "the simplest fraction in a range is the first that a search finds" {
+  low = Fraction(each(0..=20), each(1..=12))
+  for top in 0..=20 {
+    for bottom in 1..=12 {
+      high = Fraction(top, bottom)
+      if high.is_below(low) { continue }
+      var denominator = 1
+      while high.is_below(round_up(low, denominator)) { denominator += 1 }
+      expect simplest_between(low, high) == round_up(low, denominator)
+    }
+  }
+}
+
+fn round_up(value: Fraction, denominator: Positive) -> Fraction {
+  Fraction((value.numerator * denominator).ceil_div(value.denominator), denominator)
+}
+
+test "a range of one fraction has only that one" (numerator: Natural, denominator: Positive) {
+  value = Fraction(numerator, denominator)
+  expect simplest_between(value, value) == value
+}

@@ -1,11 +1,12 @@
 // The command. Only this module reads arguments or prints.
 import cli
 import io
+import system
 import ./report
 import ./request { Request, TooLarge }
 import ./search { Findings }
 
-data NoFleet {}
+data NoFleet { reason: Text }
 data NotListed { listed: Size }
 
 // Whatever could refuse the request comes before the first line is printed.
@@ -14,7 +15,7 @@ fn run(wanted: Request) {
   rejections = if rejected.is_empty() { "" } else { "\n{report.rejections(rejected)}" }
   if offered.is_empty() {
     if not rejected.is_empty() { io.with_stdout(add => add("{report.units}{rejections}")) }
-    fail NoFleet {}
+    fail NoFleet { reason: report.why_no_fleet(wanted, rejected) }
   }
 
   chosen = offered.get(wanted.fleet - 1) else fail NotListed { listed: offered.size }
@@ -31,7 +32,7 @@ fn main() -> u8 {
   wanted = cli.read<Request>("onetrack") catch e { return cli.report(e) }
   run(wanted) catch failure {
     return match failure {
-      NoFleet(_) => io.report(1, "onetrack: no fleet fits these limits")
+      NoFleet(e) => io.report(1, "onetrack: {system.unquoted_line(e.reason)}")
       NotListed(e) => io.report(2, "onetrack: --fleet is past the last fleet, which is {e.listed}")
       TooLarge(_) => io.report(2, "onetrack: these numbers are too large to work with exactly")
       io.Error(e) => io.report(3, "onetrack: the output is incomplete: {e}")

@@ -93,13 +93,21 @@ test "if every fleet is rejected, only the rejections are printed" with scenario
   with_tool(() => {
     outcome = run_command("-r 15 -n 4 -p 4 -t 1")
     expect (outcome.exit_code, outcome.stdout) == (1, "{report.units}\n{head_on}")
+    expect outcome.stderr.contains("every fleet on so few tracks has two satellites that meet")
   })
 }
 
-test "limits that no fleet fits end with 1" with scenarios {
+test "limits that no fleet fits end with 1, and the reason" with scenarios {
   with_tool(() => {
-    expect run_command("-r 14 -n 6 -p 2 -t 1")
-      == CommandResult { exit_code: 1, stderr: "onetrack: no fleet fits these limits\n" }
+    expect run_command("-r 14 -n 6 -p 2 -t 1") == CommandResult {
+      exit_code: 1,
+      stderr: "onetrack: the satellites don't fit on so few tracks. Allow more tracks, planes or days\n",
+    }
+
+    expect run_command("-r 14.56..14.565 -n 2 -p 1") == CommandResult {
+      exit_code: 1,
+      stderr: "onetrack: none of those rates repeats within 10 days. The simplest is 233/16, which needs --max-days 16\n",
+    }
   })
 }
 

@@ -6,6 +6,7 @@ import ./fraction { Fraction }
 import ./gaps
 import ./motion { Units }
 import ./pattern { Pattern }
+import ./request { Request }
 import ./timetable
 
 pub const units = "Angles are in turns, with longitudes to the east. Times are in days.\n"
@@ -73,6 +74,20 @@ pub fn rejections(patterns: [Pattern]) -> Text {
 fn meeting_in(pattern: Pattern) -> Meeting {
   _ = pattern.fleet() catch Meeting(meeting) { return meeting }
   panic("the search rejected a fleet that's safe")
+}
+
+// Given enough tracks, every ratio has a safe fleet in any number of planes. So if there's a ratio
+// but no fleet, the planner asked for too few tracks.
+pub fn why_no_fleet(wanted: Request, rejected: [Pattern]) -> Text {
+  simplest = fraction.simplest_between(wanted.rates.low, wanted.rates.high)
+  if simplest.denominator > wanted.max_days {
+    limit = wanted.max_days.with_noun("day")
+    "none of those rates repeats within {limit}. The simplest is {simplest}, which needs --max-days {simplest.denominator}"
+  } else if rejected.is_empty() {
+    "the satellites don't fit on so few tracks. Allow more tracks, planes or days"
+  } else {
+    "every fleet on so few tracks has two satellites that meet. Allow more tracks, planes or days"
+  }
 }
 
 // Describes one fleet, and lists each track's satellites in the order that they pass.
