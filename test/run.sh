@@ -26,3 +26,14 @@ expect_text err 'lower end first'
 
 expect_exit 0 "$PROGRAM" --help
 expect_text out usage
+
+# A large fleet and a wide search. The timetable has two crossings for each satellite.
+expect_exit 0 "$PROGRAM" --rates 11..16 --satellites 100000 --planes 1..2000 --max-days 60
+expect_text out 'Fleet 1: 100,000 satellites on 1 track'
+test "$(grep -c -e north -e south out)" = 200000
+
+# The finest angles that fit in 64 bits, and then some that don't.
+expect_exit 0 "$PROGRAM" -r 1000000000 -d 1 -n 24000 -p 24000 -t 24000
+expect_exit 2 "$PROGRAM" -r 1000000000 -d 1 -n 24100 -p 24100 -t 24100
+expect_text err 'too large to work with exactly'
+test ! -s out

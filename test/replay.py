@@ -1,0 +1,153 @@
+#!/usr/bin/env python3
+"""Checks the built program's output by flying each printed fleet, in Python's own fractions.
+
+This is written from the rules in NOTES.md, and uses none of the program's congruences or ticks.
+"""
+import os
+import random
+import re
+import subprocess
+from collections import Counter
+from fractions import Fraction
+from math import ceil
+
+HALF = Fraction(1, 2)
+
+
+def run(*arguments):
+    """Returns the exit code, and each section's lines by its first word."""
+    words = [str(argument) for argument in arguments]
+    print(*words)
+    done = subprocess.run([os.environ["PROGRAM"], *words], capture_output=True, text=True)
+    sections = [section.splitlines() for section in done.stdout.split("\n\n") if section]
+    return done.returncode, {lines[0].split()[0]: lines for lines in sections}
+
+
+def cells(lines):
+    return [re.split(r"  +", line) for line in lines]
+
+
+def place(satellite, rate, time):
+    node, phase = satellite
+    return (node - time) % 1, (phase + rate * time) % 1
+
+
+def crossings(satellite, rate, until):
+    """Yields the time, heading and longitude of each crossing."""
+    time = -satellite[1] % HALF / rate
+    while time < until:
+        node, phase = place(satellite, rate, time)
+        yield time, "north" if phase == 0 else "south", (node + phase) % 1
+        time += HALF / rate
+
+
+def check_tracks(tracks, satellites, rate):
+    """Returns all the gaps."""
+    cycle, all_gaps, owners = rate.denominator, [], {}
+    for track, members in tracks.items():
+        leader = satellites[members[0][0]]
+        delays = [delay for _, delay, _ in members] + [cycle]
+        assert delays[0] == 0
+        for index, (number, delay, gap) in enumerate(members):
+            for time in (0, Fraction(22, 7)):
+                assert place(satellites[number], rate, time + delay) == place(leader, rate, time)
+            assert 0 < gap == delays[index + 1] - delay
+            all_gaps.append(gap)
+
+        # Tracks that rise through the equator at one place are the same track.
+        for _, heading, longitude in crossings(leader, rate, cycle):
+            if heading == "north":
+                assert owners.setdefault(longitude, track) == track
+    return all_gaps
+
+
+def check_fleet(sections, size, number, whole_cycle):
+    row = cells(sections["Candidate"][2:])[number - 1]
+    rate, planes, track_count, node_step, phase_step = map(Fraction, row[1:6])
+    shortest, longest, evenness = map(Fraction, row[6:])
+    satellites, tracks, track_of = {}, {}, {}
+    for row in cells(sections["Fleet"][3:]):
+        track, name, plane, node, phase, delay, gap = map(Fraction, row)
+        assert name not in satellites and node == (plane - 1) / planes
+        satellites[name], track_of[name] = (node, phase), track
+        tracks.setdefault(track, []).append((name, delay, gap))
+    assert sorted(satellites) == list(range(1, size + 1)) and len(tracks) == track_count
+
+    loads = Counter(node for node, _ in satellites.values())
+    assert len(loads) == planes and max(loads.values()) == ceil(size / planes)
+    assert max(loads.values()) - min(loads.values()) <= 1
+    for name in range(1, size):
+        if track_of[name] == track_of[name + 1]:
+            node, phase = satellites[name]
+            assert satellites[name + 1] == ((node + node_step) % 1, (phase + phase_step) % 1)
+
+    gaps = check_tracks(tracks, satellites, rate)
+    assert (shortest, longest, evenness) == (min(gaps), max(gaps), min(gaps) / max(gaps))
+    counts = ", ".join(f"{count} of length {gap}" for gap, count in sorted(Counter(gaps).items()))
+    assert sections["Fleet"][1] == f"Gaps: {counts}"
+
+    flown = sorted(
+        (time, name, track_of[name], heading, longitude)
+        for name, satellite in satellites.items()
+        for time, heading, longitude in crossings(satellite, rate, rate.denominator)
+    )
+    assert len({(entry[0], entry[4]) for entry in flown}) == len(flown), "two satellites meet"
+    until = rate.denominator if whole_cycle else 1 / rate
+    assert sections["Equator"][0].endswith(f"until day {until}")
+    expected = [[str(cell) for cell in entry] for entry in flown if entry[0] < until]
+    assert cells(sections["Equator"][2:]) == expected
+
+
+def check_rejections(sections):
+    for row in cells(sections.get("Rejected", [])[2:]):
+        rate, _, _, node_step, phase_step = map(Fraction, row[:5])
+        time, longitude = map(Fraction, row[6:])
+        for name in map(int, row[5].split(" and ")):
+            node, phase = place(((name - 1) * node_step, (name - 1) * phase_step), rate, time)
+            assert phase in (0, HALF) and (node + phase) % 1 == longitude
+
+
+def room(rate, planes):
+    """Counts the satellites that one track can hold, by trying each delay that lands in a plane."""
+    delays = (Fraction(slot, planes) for slot in range(planes * rate.denominator))
+    return len({first_crossing(place((0, 0), rate, -delay), rate) for delay in delays})
+
+
+def first_crossing(satellite, rate):
+    time, _, longitude = next(crossings(satellite, rate, 1 / rate))
+    return time, longitude
+
+
+draw = random.Random(1)
+for _ in range(150):
+    low = Fraction(draw.randint(1, 48), 3)
+    high = low + Fraction(draw.randint(0, 4), 4)
+    size, days = draw.randint(1, 24), draw.randint(3, 6)
+    least = draw.randint(1, size)
+    most = least + draw.randint(0, 3)
+    request = ["-r", f"{low}..{high}", "-n", size, "-p", f"{least}..{most}", "-d", days]
+    rates = {Fraction(top, cycle) for cycle in range(1, days + 1) for top in range(17 * cycle + 1)}
+    plane_counts = range(least, min(most, size) + 1)
+    rooms = [room(rate, planes) for rate in rates if low <= rate <= high for planes in plane_counts]
+    tracks = fewest = ceil(size / max(rooms))
+    if draw.random() < 0.3:
+        tracks = draw.randint(1, size)
+        request += ["-t", tracks]
+
+    code, sections = run(*request)
+    check_rejections(sections)
+    assert code == (1 if tracks < fewest else 0)
+    if code == 1:
+        assert "Candidate" not in sections
+        continue
+    check_fleet(sections, size, 1, whole_cycle=False)
+
+    candidates = cells(sections["Candidate"][2:])
+    assert int(candidates[0][3]) == tracks
+    for row in candidates:
+        rate = Fraction(row[1])
+        assert low <= rate <= high and rate.denominator <= days and least <= int(row[2]) <= most
+    number = draw.randint(1, len(candidates))
+    code, sections = run(*request, "-f", number, "--whole-cycle")
+    assert code == 0
+    check_fleet(sections, size, number, whole_cycle=True)
