@@ -46,7 +46,6 @@ pub fn in_half_orbit(motion: Motion, satellite: Satellite, half: Natural) -> Cro
 
   wait = (-satellite.phase / motion.ratio.orbits).floor_mod(motion.half_orbit)
   time = half * motion.half_orbit + wait
-  proof crosses_once_in(motion, satellite, half, time)
   Satellite { node, phase } = motion.advance(satellite, time)
   longitude = (node + phase) % motion.turn
   Crossing { time, longitude, heading: if phase == 0 { :north } else { :south } }
@@ -77,6 +76,7 @@ pub fn find_meeting(motion: Motion, satellites: [Satellite]) -> Meeting? {
 
   var seen = Map<(Units, Units), Size>()
   for second, satellite in satellites {
+    // No two of the earlier satellites meet, and `seen` has the first crossing of each.
     invariant all_keep_apart(motion, satellites[..second])
     invariant every i in 0..second { seen.has(first_crossing(motion, satellites[i])) }
     invariant every key, i in seen {

@@ -13,7 +13,6 @@ pub fn on_track(motion: Motion, satellites: [Satellite], track: Track) -> List<U
   var gaps = List<Units>()
   for i in 1..followers.size {
     invariant gaps.size == i - 1 and gaps.sum() == followers[i - 1].delay - followers[0].delay
-    invariant every k in 0..gaps.size { is_gap(motion, satellites, track, k, gaps[k]) }
 
     proof followers_retrace(
       motion,

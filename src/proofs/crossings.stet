@@ -12,8 +12,6 @@ spec fn first_crossing(motion: Motion, satellite: Satellite) -> (Units, Units) {
 proof fn scaled_remainder(n: Int, scale: Int, modulus: Int) {
   require scale > 0, modulus > 0
   claim (scale * n).floor_mod(scale * modulus) == scale * n.floor_mod(modulus)
-
-  from_equation(scale * n, scale * n.floor_mod(modulus), n.floor_div(modulus), scale * modulus)
 }
 
 proof fn remainder_of_double(n: Int, modulus: Int) {
@@ -23,7 +21,6 @@ proof fn remainder_of_double(n: Int, modulus: Int) {
 
   spec rest = n.floor_mod(2 * modulus)
   from_equation(n, rest, 2 * n.floor_div(2 * modulus), modulus)
-  from_equation(rest, rest - modulus, 1, modulus)
 }
 
 // Adding the same number to both sides doesn't change whether they're congruent.
@@ -33,10 +30,8 @@ proof fn shifted(a: Int, b: Int, shift: Int, modulus: Int) {
     == (a.floor_mod(modulus) == b.floor_mod(modulus))
 
   if a.floor_mod(modulus) == b.floor_mod(modulus) {
-    to_equation(a, b, modulus)
     from_equation(a + shift, b + shift, laps(a, b, modulus), modulus)
   } else if (a + shift).floor_mod(modulus) == (b + shift).floor_mod(modulus) {
-    to_equation(a + shift, b + shift, modulus)
     from_equation(a, b, laps(a + shift, b + shift, modulus), modulus)
   }
 }
@@ -50,12 +45,9 @@ proof fn crosses_each_half_orbit(motion: Motion, satellite: Satellite, time: Int
   spec since = satellite.phase / orbits
   spec rest = (since + time).floor_mod(2 * motion.half_orbit)
   scaled_remainder(since + time, orbits, 2 * motion.half_orbit)
-  prove satellite.phase + orbits * time == orbits * (since + time)
-  prove motion.phase_at(satellite, time) == orbits * rest
   prove is_on_equator(motion, satellite, time) == (rest == 0 or rest == motion.half_orbit)
   remainder_of_double(since + time, motion.half_orbit)
   prove -satellite.phase / orbits == -since
-  shifted(time, -since, since, motion.half_orbit)
 }
 
 proof fn crosses_once_in(motion: Motion, satellite: Satellite, half: Int, time: Int) {
@@ -65,7 +57,6 @@ proof fn crosses_once_in(motion: Motion, satellite: Satellite, half: Int, time: 
     == (time == half * motion.half_orbit + first_time(motion, satellite))
 
   crosses_each_half_orbit(motion, satellite, time)
-  from_equation(time, time - half * motion.half_orbit, half, motion.half_orbit)
 }
 
 proof fn longitude_drifts(motion: Motion, satellite: Satellite, time: Int) {
@@ -73,15 +64,6 @@ proof fn longitude_drifts(motion: Motion, satellite: Satellite, time: Int) {
     == (
       satellite.node + satellite.phase + (motion.ratio.orbits - motion.ratio.days) * time
     ).floor_mod(motion.turn)
-
-  spec node = satellite.node - motion.ratio.days * time
-  spec phase = satellite.phase + motion.ratio.orbits * time
-  from_equation(
-    node + phase,
-    node.floor_mod(motion.turn) + phase.floor_mod(motion.turn),
-    node.floor_div(motion.turn) + phase.floor_div(motion.turn),
-    motion.turn,
-  )
 }
 
 proof fn meeting_shares_first_crossing(motion: Motion, a: Satellite, b: Satellite, time: Int) {

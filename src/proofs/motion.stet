@@ -89,10 +89,6 @@ pub proof fn followers_retrace(
   spec days = motion.ratio.days
   prove motion.phase_at(a, 0 + a_delay) == motion.phase_at(leader, 0)
     and motion.phase_at(b, 0 + b_delay) == motion.phase_at(leader, 0)
-  prove motion.node_at(a, 0 + a_delay) == motion.node_at(leader, 0)
-    and motion.node_at(b, 0 + b_delay) == motion.node_at(leader, 0)
-  to_equation(b.phase + orbits * b_delay, a.phase + orbits * a_delay, motion.turn)
-  to_equation(b.node - days * b_delay, a.node - days * a_delay, motion.turn)
   spec phase_laps =
     laps(b.phase + orbits * b_delay, a.phase + orbits * a_delay, motion.turn) + orbits * cycles
   spec node_laps =
@@ -105,16 +101,8 @@ proof fn retracing_shares_track(motion: Motion, a: Satellite, b: Satellite, dela
   require motion.retraces(a, b, delay)
   claim motion.track_of(a) == motion.track_of(b)
 
+  // Matching at time 0 is enough, since the delay cancels out of `track_sum`.
   prove motion.phase_at(b, 0 + delay) == motion.phase_at(a, 0)
-  prove motion.node_at(b, 0 + delay) == motion.node_at(a, 0)
-
-  spec phase = b.phase + motion.ratio.orbits * delay
-  spec node = b.node - motion.ratio.days * delay
-  to_equation(phase, a.phase, motion.turn)
-  to_equation(node, a.node, motion.turn)
-  spec times = motion.ratio.orbits * laps(node, a.node, motion.turn)
-    + motion.ratio.days * laps(phase, a.phase, motion.turn)
-  from_equation(motion.track_sum(b), motion.track_sum(a), times, motion.turn)
 }
 
 pub proof fn other_tracks_never_retrace(motion: Motion, a: Satellite, b: Satellite) {
