@@ -20,3 +20,17 @@ The brief leaves these open. Each says what the program does for now.
 5. The gaps that I'm shown are the real waits between satellites, and on each track they add up to
    one repeat cycle.
 6. The timetable has every equator crossing in its period, once each and in order of time.
+
+## Other rules
+- No plane or track is empty. An upper limit on planes may be above the fleet's size, but a lower
+  limit, or `--tracks`, that's above it is refused.
+- The tracks' numbers of satellites differ by one at most, and so do the planes'.
+- Among equally even steps, the one with the shortest delay is chosen.
+- Tracks are spread evenly. If that would let two of them share their equator crossings between
+  opposite planes, they're staggered.
+- A satellite that's alone on its track has one gap, of a whole cycle.
+- A timetable starts at time 0, and stops just short of the day in its heading. Crossings at the same
+  time are in order of satellite number.
+- At most `--top` rejected fleets are listed, with one for each ratio and number of planes. They're
+  printed even when no fleet is left to offer.
+- The exit code is 3 if the output couldn't be written.
