@@ -1,6 +1,6 @@
 // What the planner asks for, and how it's written on the command line.
 import cli
-import ./fraction { Fraction }
+import ./fraction { Fraction, is_readable }
 
 // A number of orbits, days, planes, tracks or satellites. The limit lets any two be multiplied.
 pub const max_count = 1_000_000_000
@@ -51,6 +51,12 @@ pub Rates is FromText {
   misfit = "must be a rate or a range, such as 43/3 or 14..14.5, with up to 18 digits in a number"
 
   fn read(text: Str) -> Rates? {
+    spec ends = range_ends(text)
+    claim (result is not none) == (is_readable(ends.0) and is_readable(ends.1))
+    claim if result is some(Rates { low, high }) {
+      low.is_spelled_by(ends.0) and high.is_spelled_by(ends.1)
+    }
+
     (low, high) = range_ends(text)
     Rates { low: try fraction.parse(low), high: try fraction.parse(high) }
   }
@@ -66,6 +72,12 @@ pub PlaneLimits is FromText {
   misfit = "must be a count or a range, such as 4 or 2..6, between 1 and 1000000000"
 
   fn read(text: Str) -> PlaneLimits? {
+    spec ends = range_ends(text)
+    claim (result is not none) == (is_count(ends.0) and is_count(ends.1))
+    claim if result is some(PlaneLimits { low, high }) {
+      low == value_of_digits(ends.0, 10) and high == value_of_digits(ends.1, 10)
+    }
+
     (low, high) = range_ends(text)
     PlaneLimits {
       low: try Count.of(try low.parse_digits(10)),
@@ -74,8 +86,18 @@ pub PlaneLimits is FromText {
   }
 }
 
+spec fn is_count(text: [u8]) -> Bool {
+  text.parse_digits(10) is some(count) and 1 <= count <= 1_000_000_000
+}
+
 // Splits LOW..HIGH. A single value is both ends.
 fn range_ends(text: Str) -> (Str, Str) {
+  claim if text.contains("..") {
+    text == result.0 + ".." + result.1
+  } else {
+    result == (text, text)
+  }
+
   (low, high) = text.cut_text("..")
   (low, high else low)
 }
