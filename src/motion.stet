@@ -4,6 +4,7 @@
 // everything whole, a cycle is cut into `turn` ticks, and a full circle into `turn` units of angle.
 // In each tick a satellite then advances by `ratio.orbits` units, and the Earth by `ratio.days`.
 import ./proofs/congruence { from_equation, laps, to_equation }
+import ./proofs/divisors { divides_gcd }
 import ./fraction { Fraction, Natural, Positive }
 import ./ratios { Ratio }
 import ./request { TooLarge }
@@ -35,6 +36,8 @@ pub type Motion {
 
 // A day has `2 * ratio.orbits * detail` ticks.
 pub fn Motion.new(ratio: Ratio, detail: Positive) -> Motion {
+  claim succeeds == (ratio.orbits * ratio.days * detail <= 1 << 59)
+  claim never panics
   claim if succeeds {
     result.ratio == ratio and result.half_orbit == ratio.days * detail
   }
@@ -55,12 +58,17 @@ pub fn Motion.new(ratio: Ratio, detail: Positive) -> Motion {
 // Euclid's algorithm, which keeps each remainder as a combination of the two numbers.
 fn bezout(ratio: Ratio) -> (Natural, Natural) {
   claim ratio.orbits * result.0 - ratio.days * result.1 == 1
+  claim never panics
+  claim terminates
 
   var a: Int = ratio.orbits, a_x = 1, a_y = 0
   var b: Int = ratio.days, b_x = 0, b_y = 1
   while a > 1 {
     invariant a >= 1 and a == ratio.orbits * a_x - ratio.days * a_y
     invariant b >= 1 and b == ratio.days * b_y - ratio.orbits * b_x
+    invariant min(a_x, b_y) >= 1 and min(a_y, b_x) >= 0
+    invariant ratio.orbits == a * b_y + b * a_y and ratio.days == a * b_x + b * a_x
+    decreases a + b
 
     if a > b {
       times = (a - 1) / b
@@ -69,7 +77,12 @@ fn bezout(ratio: Ratio) -> (Natural, Natural) {
       a_y += times * b_y
     } else {
       times = (b - 1) / a
-      if times == 0 { panic("a ratio is in lowest terms") }
+      prove times > 0 by {
+        if a == b {
+          divides_gcd(ratio.orbits, ratio.days, a, b_y + a_y, b_x + a_x)
+        }
+      }
+
       b -= times * a
       b_x += times * a_x
       b_y += times * a_y

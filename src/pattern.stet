@@ -10,7 +10,7 @@ import ./fleet { Fleet }
 import ./fraction { Natural, Positive }
 import ./motion { Motion, Satellite }
 import ./ratios { Ratio }
-import ./request { Count }
+import ./request { Count, TooLarge }
 
 pub data Pattern { ratio: Ratio, satellites: Count, planes: Count, tracks: Count, step: Positive }
   where planes <= satellites,
@@ -26,12 +26,17 @@ pub fn fills_planes(step: Positive, planes: Count, tracks: Count) -> Bool {
 
 // Fails with a Meeting if two of the satellites would share an equator crossing.
 pub fn Pattern.fleet(self) -> Fleet {
+  claim (fails TooLarge) == not @fits_in_64_bits()
   claim if succeeds {
     result.satellites.size == @satellites and result.motion.ratio == @ratio
   }
 
   motion = @motion()
   Fleet(motion, @place(motion))
+}
+
+pub spec fn Pattern.fits_in_64_bits(self) -> Bool {
+  @ratio.orbits * @ratio.days * @planes * @tracks <= 1 << 59
 }
 
 // This is fine enough for each slot, each shift between tracks and each crossing to be whole.

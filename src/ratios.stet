@@ -11,6 +11,15 @@ pub Ratio is Shown {
 
 // Returns the ratios whose cycle is exactly `days` long, slowest first.
 pub fn with_cycle(rates: Rates, days: Count) -> List<Ratio> {
+  proved require not rates.high.is_below(rates.low)
+  claim succeeds == rates.are_countable(days)
+  claim never panics
+  claim if succeeds {
+    every j in 0..result.size {
+      every i in 0..j { result[i].orbits < result[j].orbits }
+    }
+  }
+
   claim if succeeds {
     every ratio in result { ratio.days == days and rates.has(ratio.orbits, days) }
   }

@@ -43,6 +43,11 @@ pub spec fn Rates.has(self, orbits: Int, days: Int) -> Bool {
     and orbits * @high.denominator <= @high.numerator * days
 }
 
+// The fastest rate makes no more than a billion whole orbits in this many days.
+pub spec fn Rates.are_countable(self, days: Int) -> Bool {
+  @high.numerator * days < 1_000_000_001 * @high.denominator
+}
+
 pub Rates is Shown {
   fn text(self) -> Text { "{@low}..{@high}" }
 }

@@ -10,6 +10,7 @@ import ./steps { Choice, Shape }
 pub data Findings { offered: List<Pattern>, rejected: List<Pattern> }
 
 pub fn find(wanted: Request) -> Findings {
+  claim succeeds == wanted.rates.are_countable(wanted.max_days)
   claim if succeeds {
     every pattern in result.offered { keeps_limits(pattern, wanted) }
   }
