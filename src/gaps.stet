@@ -1,42 +1,45 @@
 // How evenly the satellites on a track follow one another.
+import ./crossings { no_delay_meets }
 import ./fleet { Fleet, Track, is_one_track }
 import ./fraction { Fraction, Natural, Positive }
-import ./motion { Motion, Satellite, Units, followers_retrace }
+import ./motion {
+  Motion, Satellite, Units, delay_is_unique, delays_add, followers_retrace, retracing_reverses,
+}
+
+part proofs/gaps
+
+// Some satellite of the fleet retraces this one after `wait`, and none does so any sooner. This
+// doesn't depend on how the fleet has been grouped into tracks.
+pub spec fn is_wait(fleet: Fleet, ahead: Satellite, wait: Int) -> Bool {
+  wait > 0
+    and (any behind in fleet.satellites { fleet.motion.retraces(ahead, behind, wait) })
+    and every behind in fleet.satellites {
+      every sooner in 1..wait { not fleet.motion.retraces(ahead, behind, sooner) }
+    }
+}
 
 // Returns the wait from each of a track's followers to the next, and from the last to the first.
-pub fn on_track(motion: Motion, satellites: [Satellite], track: Track) -> List<Units> {
-  proved require is_one_track(motion, satellites, track)
-  claim result.size == track.followers.size and result.sum() == motion.turn
-  claim every i in 0..result.size { is_gap(motion, satellites, track, i, result[i]) }
+pub fn on_track(fleet: Fleet, number: Size) -> List<Units> {
+  require number < fleet.tracks.size
+  spec track = fleet.tracks[number]
+  claim result.size == track.followers.size and result.sum() == fleet.motion.turn
+  claim every i in 0..result.size {
+    is_gap(fleet.motion, fleet.satellites, track, i, result[i])
+      and is_wait(fleet, fleet.satellites[track.followers[i].index], result[i])
+  } by {
+    gap_is_wait(fleet, number, i)
+  }
 
-  followers = track.followers
+  followers = fleet.tracks[number].followers
   var gaps = List<Units>()
   for i in 1..followers.size {
     invariant gaps.size == i - 1 and gaps.sum() == followers[i - 1].delay - followers[0].delay
+    invariant every place, gap in gaps { gap == gap_after(fleet.motion, track, place) }
 
-    proof followers_retrace(
-      motion,
-      satellites[track.leader],
-      satellites[followers[i - 1].index],
-      followers[i - 1].delay,
-      satellites[followers[i].index],
-      followers[i].delay,
-      0,
-    )
     gaps.push(followers[i].delay - followers[i - 1].delay)
   }
 
-  last = followers[followers.size - 1]
-  proof followers_retrace(
-    motion,
-    satellites[track.leader],
-    satellites[last.index],
-    last.delay,
-    satellites[followers[0].index],
-    followers[0].delay,
-    1,
-  )
-  gaps.push(followers[0].delay + motion.turn - last.delay)
+  gaps.push(followers[0].delay + fleet.motion.turn - followers[followers.size - 1].delay)
   gaps
 }
 
@@ -60,7 +63,50 @@ pub spec fn is_gap(
 
 // Returns the gaps on all of the fleet's tracks, shortest first.
 pub fn in_fleet(fleet: Fleet) -> List<Units> {
-  fleet.tracks.flat_map(track => on_track(fleet.motion, fleet.satellites, track)).sorted()
+  claim result.is_sorted() and result.sum() == fleet.tracks.size * fleet.motion.turn
+  claim result.size == fleet.tracks.sum(track => track.followers.size)
+  claim every gap in result {
+    any satellite in fleet.satellites { is_wait(fleet, satellite, gap) }
+  }
+
+  claim every satellite in fleet.satellites {
+    any gap in result { is_wait(fleet, satellite, gap) }
+  }
+
+  var gaps = List<Units>()
+  for number in 0..fleet.tracks.size {
+    invariant gaps.sum() == number * fleet.motion.turn
+    invariant gaps.size == fleet.tracks[..number].sum(track => track.followers.size)
+    invariant every gap in gaps {
+      any satellite in fleet.satellites { is_wait(fleet, satellite, gap) }
+    }
+
+    invariant every track in fleet.tracks[..number] {
+      every follower in track.followers {
+        any gap in gaps { is_wait(fleet, fleet.satellites[follower.index], gap) }
+      }
+    }
+
+    gaps.append(on_track(fleet, number))
+  }
+
+  gaps.sort()
+  gaps
+}
+
+// Returns the shortest and the longest wait that any of the fleet's satellites leaves.
+pub fn extremes_in(fleet: Fleet) -> Extremes {
+  claim are_extremes(fleet, result.shortest, result.longest)
+
+  extremes(in_fleet(fleet))
+}
+
+pub spec fn are_extremes(fleet: Fleet, shortest: Int, longest: Int) -> Bool {
+  (any satellite in fleet.satellites { is_wait(fleet, satellite, shortest) })
+    and (any satellite in fleet.satellites { is_wait(fleet, satellite, longest) })
+    and every satellite in fleet.satellites {
+      any wait in shortest..longest + 1 { is_wait(fleet, satellite, wait) }
+    }
 }
 
 // The shortest and longest of some gaps, in any one unit.
@@ -75,8 +121,15 @@ pub fn extremes(gaps: [Units]) -> Extremes {
 }
 
 // This is 1 if all the gaps are equal, and nears 0 as the satellites bunch up.
-pub fn Extremes.evenness(self) -> Fraction { Fraction(@shortest, @longest) }
+pub fn Extremes.evenness(self) -> Fraction {
+  claim result.equals(@shortest, @longest)
+
+  Fraction(@shortest, @longest)
+}
 
 pub fn Extremes.is_more_even_than(self, other: Extremes) -> Bool {
+  // Fleets are compared by the figure that the planner is shown.
+  claim result == other.evenness().is_below(@evenness())
+
   i128(@shortest) * other.longest > i128(other.shortest) * @longest
 }

@@ -27,7 +27,7 @@ pub fn candidates(patterns: [Pattern]) -> Text {
     fleet = safe_fleet(pattern)
     motion = fleet.motion
     offsets = pattern.offsets(motion)
-    extremes = gaps.extremes(gaps.in_fleet(fleet))
+    extremes = gaps.extremes_in(fleet)
     rows.push([
       "{index + 1}",
       "{pattern.ratio}",
@@ -97,7 +97,7 @@ pub fn details(number: Int, pattern: Pattern, fleet: Fleet) -> Text {
     ["track", "satellite", "plane", "node", "phase", "delay", "gap to next"],
   ]
   for track_index, track in fleet.tracks {
-    waits = gaps.on_track(motion, fleet.satellites, track)
+    waits = gaps.on_track(fleet, track_index)
     for place, follower in track.followers {
       satellite = fleet.satellites[follower.index]
       rows.push([

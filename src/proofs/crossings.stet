@@ -91,3 +91,14 @@ proof fn other_first_crossings_never_meet(motion: Motion, a: Satellite, b: Satel
     if meet_at(motion, a, b, time) { meeting_shares_first_crossing(motion, a, b, time) }
   }
 }
+
+// Two satellites with no delay between them are in one place, and so meet at every crossing.
+pub proof fn no_delay_meets(motion: Motion, a: Satellite, b: Satellite) {
+  require crosses_on_ticks(motion, a), motion.retraces(a, b, 0)
+  claim not never_meet(motion, a, b) and not never_meet(motion, b, a)
+
+  spec time = first_time(motion, a)
+  crosses_each_half_orbit(motion, a, time)
+  prove motion.phase_at(b, time + 0) == motion.phase_at(a, time)
+  prove meet_at(motion, a, b, time) and meet_at(motion, b, a, time)
+}

@@ -113,3 +113,47 @@ pub proof fn other_tracks_never_retrace(motion: Motion, a: Satellite, b: Satelli
     if motion.retraces(a, b, delay) { retracing_shares_track(motion, a, b, delay) }
   }
 }
+
+pub proof fn retraces_itself(motion: Motion, satellite: Satellite) {
+  claim motion.retraces(satellite, satellite, 0)
+}
+
+pub proof fn retracing_reverses(motion: Motion, a: Satellite, b: Satellite, delay: Int) {
+  require motion.retraces(a, b, delay)
+  claim motion.retraces(b, a, -delay)
+
+  retraces_itself(motion, a)
+  followers_retrace(motion, a, b, delay, a, 0, 0)
+}
+
+pub proof fn delays_add(
+  motion: Motion,
+  a: Satellite,
+  b: Satellite,
+  first: Int,
+  c: Satellite,
+  second: Int,
+) {
+  require motion.retraces(a, b, first), motion.retraces(b, c, second)
+  claim motion.retraces(a, c, first + second)
+
+  retracing_reverses(motion, a, b, first)
+  followers_retrace(motion, b, a, -first, c, second, 0)
+}
+
+// A track repeats only after whole cycles, so there's one delay in each.
+pub proof fn delay_is_unique(motion: Motion, a: Satellite, b: Satellite, one: Int, other: Int) {
+  require motion.retraces(a, b, one), motion.retraces(a, b, other)
+  claim one.floor_mod(motion.turn) == other.floor_mod(motion.turn)
+
+  spec orbits = motion.ratio.orbits
+  spec days = motion.ratio.days
+  prove motion.phase_at(b, 0 + one) == motion.phase_at(a, 0)
+    and motion.phase_at(b, 0 + other) == motion.phase_at(a, 0)
+  spec phase_laps = laps(b.phase + orbits * one, b.phase + orbits * other, motion.turn)
+  spec node_laps = laps(b.node - days * one, b.node - days * other, motion.turn)
+  prove orbits * (one - other) == phase_laps * motion.turn
+  prove days * (other - one) == node_laps * motion.turn
+  prove one - other == motion.x * (orbits * (one - other)) + motion.y * (days * (other - one))
+  from_equation(one, other, motion.x * phase_laps + motion.y * node_laps, motion.turn)
+}

@@ -1,0 +1,109 @@
+part of gaps
+
+spec fn next_place(track: Track, place: Int) -> Int {
+  if place + 1 == track.followers.size { 0 } else { place + 1 }
+}
+
+// The difference between a follower's delay and the next one's.
+spec fn gap_after(motion: Motion, track: Track, place: Int) -> Int {
+  if not 0 <= place < track.followers.size { return 0 }
+  lap = if place + 1 == track.followers.size { motion.turn } else { 0 }
+  track.followers[next_place(track, place)].delay + lap - track.followers[place].delay
+}
+
+proof fn delays_are_in_order(fleet: Fleet, track: Track, i: Int, j: Int) {
+  require is_one_track(fleet.motion, fleet.satellites, track), 0 <= i <= j < track.followers.size
+  decreases j
+  claim track.followers[i].delay <= track.followers[j].delay
+
+  if i < j { delays_are_in_order(fleet, track, i, j - 1) }
+}
+
+// A satellite that retraces one of a track's followers is on that track.
+proof fn retracer_is_on_track(fleet: Fleet, number: Int, index: Int, delay: Int) {
+  require 0 <= number < fleet.tracks.size, 0 <= index < fleet.satellites.size
+  require 0 <= delay <= 2 * fleet.motion.turn
+  require fleet.motion.retraces(
+    fleet.satellites[fleet.tracks[number].leader],
+    fleet.satellites[index],
+    delay,
+  )
+  claim fleet.tracks[number].has(index)
+
+  spec motion = fleet.motion
+  spec leader = fleet.satellites[fleet.tracks[number].leader]
+  prove every other, track in fleet.tracks {
+    every follower in track.followers {
+      if follower.index == index { other == number }
+    }
+  } by {
+    spec other_leader = fleet.satellites[track.leader]
+    retracing_reverses(motion, other_leader, fleet.satellites[index], follower.delay)
+    delays_add(motion, leader, fleet.satellites[index], delay, other_leader, -follower.delay)
+    retracing_reverses(motion, leader, other_leader, delay - follower.delay)
+  }
+}
+
+proof fn none_comes_sooner(fleet: Fleet, number: Int, place: Int, index: Int, sooner: Int) {
+  require 0 <= number < fleet.tracks.size, 0 <= place < fleet.tracks[number].followers.size
+  require 0 <= index < fleet.satellites.size
+  require 0 < sooner < gap_after(fleet.motion, fleet.tracks[number], place)
+  claim not fleet.motion.retraces(
+    fleet.satellites[fleet.tracks[number].followers[place].index],
+    fleet.satellites[index],
+    sooner,
+  )
+
+  spec motion = fleet.motion
+  spec track = fleet.tracks[number]
+  spec leader = fleet.satellites[track.leader]
+  spec ahead = track.followers[place]
+  spec behind = fleet.satellites[index]
+  if motion.retraces(fleet.satellites[ahead.index], behind, sooner) {
+    delays_are_in_order(fleet, track, 0, place)
+    delays_add(motion, leader, fleet.satellites[ahead.index], ahead.delay, behind, sooner)
+    retracer_is_on_track(fleet, number, index, ahead.delay + sooner)
+    if track.followers.find_where(follower => follower.index == index) is some(at) {
+      delay_is_unique(motion, leader, behind, track.followers[at].delay, ahead.delay + sooner)
+      delays_are_in_order(fleet, track, 0, at)
+      if at <= place {
+        delays_are_in_order(fleet, track, at, place)
+      } else {
+        delays_are_in_order(fleet, track, place + 1, at)
+      }
+    }
+  }
+}
+
+proof fn gap_is_wait(fleet: Fleet, number: Int, place: Int) {
+  require 0 <= number < fleet.tracks.size, 0 <= place < fleet.tracks[number].followers.size
+
+  spec track = fleet.tracks[number]
+  spec gap = gap_after(fleet.motion, track, place)
+  claim is_gap(fleet.motion, fleet.satellites, track, place, gap)
+  claim is_wait(fleet, fleet.satellites[track.followers[place].index], gap)
+
+  spec motion = fleet.motion
+  spec ahead = track.followers[place]
+  spec behind = track.followers[next_place(track, place)]
+  followers_retrace(
+    motion,
+    fleet.satellites[track.leader],
+    fleet.satellites[ahead.index],
+    ahead.delay,
+    fleet.satellites[behind.index],
+    behind.delay,
+    if place + 1 == track.followers.size { 1 } else { 0 },
+  )
+  if gap == 0 {
+    no_delay_meets(motion, fleet.satellites[ahead.index], fleet.satellites[behind.index])
+  }
+
+  prove every index in 0..fleet.satellites.size {
+    every sooner in 1..gap {
+      not motion.retraces(fleet.satellites[ahead.index], fleet.satellites[index], sooner)
+    }
+  } by {
+    none_comes_sooner(fleet, number, place, index, sooner)
+  }
+}
