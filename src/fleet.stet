@@ -72,6 +72,23 @@ pub fn Fleet.new(motion: Motion, satellites: [Satellite]) -> Fleet {
   Fleet { motion, satellites, tracks }
 }
 
+// Returns each satellite's track, by its place in `tracks`.
+pub fn Fleet.track_indexes(self) -> List<Size> {
+  claim result.size == @satellites.size
+  claim every index, number in result { number < @tracks.size and @tracks[number].has(index) }
+
+  var numbers: List<Size> = List.filled(@satellites.size, 0)
+  for number, track in @tracks {
+    invariant every earlier in 0..number {
+      every follower in @tracks[earlier].followers { numbers[follower.index] == earlier }
+    }
+
+    for follower in track.followers { numbers[follower.index] = number }
+  }
+
+  numbers
+}
+
 spec fn is_group(motion: Motion, satellites: [Satellite], group: [Size]) -> Bool {
   group.size > 0
     and every j in 0..group.size {

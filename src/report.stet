@@ -140,33 +140,27 @@ fn gap_counts(fleet: Fleet) -> Text {
 // Passes on the timetable a line at a time, since a whole cycle may be too long to hold.
 pub fn write_timetable<E>(fleet: Fleet, whole_cycle: Bool, add: fn([u8]) fails E) fails E {
   motion = fleet.motion
-  halves = if whole_cycle { 2 * motion.ratio.orbits } else { 2 }
   period = if whole_cycle { "whole cycle" } else { "first orbit" }
-  add("Equator crossings in the {period}, until day {motion.in_days(halves * motion.half_orbit)}\n")
-
-  var track_numbers = List.filled(fleet.satellites.size, 0)
-  for track_index, track in fleet.tracks {
-    for follower in track.followers { track_numbers[follower.index] = track_index + 1 }
-  }
+  end = timetable.end(motion, whole_cycle)
+  add("Equator crossings in the {period}, until day {motion.in_days(end)}\n")
 
   // No time is longer than a cycle's ticks over a day's.
   time_width = "{motion.turn}/{motion.day}".size
   add(timetable_line(time_width, "time", "satellite", "track", "heading", "longitude"))
-  for half in 0..halves {
-    for entry in timetable.in_half_orbit(fleet, half) {
-      Crossing { time, longitude, heading } = entry.crossing
-      add(
-        timetable_line(
-          time_width,
-          "{motion.in_days(time)}",
-          "{entry.index + 1}",
-          "{track_numbers[entry.index]}",
-          heading.name,
-          "{motion.in_turns(longitude)}",
-        )
+  track_of = fleet.track_indexes()
+  timetable.for_each(fleet, whole_cycle, entry => {
+    Crossing { time, longitude, heading } = entry.crossing
+    add(
+      timetable_line(
+        time_width,
+        "{motion.in_days(time)}",
+        "{entry.index + 1}",
+        "{track_of[entry.index] + 1}",
+        heading.name,
+        "{motion.in_turns(longitude)}",
       )
-    }
-  }
+    )
+  })
 }
 
 fn timetable_line(
