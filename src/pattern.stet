@@ -6,11 +6,15 @@
 // solutions of
 //   orbits * node_step + days * phase_step = 0    (mod 1 turn)
 // which is the condition for sharing a track.
+import ./crossings { crosses_on_ticks }
 import ./fleet { Fleet }
 import ./fraction { Natural, Positive }
 import ./motion { Motion, Satellite }
+import ./proofs/congruence { from_equation, scaled_remainder }
 import ./ratios { Ratio }
 import ./request { Count, TooLarge }
+
+part proofs/chains
 
 pub data Pattern { ratio: Ratio, satellites: Count, planes: Count, tracks: Count, step: Positive }
   where planes <= satellites,
@@ -48,20 +52,34 @@ pub fn Pattern.offsets(self, motion: Motion) -> Satellite {
 }
 
 fn Pattern.place(self, motion: Motion) -> List<Satellite> {
-  claim result.size == @satellites
+  proved require @has_motion(motion)
+  claim @is_fleet(motion, result)
+  claim every index, satellite in result { crosses_on_ticks(motion, satellite) } by {
+    placed_crosses_on_ticks(self, motion, satellite, @chain_of(index), @slot_of(index))
+  }
 
   // Each chain starts where the last one in its set of planes stopped, which keeps the planes
   // level.
   var next_slots: List<Natural> = List.filled_by(@step.gcd(@planes), set => set)
   var placed = List<Satellite>()
   for track in 0..@tracks {
-    invariant placed.size == track * (@satellites / @tracks) + min(track, @satellites % @tracks)
+    invariant placed.size == @chain_start(track) and @are_placed(motion, placed)
+    invariant next_slots.size == @sets()
+    invariant every set, next in next_slots {
+      next == (set + @in_set(set, track) * @step) % (@planes * @ratio.days)
+    }
 
     origin = Satellite { node: 0, phase: @track_phase(motion, track) }
     length = @satellites / @tracks + if track < @satellites % @tracks { 1 } else { 0 }
     edit slot = next_slots[track % next_slots.size]
-    for _ in 0..length {
-      placed.push(@trailing(motion, origin, slot))
+    for place in 0..length {
+      invariant placed.size == @chain_start(track) + place and @are_placed(motion, placed)
+      invariant slot == @slot(track, place) % (@planes * @ratio.days)
+
+      satellite = @trailing(motion, origin, slot)
+      proof chain_holds(self, track, placed.size)
+      proof trailing_is_at(self, motion, origin, satellite, track, @slot(track, place))
+      placed.push(satellite)
       slot = (slot + @step) % (@planes * @ratio.days)
     }
   }
@@ -78,6 +96,11 @@ fn Pattern.trailing(self, motion: Motion, leader: Satellite, slots: Natural) -> 
 // But if orbits + days is odd, two tracks that are half of it apart share their equator crossings,
 // where satellites from opposite planes could meet. Every other track is then moved aside.
 fn Pattern.track_phase(self, motion: Motion, track: Natural) -> Natural {
+  proved require @has_motion(motion), track < @tracks
+  claim result == @first_phase(track)
+
+  proof motion_sizes(self, motion)
+  proof stagger_formula(self, track)
   could_meet = (@ratio.orbits + @ratio.days) % 2 == 1 and @tracks % 2 == 0 and @planes % 2 == 0
   half_spacings = track * if could_meet { @tracks + 1 } else { 2 }
   half_spacings % (2 * @tracks) * (motion.day / (2 * @tracks))

@@ -16,3 +16,8 @@ pub proof fn from_equation(a: Int, b: Int, times: Int, modulus: Int) {
   require modulus > 0, a - b == times * modulus
   claim a.floor_mod(modulus) == b.floor_mod(modulus)
 }
+
+pub proof fn scaled_remainder(n: Int, scale: Int, modulus: Int) {
+  require scale > 0, modulus > 0
+  claim (scale * n).floor_mod(scale * modulus) == scale * n.floor_mod(modulus)
+}

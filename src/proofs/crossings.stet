@@ -9,11 +9,6 @@ spec fn first_crossing(motion: Motion, satellite: Satellite) -> (Units, Units) {
   (time, longitude_at(motion, satellite, time))
 }
 
-proof fn scaled_remainder(n: Int, scale: Int, modulus: Int) {
-  require scale > 0, modulus > 0
-  claim (scale * n).floor_mod(scale * modulus) == scale * n.floor_mod(modulus)
-}
-
 proof fn remainder_of_double(n: Int, modulus: Int) {
   require modulus > 0
   claim (n.floor_mod(modulus) == 0)
