@@ -7,14 +7,14 @@
 //   orbits * node_step + days * phase_step = 0    (mod 1 turn)
 // which is the condition for sharing a track.
 import ./crossings { crosses_on_ticks }
-import ./fleet { Fleet }
+import ./fleet { Fleet, Track }
 import ./fraction { Natural, Positive }
-import ./motion { Motion, Satellite }
-import ./proofs/congruence { from_equation, scaled_remainder }
+import ./motion { Motion, Satellite, retracing_shares_track }
+import ./proofs/congruence { from_equation, laps, remainders_add, scaled_remainder }
 import ./ratios { Ratio }
 import ./request { Count, TooLarge }
 
-part proofs/chains
+part proofs/chains, proofs/tracks
 
 pub data Pattern { ratio: Ratio, satellites: Count, planes: Count, tracks: Count, step: Positive }
   where planes <= satellites,
@@ -35,8 +35,43 @@ pub fn Pattern.fleet(self) -> Fleet {
     result.satellites.size == @satellites and result.motion.ratio == @ratio
   }
 
+  claim if succeeds { fills_tracks(result, @tracks) }
+  claim if succeeds {
+    @has_motion(result.motion) and is_chained(result, @offsets(result.motion))
+  }
+
   motion = @motion()
-  Fleet(motion, @place(motion))
+  fleet = Fleet(motion, @place(motion))
+  proof tracks_are_chains(self, fleet)
+  proof steps_are_offsets(self, fleet, @offsets(motion))
+  fleet
+}
+
+// The fleet has this many tracks, which are filled as equally as its size allows.
+pub spec fn fills_tracks(fleet: Fleet, tracks: Count) -> Bool {
+  fleet.tracks.size == tracks and every track in fleet.tracks {
+    is_fair_share(track.followers.size, fleet.satellites.size, tracks)
+  }
+}
+
+// On each track, every satellite is these offsets from the one that's numbered before it.
+pub spec fn is_chained(fleet: Fleet, offsets: Satellite) -> Bool {
+  every track in fleet.tracks {
+    every index in 0..fleet.satellites.size - 1 {
+      if track.has(index) and track.has(index + 1) {
+        is_offset(fleet.motion, fleet.satellites[index], fleet.satellites[index + 1], offsets)
+      }
+    }
+  }
+}
+
+spec fn is_offset(motion: Motion, a: Satellite, b: Satellite, offsets: Satellite) -> Bool {
+  b.node == (a.node + offsets.node).floor_mod(motion.turn)
+    and b.phase == (a.phase + offsets.phase).floor_mod(motion.turn)
+}
+
+pub spec fn is_fair_share(share: Int, total: Int, parts: Count) -> Bool {
+  share > 0 and total / parts <= share <= total.ceil_div(parts)
 }
 
 pub spec fn Pattern.fits_in_64_bits(self) -> Bool {
@@ -48,6 +83,13 @@ pub fn Pattern.motion(self) -> Motion { Motion(@ratio, @planes * @tracks) }
 
 // Returns how far each satellite of a chain is from the one before it, in node and in phase.
 pub fn Pattern.offsets(self, motion: Motion) -> Satellite {
+  proved require @has_motion(motion)
+  claim never panics
+  claim @is_at(motion, result, 0, @step) by {
+    trailing_is_at(self, motion, Satellite { node: 0, phase: 0 }, result, 0, @step, @step)
+  }
+
+  proof motion_sizes(self, motion)
   @trailing(motion, Satellite { node: 0, phase: 0 }, @step)
 }
 
@@ -78,7 +120,7 @@ fn Pattern.place(self, motion: Motion) -> List<Satellite> {
 
       satellite = @trailing(motion, origin, slot)
       proof chain_holds(self, track, placed.size)
-      proof trailing_is_at(self, motion, origin, satellite, track, @slot(track, place))
+      proof trailing_is_at(self, motion, origin, satellite, track, @slot(track, place), slot)
       placed.push(satellite)
       slot = (slot + @step) % (@planes * @ratio.days)
     }

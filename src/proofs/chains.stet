@@ -41,6 +41,23 @@ proof fn chain_holds(pattern: Pattern, chain: Int, index: Int) {
       < pattern.chain_start(chain) + pattern.chain_length(chain))
 }
 
+proof fn chain_exists(pattern: Pattern, index: Int) {
+  require 0 <= index < pattern.satellites
+
+  spec chain = pattern.chain_of(index)
+  claim 0 <= chain < pattern.tracks
+  claim 0 <= index - pattern.chain_start(chain) < pattern.chain_length(chain)
+
+  chain_holds(pattern, chain, index)
+}
+
+proof fn chain_fits(pattern: Pattern, chain: Int) {
+  require 0 <= chain < pattern.tracks
+  claim 0 <= pattern.chain_start(chain) and pattern.chain_length(chain) >= 1
+  claim pattern.chain_start(chain) + pattern.chain_length(chain) == pattern.chain_start(chain + 1)
+  claim pattern.chain_start(chain + 1) <= pattern.satellites
+}
+
 // The number of sets that the planes fall into.
 spec fn Pattern.sets(self) -> Int { @step.gcd(@planes) }
 
@@ -114,11 +131,12 @@ proof fn trailing_is_at(
   satellite: Satellite,
   chain: Int,
   slot: Int,
+  reduced: Int,
 ) {
   spec slots = pattern.planes * pattern.ratio.days
-  spec time = motion.turn - slot % slots * (motion.day / pattern.planes)
+  spec time = motion.turn - reduced * (motion.day / pattern.planes)
 
-  require pattern.has_motion(motion), slot >= 0
+  require pattern.has_motion(motion), reduced.floor_mod(slots) == slot.floor_mod(slots)
   require origin.node == 0, origin.phase == pattern.first_phase(chain)
   require satellite.node == motion.node_at(origin, time),
     satellite.phase == motion.phase_at(origin, time)
@@ -127,7 +145,7 @@ proof fn trailing_is_at(
 
   spec (orbits, days) = (pattern.ratio.orbits, pattern.ratio.days)
   spec delay = slot * pattern.slot_ticks()
-  spec cycles = slot / slots + 1
+  spec cycles = laps(slot, reduced, slots) + 1
   motion_sizes(pattern, motion)
   prove time == cycles * motion.turn - delay
   from_equation(origin.node - days * time, days * delay, -days * cycles, motion.turn)

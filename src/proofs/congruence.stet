@@ -21,3 +21,9 @@ pub proof fn scaled_remainder(n: Int, scale: Int, modulus: Int) {
   require scale > 0, modulus > 0
   claim (scale * n).floor_mod(scale * modulus) == scale * n.floor_mod(modulus)
 }
+
+pub proof fn remainders_add(a: Int, b: Int, modulus: Int) {
+  require modulus > 0
+  claim (a.floor_mod(modulus) + b.floor_mod(modulus)).floor_mod(modulus)
+    == (a + b).floor_mod(modulus)
+}

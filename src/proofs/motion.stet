@@ -97,7 +97,7 @@ pub proof fn followers_retrace(
 }
 
 // Only satellites with the same `track_of` can retrace each other, whatever the delay.
-proof fn retracing_shares_track(motion: Motion, a: Satellite, b: Satellite, delay: Int) {
+pub proof fn retracing_shares_track(motion: Motion, a: Satellite, b: Satellite, delay: Int) {
   require motion.retraces(a, b, delay)
   claim motion.track_of(a) == motion.track_of(b)
 
