@@ -11,10 +11,11 @@ import ./fleet { Fleet, Track }
 import ./fraction { Natural, Positive }
 import ./motion { Motion, Satellite, retracing_shares_track }
 import ./proofs/congruence { from_equation, laps, remainders_add, scaled_remainder }
+import ./proofs/divisors { bezout_gives_gcd, bezout_pair }
 import ./ratios { Ratio }
 import ./request { Count, TooLarge }
 
-part proofs/chains, proofs/tracks
+part proofs/chains, proofs/planes, proofs/tracks
 
 pub data Pattern { ratio: Ratio, satellites: Count, planes: Count, tracks: Count, step: Positive }
   where planes <= satellites,
@@ -35,23 +36,51 @@ pub fn Pattern.fleet(self) -> Fleet {
     result.satellites.size == @satellites and result.motion.ratio == @ratio
   }
 
-  claim if succeeds { fills_tracks(result, @tracks) }
+  claim if succeeds {
+    @is_spread_over_planes(result) and @is_spread_over_tracks(result)
+  }
+
   claim if succeeds {
     @has_motion(result.motion) and is_chained(result, @offsets(result.motion))
   }
 
   motion = @motion()
   fleet = Fleet(motion, @place(motion))
+  proof planes_are_level(self, fleet)
   proof tracks_are_chains(self, fleet)
   proof steps_are_offsets(self, fleet, @offsets(motion))
   fleet
 }
 
-// The fleet has this many tracks, which are filled as equally as its size allows.
-pub spec fn fills_tracks(fleet: Fleet, tracks: Count) -> Bool {
-  fleet.tracks.size == tracks and every track in fleet.tracks {
-    is_fair_share(track.followers.size, fleet.satellites.size, tracks)
-  }
+// Returns the plane of one of the fleet's satellites. Planes are counted from 0, going east.
+pub fn Pattern.plane_of(self, motion: Motion, satellite: Satellite) -> Natural {
+  satellite.node / (motion.turn / @planes)
+}
+
+pub spec fn Pattern.is_in_plane(self, motion: Motion, satellite: Satellite, plane: Int) -> Bool {
+  satellite.node * @planes == plane * motion.turn
+}
+
+// Each satellite is in one of the evenly spaced planes, and each plane has its share of them.
+pub spec fn Pattern.is_spread_over_planes(self, fleet: Fleet) -> Bool {
+  motion = fleet.motion
+  motion.turn >= @planes
+    and every satellite in fleet.satellites {
+      @plane_of(motion, satellite) < @planes
+        and @is_in_plane(motion, satellite, @plane_of(motion, satellite))
+    }
+    and every plane in 0..@planes {
+      is_fair_share(
+        fleet.satellites.count(satellite => @is_in_plane(motion, satellite, plane)),
+        @satellites,
+        @planes,
+      )
+    }
+}
+
+pub spec fn Pattern.is_spread_over_tracks(self, fleet: Fleet) -> Bool {
+  fleet.tracks.size == @tracks
+    and every track in fleet.tracks { is_fair_share(track.followers.size, @satellites, @tracks) }
 }
 
 // On each track, every satellite is these offsets from the one that's numbered before it.
@@ -70,6 +99,7 @@ spec fn is_offset(motion: Motion, a: Satellite, b: Satellite, offsets: Satellite
     and b.phase == (a.phase + offsets.phase).floor_mod(motion.turn)
 }
 
+// No part is empty, and no two differ by more than one.
 pub spec fn is_fair_share(share: Int, total: Int, parts: Count) -> Bool {
   share > 0 and total / parts <= share <= total.ceil_div(parts)
 }

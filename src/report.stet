@@ -103,7 +103,7 @@ pub fn details(number: Int, pattern: Pattern, fleet: Fleet) -> Text {
       rows.push([
         "{track_index + 1}",
         "{follower.index + 1}",
-        "{satellite.node / (motion.turn / pattern.planes) + 1}",
+        "{pattern.plane_of(motion, satellite) + 1}",
         "{motion.in_turns(satellite.node)}",
         "{motion.in_turns(satellite.phase)}",
         "{motion.in_days(follower.delay)}",

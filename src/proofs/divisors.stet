@@ -57,3 +57,14 @@ pub proof fn divides_other_factor(a: Natural, b: Positive, factor: Int, times: I
   prove a * x + b * y == 1
   prove factor == (x * times + y * factor) * b
 }
+
+pub proof fn bezout_gives_gcd(a: Positive, b: Positive) {
+  claim a * bezout_pair(a, b).0 + b * bezout_pair(a, b).1 == a.gcd(b)
+
+  spec (x, y, common) = bezout_pair(a, b)
+  spec greatest = a.gcd(b)
+  euclid_divides(a, b)
+  divides_gcd(a, b, common, a / common, b / common)
+  prove a == a / greatest * greatest and b == b / greatest * greatest
+  prove common == (a / greatest * x + b / greatest * y) * greatest
+}

@@ -114,7 +114,7 @@ proof fn track_is_whole_chain(pattern: Pattern, fleet: Fleet, track: Track) {
 
 proof fn tracks_are_chains(pattern: Pattern, fleet: Fleet) {
   require pattern.is_fleet(fleet.motion, fleet.satellites)
-  claim fills_tracks(fleet, pattern.tracks)
+  claim pattern.is_spread_over_tracks(fleet)
 
   one_chain_per_track(pattern, fleet)
   spec chains = fleet.tracks.map(track => pattern.chain_of(track.leader))
