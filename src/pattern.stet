@@ -6,16 +6,21 @@
 // solutions of
 //   orbits * node_step + days * phase_step = 0    (mod 1 turn)
 // which is the condition for sharing a track.
-import ./crossings { crosses_on_ticks }
+import ./crossings {
+  Meeting, aligned_meet, all_keep_apart, are_aligned, crosses_on_ticks, meet_at, meeting_is_aligned,
+}
 import ./fleet { Fleet, Track }
 import ./fraction { Natural, Positive }
 import ./motion { Motion, Satellite, retracing_shares_track }
-import ./proofs/congruence { from_equation, laps, remainders_add, scaled_remainder }
-import ./proofs/divisors { bezout_gives_gcd, bezout_pair }
+import ./proofs/congruence { from_equation, laps, remainders_add, scaled_remainder, to_equation }
+import ./proofs/divisors {
+  bezout_gives_gcd, bezout_pair, cancel, divides_gcd, divides_other_factor, gcd_commutes,
+  parity_of_product, reduced_is_coprime,
+}
 import ./ratios { Ratio }
 import ./request { Count, TooLarge }
 
-part proofs/chains, proofs/planes, proofs/tracks
+part proofs/chains, proofs/meetings, proofs/planes, proofs/tracks
 
 pub data Pattern { ratio: Ratio, satellites: Count, planes: Count, tracks: Count, step: Positive }
   where planes <= satellites,
@@ -29,9 +34,21 @@ pub fn fills_planes(step: Positive, planes: Count, tracks: Count) -> Bool {
   tracks % step.gcd(planes) == 0
 }
 
+// Half a cycle is then an odd number of half days and of half orbits. So a satellite that trails
+// another by that much is in the opposite plane and the opposite phase, and they meet head on.
+pub fn meets_halfway(ratio: Ratio) -> Bool { ratio.orbits % 2 == 1 and ratio.days % 2 == 1 }
+
+// Returns how many satellites a chain holds before it comes back to its first slot, or to the slot
+// half a cycle from that one.
+pub fn longest_chain(slots: Positive, step: Positive, avoids_halfway: Bool) -> Positive {
+  period = slots / slots.gcd(step)
+  if avoids_halfway and period % 2 == 0 { period / 2 } else { period }
+}
+
 // Fails with a Meeting if two of the satellites would share an equator crossing.
 pub fn Pattern.fleet(self) -> Fleet {
   claim (fails TooLarge) == not @fits_in_64_bits()
+  claim succeeds == (@fits_in_64_bits() and @keeps_apart())
   claim if succeeds {
     result.satellites.size == @satellites and result.motion.ratio == @ratio
   }
@@ -45,7 +62,9 @@ pub fn Pattern.fleet(self) -> Fleet {
   }
 
   motion = @motion()
-  fleet = Fleet(motion, @place(motion))
+  satellites = @place(motion)
+  proof meeting_is_foreseen(self, motion, satellites)
+  fleet = Fleet(motion, satellites)
   proof planes_are_level(self, fleet)
   proof tracks_are_chains(self, fleet)
   proof steps_are_offsets(self, fleet, @offsets(motion))
@@ -102,6 +121,13 @@ spec fn is_offset(motion: Motion, a: Satellite, b: Satellite, offsets: Satellite
 // No part is empty, and no two differ by more than one.
 pub spec fn is_fair_share(share: Int, total: Int, parts: Count) -> Bool {
   share > 0 and total / parts <= share <= total.ceil_div(parts)
+}
+
+// This is how the search tells that a fleet is safe, without building it.
+pub spec fn Pattern.keeps_apart(self) -> Bool { @satellites.ceil_div(@tracks) <= @room() }
+
+pub spec fn Pattern.room(self) -> Int {
+  longest_chain(@planes * @ratio.days, @step, meets_halfway(@ratio))
 }
 
 pub spec fn Pattern.fits_in_64_bits(self) -> Bool {

@@ -1,6 +1,6 @@
 // Finds the best pattern for each repeat ratio and number of planes, and ranks them.
 import ./gaps { Extremes }
-import ./pattern { Pattern }
+import ./pattern { Pattern, meets_halfway }
 import ./ratios { Ratio }
 import ./request { Count, Request }
 import ./steps { Choice, Shape }
@@ -20,8 +20,8 @@ pub fn find(wanted: Request) -> Findings {
     found = ratios.with_cycle(wanted.rates, days)
 
     // Ratios with the same cycle have the same best step, unless only one of them meets halfway.
-    for meets_halfway in [false, true] {
-      alike = found.filter(ratio => steps.meets_halfway(ratio) == meets_halfway)
+    for halfway in [false, true] {
+      alike = found.filter(ratio => meets_halfway(ratio) == halfway)
       if alike.is_empty() { continue }
       for planes in wanted.planes.low..=min(wanted.planes.high, wanted.satellites) {
         consider(alike, planes, edit offered, edit rejected)
@@ -50,7 +50,7 @@ fn consider(alike: [Ratio], planes: Count, edit offered: Shortlist, edit rejecte
   free = free_shape.best_step() else return
 
   // To meet, two satellites have to be in opposite planes.
-  if not steps.meets_halfway(slowest) or planes % 2 == 1 {
+  if not meets_halfway(slowest) or planes % 2 == 1 {
     offered.add_each(alike, free_shape, free)
     return
   }

@@ -1,8 +1,7 @@
 // Chooses the step that spaces a pattern's chains most evenly, without placing any satellites.
 import ./fraction { Positive }
 import ./gaps { Extremes }
-import ./pattern { fills_planes }
-import ./ratios { Ratio }
+import ./pattern { fills_planes, longest_chain }
 import ./request { Count }
 
 // All that the choice of a step depends on. With `avoids_halfway`, no two satellites of a chain may
@@ -17,10 +16,6 @@ pub data Shape {
 
 // A step, and the gaps that it leaves, in slots.
 pub data Choice { step: Positive, gaps: Extremes }
-
-// Half a cycle is then an odd number of half days and of half orbits. So a satellite that trails
-// another by that much is in the opposite plane and the opposite phase, and they meet head on.
-pub fn meets_halfway(ratio: Ratio) -> Bool { ratio.orbits % 2 == 1 and ratio.days % 2 == 1 }
 
 // A track has one slot for each plane on each day, so no fleet in these planes has fewer tracks.
 pub fn fewest_tracks(days: Count, planes: Count, satellites: Count, avoids_halfway: Bool) -> Count {
@@ -62,13 +57,6 @@ fn Shape.with_step(self, step: Positive) -> Choice {
   shortest = chain_gaps(@slots(), step, @satellites.ceil_div(@tracks)).shortest
   longest = chain_gaps(@slots(), step, @satellites / @tracks).longest
   Choice { step, gaps: Extremes { shortest, longest } }
-}
-
-// Returns how many satellites a chain holds before it comes back to its first slot, or to the slot
-// half a cycle from that one.
-fn longest_chain(slots: Positive, step: Positive, avoids_halfway: Bool) -> Positive {
-  period = slots / slots.gcd(step)
-  if avoids_halfway and period % 2 == 0 { period / 2 } else { period }
 }
 
 // By the three-gap theorem, a chain's gaps are its first satellite's distances to the nearest one

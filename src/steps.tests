@@ -1,6 +1,7 @@
 import ./crossings { Meeting }
 import ./gaps
-import ./pattern { Pattern }
+import ./pattern { Pattern, meets_halfway }
+import ./ratios { Ratio }
 
 test "a chain's gaps are those that sorting its slots gives" {
   slots = each(1..=40)

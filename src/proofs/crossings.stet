@@ -97,3 +97,50 @@ pub proof fn no_delay_meets(motion: Motion, a: Satellite, b: Satellite) {
   prove motion.phase_at(b, time + 0) == motion.phase_at(a, time)
   prove meet_at(motion, a, b, time) and meet_at(motion, b, a, time)
 }
+
+// `b` is some half turns from `a`, and by the same number in both node and phase.
+pub spec fn are_aligned(motion: Motion, a: Satellite, b: Satellite, halves: Int) -> Bool {
+  shift = halves * motion.ratio.orbits * motion.half_orbit
+  (a.node + shift).floor_mod(motion.turn) == b.node.floor_mod(motion.turn)
+    and (a.phase + shift).floor_mod(motion.turn) == b.phase.floor_mod(motion.turn)
+}
+
+// Only satellites that are in one place, or in opposite planes and phases, can meet.
+pub proof fn meeting_is_aligned(motion: Motion, a: Satellite, b: Satellite, time: Int) {
+  require meet_at(motion, a, b, time)
+  claim are_aligned(motion, a, b, 0) or are_aligned(motion, a, b, 1)
+
+  spec (orbits, days, turn) = (motion.ratio.orbits, motion.ratio.days, motion.turn)
+  spec shift = if motion.phase_at(a, time) == motion.phase_at(b, time) {
+    0
+  } else {
+    orbits * motion.half_orbit
+  }
+
+  longitude_drifts(motion, a, time)
+  longitude_drifts(motion, b, time)
+  shifted(a.node + a.phase, b.node + b.phase, (orbits - days) * time, turn)
+  remainders_add(a.phase + orbits * time, shift, turn)
+  prove (a.phase + shift + orbits * time).floor_mod(turn) == motion.phase_at(b, time)
+  shifted(a.phase + shift, b.phase, orbits * time, turn)
+  spec times = laps(a.node + a.phase, b.node + b.phase, turn) - laps(a.phase + shift, b.phase, turn)
+  from_equation(a.node + shift, b.node, times + Int(shift > 0), turn)
+}
+
+pub proof fn aligned_meet(motion: Motion, a: Satellite, b: Satellite, halves: Int) {
+  require crosses_on_ticks(motion, a), are_aligned(motion, a, b, halves), 0 <= halves <= 1
+  claim not never_meet(motion, a, b)
+
+  spec (orbits, days, turn) = (motion.ratio.orbits, motion.ratio.days, motion.turn)
+  spec (time, shift) = (first_time(motion, a), halves * orbits * motion.half_orbit)
+  crosses_each_half_orbit(motion, a, time)
+  shifted(a.phase + shift, b.phase, orbits * time, turn)
+  remainders_add(a.phase + orbits * time, shift, turn)
+  prove is_on_equator(motion, b, time)
+  spec times = laps(a.node + shift, b.node, turn) + laps(a.phase + shift, b.phase, turn)
+  from_equation(a.node + a.phase, b.node + b.phase, times - halves, turn)
+  shifted(a.node + a.phase, b.node + b.phase, (orbits - days) * time, turn)
+  longitude_drifts(motion, a, time)
+  longitude_drifts(motion, b, time)
+  prove meet_at(motion, a, b, time)
+}

@@ -68,3 +68,14 @@ pub proof fn bezout_gives_gcd(a: Positive, b: Positive) {
   prove a == a / greatest * greatest and b == b / greatest * greatest
   prove common == (a / greatest * x + b / greatest * y) * greatest
 }
+
+pub proof fn gcd_commutes(a: Positive, b: Positive) { claim a.gcd(b) == b.gcd(a) }
+
+pub proof fn cancel(a: Int, b: Int, factor: Int) {
+  require factor > 0, a * factor == b * factor
+  claim a == b
+}
+
+pub proof fn parity_of_product(a: Int, b: Int) {
+  claim (a * b).floor_mod(2) == if a.floor_mod(2) == 1 and b.floor_mod(2) == 1 { 1 } else { 0 }
+}
