@@ -1,8 +1,13 @@
 // Chooses the step that spaces a pattern's chains most evenly, without placing any satellites.
 import ./fraction { Positive }
 import ./gaps { Extremes }
-import ./pattern { fills_planes, longest_chain }
+import ./pattern { fills_planes, longest_chain, meets_no_sooner }
+import ./proofs/congruence { from_equation, laps, to_equation }
+import ./proofs/divisors { cancel }
+import ./proofs/waits { Chain, alone_waits_a_cycle }
 import ./request { Count }
+
+part proofs/three_gaps
 
 // All that the choice of a step depends on. With `avoids_halfway`, no two satellites of a chain may
 // be half a cycle apart.
@@ -63,21 +68,39 @@ fn Shape.with_step(self, step: Positive) -> Choice {
 // on each side, and perhaps their sum. Euclid's algorithm finds those two without visiting the
 // rest.
 fn chain_gaps(slots: Positive, step: Positive, length: Positive) -> Extremes {
-  require length <= longest_chain(slots, step, false)
+  require length <= longest_chain(slots, step, false), step <= slots
+  spec chain = Chain { slots, step, length }
+  claim result.shortest == chain.shortest() and result.longest == chain.longest()
+  claim result.shortest * length <= slots <= result.longest * length
+  claim never panics
+  claim terminates
 
-  if length == 1 { return Extremes { shortest: slots, longest: slots } }
+  if length == 1 {
+    proof alone_waits_a_cycle(chain)
+    return Extremes { shortest: slots, longest: slots }
+  }
+
+  proof second_satellite_flanks(chain)
   var near = Neighbor { index: 1, distance: step }
   var far = Neighbor { index: 1, distance: slots - step }
   loop {
+    invariant flank(chain, near, far)
+    decreases near.distance + far.distance
+
     if far.distance < near.distance { swap(edit near, edit far) }
+    spec ahead = if are_neighbors(chain, near, far) { near } else { far }
+    spec behind = if are_neighbors(chain, near, far) { far } else { near }
     next_index = near.index + far.index
     if next_index >= length {
+      proof three_gaps(chain, ahead, behind)
       longest = if next_index == length { far.distance } else { near.distance + far.distance }
       return Extremes { shortest: near.distance, longest }
     }
 
     // Each `near.index` satellites later, another lands `near.distance` closer on the far side.
     times = min((far.distance - 1) / near.distance, (length - 1 - far.index) / near.index)
+    proof distances_differ(chain, ahead, behind)
+    proof closer_one_flanks(chain, near, far, times)
     far = Neighbor {
       index: far.index + times * near.index,
       distance: far.distance - times * near.distance,

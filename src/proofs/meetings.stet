@@ -72,19 +72,23 @@ proof fn whole_half_cycles(pattern: Pattern, across: Int, along: Int) {
   if orbits % 2 == 0 and days % 2 == 0 { divides_gcd(orbits, days, 2, orbits / 2, days / 2) }
 }
 
-proof fn chain_is_too_long(pattern: Pattern, steps: Int, half_cycles: Int) {
-  spec slots = pattern.planes * pattern.ratio.days
-
+// No chain comes back to its first slot, or halfway from it, before `longest_chain` says.
+pub proof fn meets_no_sooner(
+  slots: Positive,
+  step: Positive,
+  halfway: Bool,
+  steps: Int,
+  half_cycles: Int,
+) {
   require steps > 0,
-    2 * steps * pattern.step == half_cycles * slots,
-    pattern.meets_after(half_cycles)
+    2 * steps * step == half_cycles * slots,
+    half_cycles.floor_mod(2) == 0 or halfway
+  claim steps >= longest_chain(slots, step, halfway)
 
-  claim steps >= pattern.room()
-
-  spec common = slots.gcd(pattern.step)
-  spec (period, stride) = (slots / common, pattern.step / common)
-  prove slots == period * common and pattern.step == stride * common
-  reduced_is_coprime(slots, pattern.step)
+  spec common = slots.gcd(step)
+  spec (period, stride) = (slots / common, step / common)
+  prove slots == period * common and step == stride * common
+  reduced_is_coprime(slots, step)
   gcd_commutes(period, stride)
   cancel(stride * (2 * steps), period * half_cycles, common)
   divides_other_factor(stride, period, 2 * steps, half_cycles)
@@ -131,7 +135,13 @@ proof fn aligned_are_far_apart(
   only_one_chain_aligns(pattern, a, b, slots, across, along)
   whole_half_cycles(pattern, across, along)
   prove slots == (j - i) * pattern.step
-  chain_is_too_long(pattern, j - i, across / pattern.ratio.days)
+  meets_no_sooner(
+    pattern.planes * pattern.ratio.days,
+    pattern.step,
+    meets_halfway(pattern.ratio),
+    j - i,
+    across / pattern.ratio.days,
+  )
 }
 
 // The half turns between the nodes of two aligned satellites, and between their phases.

@@ -1,0 +1,77 @@
+// Defines the gaps that a chain leaves in a cycle of slots, by looking at every slot in turn.
+import ../fraction { Positive }
+import ./congruence { from_equation }
+
+// Its satellites are at places 0..length, and each is `step` slots after the last.
+pub spec data Chain { slots: Positive, step: Positive, length: Positive }
+
+// The satellite that's `places` further along the chain comes `wait` slots later.
+pub spec fn Chain.leads_by(self, places: Int, wait: Int) -> Bool {
+  opaque
+  (places * @step).floor_mod(@slots) == wait.floor_mod(@slots)
+}
+
+pub spec fn Chain.is_followed(self, place: Int, wait: Int) -> Bool {
+  any other in 0..@length { @leads_by(other - place, wait) }
+}
+
+// The slots from the satellite at this place until the next one comes.
+pub spec fn Chain.wait(self, place: Int) -> Int {
+  opaque
+
+  claim 1 <= result <= @slots
+  claim if 0 <= place < @length { @is_followed(place, result) } by { comes_round(self, place) }
+  claim every sooner in 1..result { not @is_followed(place, sooner) }
+
+  @wait_from(place, 1)
+}
+
+proof fn comes_round(chain: Chain, place: Int) { claim chain.leads_by(place - place, chain.slots) }
+
+spec fn Chain.wait_from(self, place: Int, least: Int) -> Int {
+  require least <= @slots
+  decreases @slots - least
+  claim least <= result <= @slots and (result == @slots or @is_followed(place, result))
+  claim every sooner in least..result { not @is_followed(place, sooner) }
+
+  if least == @slots or @is_followed(place, least) { least } else { @wait_from(place, least + 1) }
+}
+
+pub spec fn Chain.shortest(self) -> Int {
+  opaque
+
+  claim 1 <= result <= @slots
+  claim any place in 0..@length { result == @wait(place) }
+  claim every place in 0..@length { result <= @wait(place) }
+
+  @extremes_up_to(@length - 1).0
+}
+
+pub spec fn Chain.longest(self) -> Int {
+  opaque
+
+  claim 1 <= result <= @slots
+  claim any place in 0..@length { result == @wait(place) }
+  claim every place in 0..@length { result >= @wait(place) }
+
+  @extremes_up_to(@length - 1).1
+}
+
+spec fn Chain.extremes_up_to(self, last: Int) -> (Int, Int) {
+  require last >= 0
+  decreases last
+  claim any place in 0..last + 1 { result.0 == @wait(place) }
+  claim any place in 0..last + 1 { result.1 == @wait(place) }
+  claim every place in 0..last + 1 { result.0 <= @wait(place) <= result.1 }
+
+  if last == 0 { return (@wait(0), @wait(0)) }
+  (least, most) = @extremes_up_to(last - 1)
+  (min(least, @wait(last)), max(most, @wait(last)))
+}
+
+pub proof fn alone_waits_a_cycle(chain: Chain) {
+  require chain.length == 1
+  claim chain.shortest() == chain.slots and chain.longest() == chain.slots
+
+  prove chain.leads_by(0, chain.wait(0))
+}
