@@ -11,16 +11,18 @@ import ./crossings {
 }
 import ./fleet { Fleet, Track }
 import ./fraction { Natural, Positive }
-import ./motion { Motion, Satellite, retracing_shares_track }
+import ./gaps { are_extremes, is_wait }
+import ./motion { Motion, Satellite, delay_is_unique, retraces_by_laps, retracing_shares_track }
 import ./proofs/congruence { from_equation, laps, remainders_add, scaled_remainder, to_equation }
 import ./proofs/divisors {
   bezout_gives_gcd, bezout_pair, cancel, divides_gcd, divides_other_factor, gcd_commutes,
   parity_of_product, reduced_is_coprime,
 }
+import ./proofs/waits { Chain, longer_has_smaller_gaps }
 import ./ratios { Ratio }
 import ./request { Count, TooLarge }
 
-part proofs/chains, proofs/meetings, proofs/planes, proofs/tracks
+part proofs/chains, proofs/meetings, proofs/planes, proofs/spacing, proofs/tracks
 
 pub data Pattern { ratio: Ratio, satellites: Count, planes: Count, tracks: Count, step: Positive }
   where planes <= satellites,
@@ -68,6 +70,7 @@ pub fn Pattern.fleet(self) -> Fleet {
   proof planes_are_level(self, fleet)
   proof tracks_are_chains(self, fleet)
   proof steps_are_offsets(self, fleet, @offsets(motion))
+  proof gaps_are_foreseen(self, fleet)
   fleet
 }
 
@@ -128,6 +131,22 @@ pub spec fn Pattern.keeps_apart(self) -> Bool { @satellites.ceil_div(@tracks) <=
 
 pub spec fn Pattern.room(self) -> Int {
   longest_chain(@planes * @ratio.days, @step, meets_halfway(@ratio))
+}
+
+// The next two are the gaps, in slots, by which the search ranks a fleet without building it.
+pub spec fn Pattern.shortest_gap(self) -> Int {
+  @chain_of_length(@satellites.ceil_div(@tracks)).shortest()
+}
+
+pub spec fn Pattern.longest_gap(self) -> Int { @chain_of_length(@satellites / @tracks).longest() }
+
+spec fn Pattern.chain_of_length(self, length: Positive) -> Chain {
+  Chain { slots: @planes * @ratio.days, step: @step, length }
+}
+
+pub spec fn Pattern.has_its_gaps(self, fleet: Fleet) -> Bool {
+  slot = fleet.motion.day / @planes
+  are_extremes(fleet, @shortest_gap() * slot, @longest_gap() * slot)
 }
 
 pub spec fn Pattern.fits_in_64_bits(self) -> Bool {

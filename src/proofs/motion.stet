@@ -35,7 +35,7 @@ proof fn solution_retraces(
 }
 
 // To retrace the leader for ever, it's enough to reach its starting place, whole turns aside.
-proof fn retraces_by_laps(
+pub proof fn retraces_by_laps(
   motion: Motion,
   leader: Satellite,
   follower: Satellite,

@@ -75,3 +75,29 @@ pub proof fn alone_waits_a_cycle(chain: Chain) {
 
   prove chain.leads_by(0, chain.wait(0))
 }
+
+// Adding a satellite only splits a gap.
+pub proof fn longer_has_smaller_gaps(short: Chain, long: Chain) {
+  require short.slots == long.slots, short.step == long.step
+  require short.length <= long.length <= short.length + 1
+  claim long.shortest() <= short.shortest() and long.longest() <= short.longest()
+
+  prove every place in 0..short.length { long.wait(place) <= short.wait(place) } by {
+    wait_carries_over(short, long, place, 0)
+  }
+
+  wait_carries_over(short, long, short.length - 1, long.length - short.length)
+}
+
+proof fn wait_carries_over(short: Chain, long: Chain, place: Int, shift: Int) {
+  require short.slots == long.slots, short.step == long.step
+  require 0 <= place < short.length, 0 <= shift <= long.length - short.length
+  claim long.wait(place + shift) <= short.wait(place)
+
+  spec wait = short.wait(place)
+  prove every other in 0..short.length {
+    if short.leads_by(other - place, wait) { long.is_followed(place + shift, wait) }
+  } by {
+    prove long.leads_by(other + shift - (place + shift), wait)
+  }
+}
