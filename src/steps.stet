@@ -1,13 +1,13 @@
 // Chooses the step that spaces a pattern's chains most evenly, without placing any satellites.
 import ./fraction { Positive }
-import ./gaps { Extremes }
+import ./gaps { Extremes, evenness_is_transitive }
 import ./pattern { fills_planes, longest_chain, meets_no_sooner }
 import ./proofs/congruence { from_equation, laps, to_equation }
-import ./proofs/divisors { cancel }
-import ./proofs/waits { Chain, alone_waits_a_cycle }
+import ./proofs/divisors { cancel, gcd_commutes, gcd_of_complement }
+import ./proofs/waits { Chain, alone_waits_a_cycle, mirror_has_same_gaps }
 import ./request { Count }
 
-part proofs/three_gaps
+part proofs/steps, proofs/three_gaps
 
 // All that the choice of a step depends on. With `avoids_halfway`, no two satellites of a chain may
 // be half a cycle apart.
@@ -24,11 +24,66 @@ pub data Choice { step: Positive, gaps: Extremes }
 
 // A track has one slot for each plane on each day, so no fleet in these planes has fewer tracks.
 pub fn fewest_tracks(days: Count, planes: Count, satellites: Count, avoids_halfway: Bool) -> Count {
+  claim result <= satellites
+    and satellites.ceil_div(result) <= longest_chain(days * planes, 1, avoids_halfway)
+  claim every tracks in 1..result {
+    every step: Positive {
+      satellites.ceil_div(tracks) > longest_chain(days * planes, step, avoids_halfway)
+    }
+  } by {
+    first_step_has_most_room(days * planes, step, avoids_halfway)
+    sharing_fits(satellites, tracks, longest_chain(days * planes, 1, avoids_halfway))
+  }
+
   satellites.ceil_div(longest_chain(days * planes, 1, avoids_halfway))
+}
+
+// With this step, the chains reach every plane, and keep their satellites apart.
+pub spec fn Shape.allows(self, step: Positive) -> Bool {
+  step <= @slots()
+    and fills_planes(step, @planes, @tracks)
+    and @satellites.ceil_div(@tracks) <= longest_chain(@slots(), step, @avoids_halfway)
+}
+
+pub spec fn Shape.gaps_with(self, step: Positive) -> Extremes {
+  Extremes {
+    shortest: Chain { slots: @slots(), step, length: @satellites.ceil_div(@tracks) }.shortest(),
+    longest: Chain { slots: @slots(), step, length: @satellites / @tracks }.longest(),
+  }
+}
+
+// The choice is at least as even as this step, and more so if the step is a smaller one.
+pub spec fn Shape.prefers(self, choice: Choice, step: Positive) -> Bool {
+  if step < choice.step {
+    choice.gaps.is_more_even_than(@gaps_with(step))
+  } else {
+    not @gaps_with(step).is_more_even_than(choice.gaps)
+  }
+}
+
+pub spec fn Shape.is_best(self, choice: Choice) -> Bool { @is_best_below(choice, @slots() + 1) }
+
+spec fn Shape.is_best_below(self, choice: Choice, limit: Int) -> Bool {
+  choice.step < limit <= @slots() + 1
+    and @allows(choice.step)
+    and choice.gaps == @gaps_with(choice.step)
+    and every step in 1..limit {
+      if @allows(step) { @prefers(choice, step) }
+    }
 }
 
 // Returns the smallest of the most even steps, or none if every step makes two satellites meet.
 pub fn Shape.best_step(self) -> Choice? {
+  claim if result is some(choice) { @is_best(choice) }
+  claim every step: Positive {
+    if @allows(step) { result is not none }
+  } by {
+    first_step_has_most_room(@slots(), step, @avoids_halfway)
+  }
+
+  claim never panics
+  claim terminates
+
   longest = @satellites.ceil_div(@tracks)
   if longest > longest_chain(@slots(), 1, @avoids_halfway) { return none }
 
@@ -36,19 +91,35 @@ pub fn Shape.best_step(self) -> Choice? {
   var best = @with_step(1)
 
   // The steps past halfway mirror these.
-  for step in 2..=@slots() / 2 {
-    if best.gaps == ideal { break }
+  for step in 2..@slots() / 2 + 1 {
+    invariant @is_best_below(best, step)
+
+    if best.gaps == ideal { return best }
+    prove @allows(step)
+      == (longest <= longest_chain(@slots(), step, @avoids_halfway)
+        and fills_planes(step, @planes, @tracks))
     if longest > longest_chain(@slots(), step, @avoids_halfway) { continue }
     if not fills_planes(step, @planes, @tracks) { continue }
+    prove @allows(step)
     choice = @with_step(step)
-    if choice.gaps.is_more_even_than(best.gaps) { best = choice }
+    if choice.gaps.is_more_even_than(best.gaps) {
+      proof better_stays_best(self, best, choice)
+      best = choice
+    }
   }
 
+  proof half_is_enough(self, best)
   best
 }
 
 // No step is more even than this, as gaps are whole slots.
 pub fn Shape.ideal_gaps(self) -> Extremes {
+  claim every step: Positive {
+    if @allows(step) { not @gaps_with(step).is_more_even_than(result) }
+  } by {
+    ideal_is_best(self, step, result)
+  }
+
   Extremes {
     shortest: @slots() / @satellites.ceil_div(@tracks),
     longest: @slots().ceil_div(@satellites / @tracks),
@@ -59,6 +130,10 @@ fn Shape.slots(self) -> Positive { @days * @planes }
 
 // Chains differ in length by one at most, and adding a satellite only splits a gap.
 fn Shape.with_step(self, step: Positive) -> Choice {
+  proved require step <= @slots(),
+    @satellites.ceil_div(@tracks) <= longest_chain(@slots(), step, false)
+  claim result == Choice { step, gaps: @gaps_with(step) }
+
   shortest = chain_gaps(@slots(), step, @satellites.ceil_div(@tracks)).shortest
   longest = chain_gaps(@slots(), step, @satellites / @tracks).longest
   Choice { step, gaps: Extremes { shortest, longest } }

@@ -79,3 +79,14 @@ pub proof fn cancel(a: Int, b: Int, factor: Int) {
 pub proof fn parity_of_product(a: Int, b: Int) {
   claim (a * b).floor_mod(2) == if a.floor_mod(2) == 1 and b.floor_mod(2) == 1 { 1 } else { 0 }
 }
+
+pub proof fn gcd_of_complement(a: Positive, b: Positive, modulus: Positive, times: Int) {
+  require a + b == times * modulus
+  claim a.gcd(modulus) == b.gcd(modulus)
+
+  spec (one, other) = (a.gcd(modulus), b.gcd(modulus))
+  prove a == a / one * one and modulus == modulus / one * one
+  divides_gcd(b, modulus, one, times * (modulus / one) - a / one, modulus / one)
+  prove b == b / other * other and modulus == modulus / other * other
+  divides_gcd(a, modulus, other, times * (modulus / other) - b / other, modulus / other)
+}

@@ -107,3 +107,15 @@ proof fn gap_is_wait(fleet: Fleet, number: Int, place: Int) {
     none_comes_sooner(fleet, number, place, index, sooner)
   }
 }
+
+// Evenness is a ratio, so it puts gaps in a consistent order.
+pub proof fn evenness_is_transitive(a: Extremes, b: Extremes, c: Extremes) {
+  require not b.is_more_even_than(a), not c.is_more_even_than(b)
+  claim not c.is_more_even_than(a)
+  claim a.is_more_even_than(c) == (a.is_more_even_than(b) or b.is_more_even_than(c))
+
+  spec first = a.shortest * b.longest - b.shortest * a.longest
+  spec second = b.shortest * c.longest - c.shortest * b.longest
+  spec both = a.shortest * c.longest - c.shortest * a.longest
+  prove both * b.longest == first * c.longest + second * a.longest
+}

@@ -101,3 +101,34 @@ proof fn wait_carries_over(short: Chain, long: Chain, place: Int, shift: Int) {
     prove long.leads_by(other + shift - (place + shift), wait)
   }
 }
+
+// A chain that steps the other way round is the same chain, in reverse.
+pub proof fn mirror_has_same_gaps(a: Chain, b: Chain) {
+  require a.slots == b.slots, a.length == b.length, a.step + b.step == a.slots
+  claim a.shortest() == b.shortest() and a.longest() == b.longest()
+
+  prove every place in 0..a.length {
+    a.wait(place) == b.wait(a.length - 1 - place) and b.wait(place) == a.wait(a.length - 1 - place)
+  } by {
+    mirror_waits_no_longer(a, b, place)
+    mirror_waits_no_longer(b, a, place)
+    mirror_waits_no_longer(a, b, a.length - 1 - place)
+    mirror_waits_no_longer(b, a, a.length - 1 - place)
+  }
+}
+
+proof fn mirror_waits_no_longer(a: Chain, b: Chain, place: Int) {
+  require a.slots == b.slots,
+    a.length == b.length,
+    a.step + b.step == a.slots,
+    0 <= place < a.length
+  claim b.wait(a.length - 1 - place) <= a.wait(place)
+
+  spec (wait, last) = (a.wait(place), a.length - 1)
+  prove every other in 0..a.length {
+    if a.leads_by(other - place, wait) { b.is_followed(last - place, wait) }
+  } by {
+    from_equation((other - place) * a.step, (place - other) * b.step, other - place, a.slots)
+    prove b.leads_by(last - other - (last - place), wait)
+  }
+}

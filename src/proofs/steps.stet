@@ -1,0 +1,85 @@
+// Shows that the steps which `best_step` skips are no better than those that it tries.
+part of steps
+
+proof fn first_step_has_most_room(slots: Positive, step: Positive, avoids_halfway: Bool) {
+  claim longest_chain(slots, step, avoids_halfway) <= longest_chain(slots, 1, avoids_halfway)
+
+  prove slots.gcd(1) == 1
+  prove slots.gcd(step) == 1 or slots / slots.gcd(step) <= slots / 2
+}
+
+proof fn sharing_fits(satellites: Count, tracks: Count, room: Positive) {
+  claim (satellites.ceil_div(tracks) <= room) == (satellites <= tracks * room)
+  claim (satellites.ceil_div(room) <= tracks) == (satellites <= tracks * room)
+}
+
+proof fn ideal_is_best(shape: Shape, step: Positive, ideal: Extremes) {
+  spec (long, short) = (shape.satellites.ceil_div(shape.tracks), shape.satellites / shape.tracks)
+
+  require shape.allows(step),
+    ideal.shortest == shape.slots() / long,
+    ideal.longest == shape.slots().ceil_div(short)
+
+  claim not shape.gaps_with(step).is_more_even_than(ideal)
+
+  spec gaps = shape.gaps_with(step)
+  prove chain_gaps(shape.slots(), step, long).shortest == gaps.shortest
+  prove chain_gaps(shape.slots(), step, short).longest == gaps.longest
+  prove gaps.shortest <= ideal.shortest and gaps.longest >= ideal.longest
+}
+
+// Returns a step that's no further than halfway, and is just as good.
+spec fn Shape.mirror(self, step: Positive) -> Positive {
+  if step >= @slots() { 1 } else { min(step, @slots() - step) }
+}
+
+proof fn mirror_is_as_good(shape: Shape, step: Positive) {
+  require shape.allows(step)
+  claim shape.allows(shape.mirror(step))
+    and shape.gaps_with(shape.mirror(step)) == shape.gaps_with(step)
+
+  spec (slots, mirror) = (shape.slots(), shape.mirror(step))
+  spec (long, short) = (shape.satellites.ceil_div(shape.tracks), shape.satellites / shape.tracks)
+  if step == slots {
+    prove slots.gcd(slots) == slots and long == 1 and short == 1
+    alone_waits_a_cycle(Chain { slots, step, length: 1 })
+    alone_waits_a_cycle(Chain { slots, step: 1, length: 1 })
+  } else if mirror != step {
+    gcd_of_complement(step, mirror, shape.planes, shape.days)
+    gcd_of_complement(step, mirror, slots, 1)
+    gcd_commutes(step, slots)
+    gcd_commutes(mirror, slots)
+    mirror_has_same_gaps(
+      Chain { slots, step, length: long },
+      Chain { slots, step: mirror, length: long },
+    )
+    mirror_has_same_gaps(
+      Chain { slots, step, length: short },
+      Chain { slots, step: mirror, length: short },
+    )
+  }
+}
+
+proof fn better_stays_best(shape: Shape, best: Choice, better: Choice) {
+  require shape.is_best_below(best, better.step), better.gaps == shape.gaps_with(better.step)
+  require shape.allows(better.step), better.gaps.is_more_even_than(best.gaps)
+  claim shape.is_best_below(better, better.step + 1)
+
+  prove every step in 1..better.step {
+    if shape.allows(step) { better.gaps.is_more_even_than(shape.gaps_with(step)) }
+  } by {
+    evenness_is_transitive(better.gaps, best.gaps, shape.gaps_with(step))
+  }
+}
+
+proof fn half_is_enough(shape: Shape, best: Choice) {
+  require shape.is_best_below(best, max(shape.slots() / 2, 1) + 1)
+  claim shape.is_best(best)
+
+  prove every step in 1..shape.slots() + 1 {
+    if shape.allows(step) { shape.prefers(best, step) }
+  } by {
+    mirror_is_as_good(shape, step)
+    prove shape.prefers(best, shape.mirror(step))
+  }
+}
