@@ -1,9 +1,11 @@
 // Finds the best pattern for each repeat ratio and number of planes, and ranks them.
-import ./gaps { Extremes }
+import ./gaps { Extremes, evenness_is_transitive }
 import ./pattern { Pattern, meets_halfway }
 import ./ratios { Ratio }
 import ./request { Count, Request }
 import ./steps { Choice, Shape }
+
+part proofs/ranking, proofs/search
 
 // Both lists are best first. The rejected patterns would have been offered, but two of their
 // satellites meet.
@@ -12,18 +14,29 @@ pub data Findings { offered: List<Pattern>, rejected: List<Pattern> }
 pub fn find(wanted: Request) -> Findings {
   claim succeeds == wanted.rates.are_countable(wanted.max_days)
   claim if succeeds {
-    every pattern in result.offered { keeps_limits(pattern, wanted) }
+    every pattern in result.offered + result.rejected { keeps_limits(pattern, wanted) }
+  }
+
+  claim if succeeds {
+    is_ranked(result.offered, wanted) and is_ranked(result.rejected, wanted)
   }
 
   var offered = Shortlist { wanted }, rejected = Shortlist { wanted }
-  for days in 1..=wanted.max_days {
+  for days in 1..wanted.max_days + 1 {
+    invariant has_reached(wanted, offered, rejected, days, 0, 0)
+    invariant wanted.rates.are_countable(days - 1)
+
     found = ratios.with_cycle(wanted.rates, days)
 
     // Ratios with the same cycle have the same best step, unless only one of them meets halfway.
-    for halfway in [false, true] {
+    for kind, halfway in [false, true] {
+      invariant has_reached(wanted, offered, rejected, days, kind, 0)
+
       alike = found.filter(ratio => meets_halfway(ratio) == halfway)
       if alike.is_empty() { continue }
-      for planes in wanted.planes.low..=min(wanted.planes.high, wanted.satellites) {
+      for planes in wanted.planes.low..min(wanted.planes.high, wanted.satellites) + 1 {
+        invariant has_reached(wanted, offered, rejected, days, kind, planes)
+
         consider(alike, planes, edit offered, edit rejected)
       }
     }
@@ -39,8 +52,19 @@ pub fn find(wanted: Request) -> Findings {
 
 // Solves one number of planes, for ratios that have the same best step.
 fn consider(alike: [Ratio], planes: Count, edit offered: Shortlist, edit rejected: Shortlist) {
-  proved require offered.wanted == rejected.wanted, are_allowed(alike, planes, offered.wanted)
-  claim offered.wanted == old offered.wanted and rejected.wanted == old rejected.wanted
+  proved require offered.wanted == rejected.wanted, is_group(alike, planes, offered.wanted)
+  proved require every entry in offered.entries + rejected.entries {
+    not is_in(entry.pattern, alike, planes)
+  }
+
+  claim offered.improves_on(old offered) and rejected.improves_on(old rejected)
+  claim every entry in offered.entries {
+    (old offered.entries).has(entry) or is_in(entry.pattern, alike, planes)
+  }
+
+  claim every entry in rejected.entries {
+    (old rejected.entries).has(entry) or is_in(entry.pattern, alike, planes)
+  }
 
   slowest = alike[0]
 
@@ -64,10 +88,19 @@ fn consider(alike: [Ratio], planes: Count, edit offered: Shortlist, edit rejecte
   rejected.add_each(alike, free_shape, free)
 }
 
-spec fn are_allowed(alike: [Ratio], planes: Count, wanted: Request) -> Bool {
-  wanted.planes.low <= planes <= wanted.planes.high and every ratio in alike {
-    wanted.rates.has(ratio.orbits, ratio.days) and ratio.days <= wanted.max_days
+// The list has at most `top` patterns, best first, and one for each ratio and number of planes.
+pub spec fn is_ranked(patterns: [Pattern], wanted: Request) -> Bool {
+  patterns.size <= wanted.top and every j in 0..patterns.size {
+    every i in 0..j {
+      ranks_above(patterns[i], patterns[j]) and not are_rivals(patterns[i], patterns[j])
+    }
   }
+}
+
+pub spec fn ranks_above(a: Pattern, b: Pattern) -> Bool { rank_of(a).outranks(rank_of(b)) }
+
+pub spec fn are_rivals(a: Pattern, b: Pattern) -> Bool {
+  a.ratio == b.ratio and a.planes == b.planes
 }
 
 pub spec fn keeps_limits(pattern: Pattern, wanted: Request) -> Bool {
@@ -91,6 +124,8 @@ fn Rank.new(shape: Shape, gaps: Extremes, ratio: Ratio) -> Rank {
 }
 
 fn Rank.beats(self, other: Rank) -> Bool {
+  claim result == @outranks(other)
+
   if @tracks != other.tracks { return @tracks < other.tracks }
   if @gaps.is_more_even_than(other.gaps) { return true }
   if other.gaps.is_more_even_than(@gaps) { return false }
@@ -101,27 +136,62 @@ data Entry { rank: Rank, pattern: Pattern }
 
 // The best entries so far, best first.
 type Shortlist { wanted: Request, entries: List<Entry> = [] }
-  claim every entry in @entries { keeps_limits(entry.pattern, @wanted) }
+  claim @entries.size <= @wanted.top and are_in_order(@entries)
+  claim every entry in @entries {
+    keeps_limits(entry.pattern, @wanted) and entry.rank == rank_of(entry.pattern)
+  }
 
 fn Shortlist.has_room_for(self, rank: Rank) -> Bool {
+  claim result == not @shuts_out(rank)
+
   @entries.size < @wanted.top or rank.beats(@entries[@entries.size - 1].rank)
 }
 
 // The ratios come slowest first, so once one doesn't make the list, the rest won't.
 fn Shortlist.add_each(edit self, alike: [Ratio], shape: Shape, choice: Choice) {
-  proved require are_allowed(alike, shape.planes, @wanted), shape.satellites == @wanted.satellites
-  proved require @wanted.tracks is none or @wanted.tracks == shape.tracks
+  proved require is_group(alike, shape.planes, @wanted),
+    is_shape_for(shape, @wanted),
+    shape.days == alike[0].days
+  proved require shape.allows(choice.step), choice.gaps == shape.gaps_with(choice.step)
+  proved require every entry in @entries { not is_in(entry.pattern, alike, shape.planes) }
+  claim @improves_on(old self)
+  claim every ratio in alike { @covers(Rank(shape, choice.gaps, ratio)) }
+  claim every entry in @entries {
+    (old @entries).has(entry) or is_chosen(entry.pattern, alike, shape, choice)
+  }
 
   Shape { satellites, planes, tracks, .. } = shape
-  for ratio in alike {
-    rank = Rank(shape, choice.gaps, ratio)
-    if not @has_room_for(rank) { return }
-    pattern = Pattern { ratio, satellites, planes, tracks, step: choice.step }
-    @entries.insert(@entries.partition_point(entry => entry.rank.beats(rank)), Entry {
-      rank,
-      pattern,
-    })
+  for done, ratio in alike {
+    invariant @improves_on(old self)
+    invariant every i in 0..done { @covers(Rank(shape, choice.gaps, alike[i])) }
+    invariant every entry in @entries {
+      (old @entries).has(entry) or is_chosen(entry.pattern, alike[..done], shape, choice)
+    }
 
-    @entries.truncate(@wanted.top)
+    rank = Rank(shape, choice.gaps, ratio)
+    if not @has_room_for(rank) {
+      prove every i in done..alike.size { @shuts_out(Rank(shape, choice.gaps, alike[i])) } by {
+        worse_is_covered(self, rank, Rank(shape, choice.gaps, alike[i]))
+      }
+
+      return
+    }
+
+    @add(Entry { rank, pattern: Pattern { ratio, satellites, planes, tracks, step: choice.step } })
   }
+}
+
+fn Shortlist.add(edit self, entry: Entry) {
+  proved require keeps_limits(entry.pattern, @wanted), entry.rank == rank_of(entry.pattern)
+  proved require not @shuts_out(entry.rank),
+    every other in @entries { not other.rank.is_rival_of(entry.rank) }
+  claim @improves_on(old self) and @covers(entry.rank)
+  claim every other in @entries { other == entry or (old @entries).has(other) }
+
+  proof order_partitions(@entries, entry.rank)
+  at = @entries.partition_point(other => other.rank.beats(entry.rank))
+  @entries.insert(at, entry)
+  prove are_in_order(@entries)
+  @entries.truncate(@wanted.top)
+  proof insertion_improves(old self, self, entry, at)
 }
