@@ -129,6 +129,11 @@ pub spec fn is_fair_share(share: Int, total: Int, parts: Count) -> Bool {
 // This is how the search tells that a fleet is safe, without building it.
 pub spec fn Pattern.keeps_apart(self) -> Bool { @satellites.ceil_div(@tracks) <= @room() }
 
+// No two satellites of a chain are in one slot, though they may still meet.
+pub spec fn Pattern.has_slots_for_all(self) -> Bool {
+  @satellites.ceil_div(@tracks) <= longest_chain(@planes * @ratio.days, @step, false)
+}
+
 pub spec fn Pattern.room(self) -> Int {
   longest_chain(@planes * @ratio.days, @step, meets_halfway(@ratio))
 }

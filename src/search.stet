@@ -1,11 +1,13 @@
 // Finds the best pattern for each repeat ratio and number of planes, and ranks them.
+import ./fraction { Positive }
 import ./gaps { Extremes, evenness_is_transitive }
-import ./pattern { Pattern, meets_halfway }
+import ./pattern { Pattern, longest_chain, meets_halfway }
+import ./proofs/divisors { parity_of_product }
 import ./ratios { Ratio }
 import ./request { Count, Request }
 import ./steps { Choice, Shape }
 
-part proofs/ranking, proofs/search
+part proofs/ranking, proofs/rivals, proofs/search
 
 // Both lists are best first. The rejected patterns would have been offered, but two of their
 // satellites meet.
@@ -14,11 +16,33 @@ pub data Findings { offered: List<Pattern>, rejected: List<Pattern> }
 pub fn find(wanted: Request) -> Findings {
   claim succeeds == wanted.rates.are_countable(wanted.max_days)
   claim if succeeds {
-    every pattern in result.offered + result.rejected { keeps_limits(pattern, wanted) }
+    is_ranked(result.offered, wanted) and is_ranked(result.rejected, wanted)
+  }
+
+  // Only safe fleets are offered, and no safe fleet is passed over for a worse one, or for none.
+  claim if succeeds {
+    every pattern in result.offered { is_candidate(pattern, wanted) }
   }
 
   claim if succeeds {
-    is_ranked(result.offered, wanted) and is_ranked(result.rejected, wanted)
+    every pattern: Pattern {
+      if is_candidate(pattern, wanted) { accounts_for(result.offered, pattern, wanted) }
+    }
+  }
+
+  // The same goes for the unsafe fleets that would have been listed.
+  claim if succeeds {
+    every pattern in result.rejected {
+      not pattern.keeps_apart() and is_missed(result.offered, pattern, wanted)
+    }
+  }
+
+  claim if succeeds {
+    every pattern: Pattern {
+      if is_missed(result.offered, pattern, wanted) {
+        accounts_for(result.rejected, pattern, wanted)
+      }
+    }
   }
 
   var offered = Shortlist { wanted }, rejected = Shortlist { wanted }
@@ -42,12 +66,16 @@ pub fn find(wanted: Request) -> Findings {
     }
   }
 
-  Findings {
+  findings = Findings {
     offered: offered.entries.map(entry => entry.pattern),
     rejected: rejected.entries
       .filter(entry => offered.has_room_for(entry.rank))
       .map(entry => entry.pattern),
   }
+
+  proof offered_are_complete(offered, findings.offered)
+  proof rejected_are_complete(offered, rejected, findings.rejected)
+  findings
 }
 
 // Solves one number of planes, for ratios that have the same best step.
@@ -59,33 +87,56 @@ fn consider(alike: [Ratio], planes: Count, edit offered: Shortlist, edit rejecte
 
   claim offered.improves_on(old offered) and rejected.improves_on(old rejected)
   claim every entry in offered.entries {
-    (old offered.entries).has(entry) or is_in(entry.pattern, alike, planes)
+    (old offered.entries).has(entry)
+      or is_in(entry.pattern, alike, planes) and entry.pattern.keeps_apart()
   }
 
   claim every entry in rejected.entries {
-    (old rejected.entries).has(entry) or is_in(entry.pattern, alike, planes)
+    (old rejected.entries).has(entry)
+      or is_in(entry.pattern, alike, planes) and beats_safe_rivals(entry.pattern, offered.wanted)
   }
+
+  claim has_offers(offered, alike, planes) and has_rejections(offered, rejected, alike, planes)
 
   slowest = alike[0]
 
   // Keeping the satellites apart can only make a fleet worse, so begin without that rule.
   free_shape = shape_for(offered.wanted, slowest.days, planes, false)
-  if not offered.has_room_for(Rank(free_shape, free_shape.ideal_gaps(), slowest)) { return }
-  free = free_shape.best_step() else return
+  ideal = free_shape.ideal_gaps()
+  if not offered.has_room_for(Rank(free_shape, ideal, slowest)) {
+    proof all_are_shut_out(offered, rejected, alike, free_shape, ideal)
+    return
+  }
+
+  free = free_shape.best_step() else {
+    proof none_has_slots(offered, rejected, alike, free_shape)
+    return
+  }
 
   // To meet, two satellites have to be in opposite planes.
   if not meets_halfway(slowest) or planes % 2 == 1 {
     offered.add_each(alike, free_shape, free)
+    proof best_are_offered(offered, alike, free_shape, free)
+    proof none_is_rejected(offered, rejected, alike, free_shape, free, free_shape, free)
     return
   }
 
   shape = shape_for(offered.wanted, slowest.days, planes, true)
-  if shape.best_step() is some(safe) {
+  best_safe = shape.best_step()
+  if best_safe is some(safe) {
     offered.add_each(alike, shape, safe)
-    if not Rank(free_shape, free.gaps, slowest).beats(Rank(shape, safe.gaps, slowest)) { return }
+    proof best_are_offered(offered, alike, shape, safe)
+    if not Rank(free_shape, free.gaps, slowest).beats(Rank(shape, safe.gaps, slowest)) {
+      proof none_is_rejected(offered, rejected, alike, free_shape, free, shape, safe)
+      return
+    }
+  } else {
+    proof none_is_safe(offered, alike, shape)
   }
 
   rejected.add_each(alike, free_shape, free)
+  proof best_are_rejected(offered, rejected, alike, free_shape, free)
+  proof chosen_beat_safe_rivals(offered.wanted, alike, free_shape, free, shape, best_safe)
 }
 
 // The list has at most `top` patterns, best first, and one for each ratio and number of planes.
@@ -95,6 +146,33 @@ pub spec fn is_ranked(patterns: [Pattern], wanted: Request) -> Bool {
       ranks_above(patterns[i], patterns[j]) and not are_rivals(patterns[i], patterns[j])
     }
   }
+}
+
+pub spec fn is_candidate(pattern: Pattern, wanted: Request) -> Bool {
+  keeps_limits(pattern, wanted) and pattern.keeps_apart()
+}
+
+// The pattern would have been listed, if it were safe.
+pub spec fn is_missed(offered: [Pattern], pattern: Pattern, wanted: Request) -> Bool {
+  beats_safe_rivals(pattern, wanted) and not is_crowded_out(offered, pattern, wanted)
+}
+
+// The pattern is better than every safe one that has its ratio and planes.
+pub spec fn beats_safe_rivals(pattern: Pattern, wanted: Request) -> Bool {
+  keeps_limits(pattern, wanted) and pattern.has_slots_for_all() and every rival: Pattern {
+    if is_candidate(rival, wanted) and are_rivals(pattern, rival) { ranks_above(pattern, rival) }
+  }
+}
+
+// The list has a rival that's at least as good as this pattern, or else has no room for it.
+pub spec fn accounts_for(list: [Pattern], pattern: Pattern, wanted: Request) -> Bool {
+  is_crowded_out(list, pattern, wanted) or any listed in list {
+    are_rivals(listed, pattern) and not ranks_above(pattern, listed)
+  }
+}
+
+pub spec fn is_crowded_out(list: [Pattern], pattern: Pattern, wanted: Request) -> Bool {
+  list.size >= wanted.top and not ranks_above(pattern, list[list.size - 1])
 }
 
 pub spec fn ranks_above(a: Pattern, b: Pattern) -> Bool { rank_of(a).outranks(rank_of(b)) }

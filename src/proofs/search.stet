@@ -47,6 +47,83 @@ spec fn has_reached(
 ) -> Bool {
   offered.wanted == wanted
     and rejected.wanted == wanted
-    and (every entry in offered.entries { is_passed(entry.pattern, days, kind, planes) })
-    and every entry in rejected.entries { is_passed(entry.pattern, days, kind, planes) }
+    and every entry in offered.entries {
+      is_passed(entry.pattern, days, kind, planes) and entry.pattern.keeps_apart()
+    }
+    and every entry in rejected.entries {
+      is_passed(entry.pattern, days, kind, planes) and beats_safe_rivals(entry.pattern, wanted)
+    }
+    and every pattern: Pattern {
+      if is_passed(pattern, days, kind, planes) {
+        is_offered(offered, pattern) and is_rejected(offered, rejected, pattern)
+      }
+    }
+}
+
+// These two say that a list has taken a pattern into account, if it has to.
+spec fn is_offered(offered: Shortlist, pattern: Pattern) -> Bool {
+  not is_candidate(pattern, offered.wanted) or offered.covers(rank_of(pattern))
+}
+
+spec fn is_rejected(offered: Shortlist, rejected: Shortlist, pattern: Pattern) -> Bool {
+  not beats_safe_rivals(pattern, offered.wanted)
+    or offered.shuts_out(rank_of(pattern))
+    or rejected.covers(rank_of(pattern))
+}
+
+spec fn has_offers(offered: Shortlist, alike: [Ratio], planes: Count) -> Bool {
+  every pattern: Pattern {
+    if is_in(pattern, alike, planes) { is_offered(offered, pattern) }
+  }
+}
+
+spec fn has_rejections(
+  offered: Shortlist,
+  rejected: Shortlist,
+  alike: [Ratio],
+  planes: Count,
+) -> Bool {
+  every pattern: Pattern {
+    if is_in(pattern, alike, planes) { is_rejected(offered, rejected, pattern) }
+  }
+}
+
+proof fn offered_are_complete(offered: Shortlist, list: [Pattern]) {
+  require list == offered.entries.map(entry => entry.pattern)
+  claim every pattern: Pattern {
+    is_crowded_out(list, pattern, offered.wanted) == offered.shuts_out(rank_of(pattern))
+  }
+
+  claim every pattern: Pattern {
+    if offered.covers(rank_of(pattern)) { accounts_for(list, pattern, offered.wanted) }
+  }
+}
+
+// The entries that are dropped at the end are all worse than any pattern that there's room for.
+proof fn rejected_are_complete(offered: Shortlist, rejected: Shortlist, list: [Pattern]) {
+  spec kept = rejected.entries.filter(entry => not offered.shuts_out(entry.rank))
+
+  require list == kept.map(entry => entry.pattern)
+
+  claim every pattern: Pattern {
+    if rejected.covers(rank_of(pattern)) and not offered.shuts_out(rank_of(pattern)) {
+      accounts_for(list, pattern, rejected.wanted)
+    }
+  } by {
+    spec rank = rank_of(pattern)
+    prove every entry in rejected.entries {
+      if not rank.outranks(entry.rank) { not offered.shuts_out(entry.rank) }
+    } by {
+      worse_is_covered(offered, entry.rank, rank)
+    }
+
+    if rejected.shuts_out(rank) {
+      order_partitions(rejected.entries, rank)
+      prove every entry in rejected.entries { not rank.outranks(entry.rank) } by {
+        ranks_are_transitive(rank, rejected.entries[rejected.entries.size - 1].rank, entry.rank)
+      }
+
+      prove kept == rejected.entries
+    }
+  }
 }
