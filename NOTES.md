@@ -8,6 +8,9 @@ The brief leaves these open. Each says what the program does for now.
 - **How is evenness measured?** As the shortest wait between one satellite and the next on the same
   track, divided by the longest such wait in the fleet.
 - **Which comes first, few tracks or even gaps?** Few tracks. `--tracks` asks for more.
+- **Which fleets have to be searched?** Only chains with one step, dealt to their sets of planes in
+  turn. When the chains differ in length, another dealing is sometimes more even: `-r 15 -n 7 -p 6`
+  gives an evenness of 1/5, where 1/2 is possible with both of the shorter chains in one set.
 - **Do meetings away from the equator count?** No. They depend on the inclination, which the planner
   doesn't give. A northbound and a southbound satellite at one equator crossing do count.
 

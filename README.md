@@ -67,8 +67,10 @@ a track exactly when their differences satisfy `R × node + D × phase ≡ 0 (mo
 
 Planes are evenly spaced. The satellites of a track form a chain, in which each is one **node step**
 and one **phase step** from the one numbered before it. For each ratio and number of planes, the
-candidate has the fewest tracks, and the most even of the steps that solve the congruence. Fleets
-that aren't chains, or whose planes are unevenly spaced, aren't searched.
+candidate has the fewest tracks, and the most even of the steps that solve the congruence and fill
+the planes equally. If a step skips planes, the planes fall into sets, and the chains are dealt to
+those in turn, longest first. Fleets that are dealt another way, that aren't chains, or whose planes
+are unevenly spaced, aren't searched.
 
 A **delay** is the time after its track's first satellite at which a satellite passes the same
 places, and a **gap** is the wait for the next one. **Evenness** is the fleet's shortest gap divided

@@ -42,6 +42,14 @@ test "lists the best fleets, and shows the first" with scenarios {
   })
 }
 
+test "three tracks can share two sets of planes, if that's more even" with scenarios {
+  with_tool(() => {
+    expect run_command("-r 15 -n 9 -p 6").stdout.contains(
+      "9 satellites on 3 tracks, in 6 planes 1/6 turn apart, making 15 orbits in 1 day\nGaps: 9 of length 1/3\n"
+    )
+  })
+}
+
 test "--fleet shows another of the listed fleets" with scenarios {
   with_tool(() => {
     expect run_command("-r 14..14.5 -n 3 -p 2 -d 2 -f 2").stdout

@@ -28,12 +28,29 @@ pub data Pattern { ratio: Ratio, satellites: Count, planes: Count, tracks: Count
   where planes <= satellites,
     tracks <= satellites,
     step <= planes * ratio.days,
-    fills_planes(step, planes, tracks)
+    fills_planes(step, planes, tracks, satellites)
 
 // A chain visits only one plane in every `step.gcd(planes)`. So the planes fall into that many
-// sets, and each set needs an equal share of the tracks.
-pub fn fills_planes(step: Positive, planes: Count, tracks: Count) -> Bool {
-  tracks % step.gcd(planes) == 0
+// sets, to which the chains are dealt in turn. The first set gets the most satellites and the last
+// gets the fewest, and both have to be near enough to their planes' share.
+pub fn fills_planes(step: Positive, planes: Count, tracks: Count, satellites: Count) -> Bool {
+  claim if step == 1 { result }
+  claim every set in 0..step.gcd(planes) {
+    share = dealt(set, step.gcd(planes), tracks, satellites)
+    round = planes / step.gcd(planes)
+    not result or round * (satellites / planes) <= share <= round * satellites.ceil_div(planes)
+  }
+
+  sets = step.gcd(planes)
+  (length, extra) = (satellites / tracks, satellites % tracks)
+  most = tracks.ceil_div(sets) * length + extra.ceil_div(sets)
+  fewest = tracks / sets * length + extra / sets
+  prove every set in 0..sets { fewest <= dealt(set, sets, tracks, satellites) <= most } by {
+    first_gets_most(set, sets, tracks, satellites, fewest, most)
+  }
+
+  planes / sets * (satellites / planes) <= fewest
+    and most <= planes / sets * satellites.ceil_div(planes)
 }
 
 // Half a cycle is then an odd number of half days and of half orbits. So a satellite that trails

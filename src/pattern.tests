@@ -1,4 +1,5 @@
 import ./crossings { Meeting }
+import ./model
 
 // Lists each satellite's node and phase, in turns.
 fn angles(pattern: Pattern) -> Text {
@@ -47,7 +48,7 @@ test "every small pattern that's safe has its tracks, and fills its planes equal
   for planes in 1..=satellites {
     for tracks in 1..=satellites {
       for step in 1..=planes * ratio.days {
-        if not fills_planes(step, planes, tracks) { continue }
+        if not fills_planes(step, planes, tracks, satellites) { continue }
         fleet = Pattern { ratio, satellites, planes, tracks, step }.fleet() catch Meeting(_) {
           continue
         }
@@ -57,6 +58,18 @@ test "every small pattern that's safe has its tracks, and fills its planes equal
           count = fleet.satellites.count(at => at.node * planes == plane * fleet.motion.turn)
           expect satellites / planes <= count <= satellites.ceil_div(planes)
         }
+      }
+    }
+  }
+}
+
+test "a step is only ruled out if it would fill the planes unequally" {
+  satellites = each(1..=20)
+  for planes in 1..=satellites {
+    for tracks in 1..=satellites {
+      for step in 1..=planes {
+        expect fills_planes(step, planes, tracks, satellites)
+          == model.are_level(model.chains(1, planes, satellites, tracks, step), planes)
       }
     }
   }

@@ -1,5 +1,6 @@
 import ./crossings { Meeting }
 import ./fraction { Fraction }
+import ./model
 import ./request { PlaneLimits, Rates }
 
 fn from_14_to_15(satellites: Count, planes: PlaneLimits, tracks: Count?, top: Count) -> Request {
@@ -24,7 +25,8 @@ fn best_by_building(wanted: Request) -> List<Pattern> {
       for tracks in 1..=wanted.satellites {
         if wanted.tracks is some(count) and count != tracks { continue }
         for step in 1..=planes * days {
-          if tracks % step.gcd(planes) != 0 { continue }
+          chains = model.chains(days, planes, wanted.satellites, tracks, step)
+          if not model.are_level(chains, planes) { continue }
           candidate = Pattern {
             ratio: Ratio { orbits, days },
             satellites: wanted.satellites,

@@ -41,7 +41,7 @@ pub fn fewest_tracks(days: Count, planes: Count, satellites: Count, avoids_halfw
 // With this step, the chains reach every plane, and keep their satellites apart.
 pub spec fn Shape.allows(self, step: Positive) -> Bool {
   step <= @slots()
-    and fills_planes(step, @planes, @tracks)
+    and fills_planes(step, @planes, @tracks, @satellites)
     and @satellites.ceil_div(@tracks) <= longest_chain(@slots(), step, @avoids_halfway)
 }
 
@@ -97,9 +97,9 @@ pub fn Shape.best_step(self) -> Choice? {
     if best.gaps == ideal { return best }
     prove @allows(step)
       == (longest <= longest_chain(@slots(), step, @avoids_halfway)
-        and fills_planes(step, @planes, @tracks))
+        and fills_planes(step, @planes, @tracks, @satellites))
     if longest > longest_chain(@slots(), step, @avoids_halfway) { continue }
-    if not fills_planes(step, @planes, @tracks) { continue }
+    if not fills_planes(step, @planes, @tracks, @satellites) { continue }
     prove @allows(step)
     choice = @with_step(step)
     if choice.gaps.is_more_even_than(best.gaps) {

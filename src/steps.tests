@@ -25,7 +25,7 @@ fn best_by_building(ratio: Ratio, shape: Shape) -> Choice? {
   var best: Choice? = none
   Shape { planes, satellites, tracks, .. } = shape
   for step in 1..=planes * ratio.days {
-    if not fills_planes(step, planes, tracks) { continue }
+    if not fills_planes(step, planes, tracks, satellites) { continue }
     fleet = Pattern { ratio, satellites, planes, tracks, step }.fleet() catch Meeting(_) {
       continue
     }

@@ -1,4 +1,4 @@
-// Shows that a pattern fills its planes equally. The sets of planes get equal shares of the
+// Shows that a pattern fills its planes equally. The sets of planes get about equal shares of the
 // satellites, and the chains in a set visit its planes in rotation.
 part of pattern
 
@@ -31,43 +31,36 @@ proof fn set_so_far(pattern: Pattern, set: Int, chains: Int) {
   }
 }
 
-proof fn sets_share_equally(pattern: Pattern, set: Int) {
-  require 0 <= set < pattern.sets()
-  claim pattern.in_set(set, pattern.tracks)
-    == with_remainder(pattern.satellites, set, pattern.sets())
-
-  spec (length, extra) = (pattern.satellites / pattern.tracks, pattern.satellites % pattern.tracks)
-  spec sets = pattern.sets()
-  set_so_far(pattern, set, pattern.tracks)
-  prove pattern.tracks % sets == 0
-  prove with_remainder(pattern.tracks, set, sets) == pattern.tracks / sets
-  prove pattern.satellites == (pattern.tracks / sets * length + extra / sets) * sets + extra % sets
-  division_is_unique(
-    pattern.satellites,
-    sets,
-    pattern.tracks / sets * length + extra / sets,
-    extra % sets,
-  )
+// The satellites that a set gets once all the chains have been dealt.
+spec fn dealt(set: Int, sets: Positive, tracks: Count, satellites: Count) -> Int {
+  with_remainder(tracks, set, sets) * (satellites / tracks)
+    + with_remainder(satellites % tracks, set, sets)
 }
 
-// A share of a share is as fair as sharing in one go.
-proof fn shares_nest(total: Int, set: Int, sets: Int, visit: Int, round: Int) {
-  require total >= 0, 0 <= set < sets, 0 <= visit < round
+proof fn first_gets_most(
+  set: Int,
+  sets: Positive,
+  tracks: Count,
+  satellites: Count,
+  fewest: Int,
+  most: Int,
+) {
+  spec (length, extra) = (satellites / tracks, satellites % tracks)
 
-  spec share = with_remainder(with_remainder(total, set, sets), visit, round)
-  spec parts = sets * round
-  claim total / parts <= share <= total / parts + Int(total % parts > 0)
+  require 0 <= set < sets, fewest == tracks / sets * length + extra / sets
+  require most == tracks.ceil_div(sets) * length + extra.ceil_div(sets)
 
-  spec (whole, rest) = (total / parts, total % parts)
-  division_is_unique(total, sets, whole * round + rest / sets, rest % sets)
-  prove rest / sets < round
-  spec extra = with_remainder(rest, set, sets)
-  prove with_remainder(total, set, sets) == whole * round + extra
-  if extra == round {
-    division_is_unique(whole * round + extra, round, whole + 1, 0)
-  } else {
-    division_is_unique(whole * round + extra, round, whole, extra)
-  }
+  claim fewest <= dealt(set, sets, tracks, satellites) <= most
+
+  spec chains = with_remainder(tracks, set, sets)
+  prove tracks / sets <= chains <= tracks.ceil_div(sets)
+  prove tracks / sets * length <= chains * length <= tracks.ceil_div(sets) * length
+  prove extra / sets <= with_remainder(extra, set, sets) <= extra.ceil_div(sets)
+}
+
+proof fn rotation_is_fair(total: Int, visit: Int, round: Int, fewest: Int, most: Int) {
+  require 0 <= visit < round, round * fewest <= total <= round * most
+  claim fewest <= with_remainder(total, visit, round) <= most
 }
 
 // The number of planes in each set.
@@ -187,8 +180,16 @@ proof fn plane_has_fair_share(
   chain_fits(pattern, last)
   prove pattern.chain_start(pattern.tracks) == satellites.size
   plane_so_far(pattern, motion, satellites, plane, last, pattern.chain_length(last))
-  sets_share_equally(pattern, set)
-  shares_nest(pattern.satellites, set, pattern.sets(), pattern.first_visit(plane), pattern.round())
+  set_so_far(pattern, set, pattern.tracks)
+  prove pattern.in_set(set, pattern.tracks)
+    == dealt(set, pattern.sets(), pattern.tracks, pattern.satellites)
+  rotation_is_fair(
+    pattern.in_set(set, pattern.tracks),
+    pattern.first_visit(plane),
+    pattern.round(),
+    pattern.satellites / pattern.planes,
+    pattern.satellites.ceil_div(pattern.planes),
+  )
 }
 
 proof fn planes_are_level(pattern: Pattern, fleet: Fleet) {
