@@ -29,3 +29,18 @@ pub fn are_level(chains: [List<Int>], planes: Int) -> Bool {
   loads.sort()
   loads[0] > 0 and loads[planes - 1] - loads[0] <= 1
 }
+
+// Returns the longest gap over the shortest, or none if two satellites of a chain share a slot.
+pub fn spread(chains: [List<Int>], slots: Int) -> F64? {
+  var shortest = slots, longest = 0
+  for chain in chains {
+    taken = chain.sorted()
+    for at, slot in taken {
+      gap = (taken.get(at + 1) else taken[0] + slots) - slot
+      shortest = min(shortest, gap)
+      longest = max(longest, gap)
+    }
+  }
+
+  if shortest == 0 { none } else { F64(longest) / F64(shortest) }
+}

@@ -1,3 +1,4 @@
+import random
 import ./crossings { Meeting }
 import ./fraction { Fraction }
 import ./model
@@ -72,4 +73,93 @@ test "a rejected fleet is only mentioned if it would have been listed" {
   expect find(from_14_to_15(6, planes, none, 2)).rejected.map(one => "{one.ratio}") == ["43/3"]
   expect find(from_14_to_15(6, planes, none, 10)).rejected.map(one => "{one.ratio}")
     == ["43/3", "15/1"]
+}
+
+// A pattern, and its place in README.md's ranking. The lower key is the better one.
+data Scored { pattern: Pattern, key: (Int, F64, Int, Int, Int) }
+
+// Lists the patterns with this many tracks, most even first, and then by their steps.
+fn score_steps(ratio: Ratio, planes: Count, satellites: Count, tracks: Count) -> List<Scored> {
+  var scored = List<Scored>()
+  for step in 1..=planes * ratio.days {
+    chains = model.chains(ratio.days, planes, satellites, tracks, step)
+    if not model.are_level(chains, planes) { continue }
+    spread = model.spread(chains, planes * ratio.days) else continue
+    scored.push(Scored {
+      pattern: Pattern { ratio, satellites, planes, tracks, step },
+      key: (tracks, spread, ratio.days, planes, ratio.orbits),
+    })
+  }
+
+  scored.sorted_by(one => one.key)
+}
+
+// Returns the best pattern of all, and the best one whose fleet is found to be safe when it's
+// built.
+fn best_and_best_safe(wanted: Request, ratio: Ratio, planes: Count) -> (Scored?, Scored?) {
+  var best: Scored? = none
+  for tracks in (wanted.tracks else 1)..=(wanted.tracks else wanted.satellites) {
+    for one in score_steps(ratio, planes, wanted.satellites, tracks) {
+      if best is none { best = one }
+      if measure(one.pattern) is not none { return (best, one) }
+    }
+  }
+
+  (best, none)
+}
+
+// Tries every ratio and number of planes, and only ranks them at the end.
+fn findings_by_model(wanted: Request) -> Findings {
+  var safe = List<Scored>(), unsafe = List<Scored>()
+  for days in 1..=wanted.max_days {
+    var orbits = 0
+    while not wanted.rates.high.is_below(Fraction(orbits + 1, days)) {
+      orbits += 1
+      if orbits.gcd(days) > 1 or Fraction(orbits, days).is_below(wanted.rates.low) { continue }
+      for planes in wanted.planes.low..=min(wanted.planes.high, wanted.satellites) {
+        (best, best_safe) = best_and_best_safe(wanted, Ratio { orbits, days }, planes)
+        if best_safe is some(one) { safe.push(one) }
+        if best is some(one) and best_safe?.key != one.key { unsafe.push(one) }
+      }
+    }
+  }
+
+  // An unsafe fleet would have been listed if fewer than `top` safe ones are better.
+  unsafe.retain(one => safe.count(other => other.key < one.key) < wanted.top)
+  Findings { offered: best_few(safe, wanted.top), rejected: best_few(unsafe, wanted.top) }
+}
+
+fn best_few(scored: [Scored], top: Count) -> List<Pattern> {
+  scored.sorted_by(one => one.key).first_items(top).map(one => one.pattern)
+}
+
+test "both lists are the model's, with the default of 10 days" {
+  (satellites, low, high) =
+    each((9, 1, 9), (12, 2, 6), (21, 2, 2), (24, 3, 8), (66, 6, 6), (75, 2, 4))
+  wanted = Request {
+    rates: Rates { low: Fraction(14, 1), high: Fraction(15, 1) },
+    satellites,
+    planes: PlaneLimits { low, high },
+    tracks: none,
+    top: each(10, 1000),
+  }
+
+  expect find(wanted) == findings_by_model(wanted)
+}
+
+test "both lists are the model's, for drawn requests" {
+  var draw = random.new(each(0..200))
+  sixths = 1 + draw.below(100)
+  satellites = 1 + draw.below(40)
+  fewest_planes = 1 + draw.below(min(satellites, 10))
+  wanted = Request {
+    rates: Rates { low: Fraction(sixths, 6), high: Fraction(sixths + draw.below(8), 6) },
+    satellites,
+    planes: PlaneLimits { low: fewest_planes, high: fewest_planes + draw.below(3) },
+    max_days: 1 + draw.below(12),
+    tracks: if draw.below(3) == 0 { 1 + draw.below(min(satellites, 6)) } else { none },
+    top: 1 + draw.below(12),
+  }
+
+  expect find(wanted) == findings_by_model(wanted)
 }
