@@ -2,15 +2,31 @@
 import cli
 import io
 import system
+import ./pattern { Pattern }
 import ./report
 import ./request { Request, TooLarge }
-import ./search { Findings }
+import ./search { Findings, is_candidate }
 
 data NoFleet { reason: Text }
 data NotListed { listed: Size }
 
 // Whatever could refuse the request comes before the first line is printed.
 fn run(wanted: Request) {
+  // A request is only turned away for the reason that's given.
+  claim if fails NoFleet(_) {
+    every pattern: Pattern { not is_candidate(pattern, wanted) }
+  }
+
+  claim if fails TooLarge(_) {
+    not wanted.rates.are_countable(wanted.max_days) or any search.find(_) returned found {
+      not (report.all_fit(found.offered) and report.all_fit(found.rejected))
+    }
+  }
+
+  claim if fails NotListed(_) {
+    any search.find(_) returned found { wanted.fleet > found.offered.size }
+  }
+
   Findings { offered, rejected } = search.find(wanted)
   rejections = if rejected.is_empty() { "" } else { "\n{report.rejections(rejected)}" }
   if offered.is_empty() {

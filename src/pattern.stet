@@ -68,6 +68,7 @@ pub fn longest_chain(slots: Positive, step: Positive, avoids_halfway: Bool) -> P
 pub fn Pattern.fleet(self) -> Fleet {
   claim (fails TooLarge) == not @fits_in_64_bits()
   claim succeeds == (@fits_in_64_bits() and @keeps_apart())
+  claim never panics
   claim if succeeds {
     result.satellites.size == @satellites and result.motion.ratio == @ratio
   }
@@ -192,6 +193,7 @@ pub fn Pattern.offsets(self, motion: Motion) -> Satellite {
 
 fn Pattern.place(self, motion: Motion) -> List<Satellite> {
   proved require @has_motion(motion)
+  claim never panics
   claim @is_fleet(motion, result)
   claim every index, satellite in result { crosses_on_ticks(motion, satellite) } by {
     placed_crosses_on_ticks(self, motion, satellite, @chain_of(index), @slot_of(index))
@@ -228,6 +230,10 @@ fn Pattern.place(self, motion: Motion) -> List<Satellite> {
 
 // To trail by some slots is to lead by the rest of the cycle.
 fn Pattern.trailing(self, motion: Motion, leader: Satellite, slots: Natural) -> Satellite {
+  proved require @has_motion(motion), slots <= @planes * @ratio.days
+  claim never panics
+
+  proof motion_sizes(self, motion)
   motion.advance(leader, motion.turn - slots * (motion.day / @planes))
 }
 

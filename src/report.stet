@@ -13,10 +13,21 @@ pub const units = "Angles are in turns, with longitudes to the east. Times are i
 
 // Builds a fleet that the search has offered.
 pub fn safe_fleet(pattern: Pattern) -> Fleet {
+  proved require pattern.keeps_apart()
+  claim succeeds == pattern.fits_in_64_bits()
+  claim never panics
+
   pattern.fleet() catch Meeting(_) { panic("the search offered a fleet whose satellites meet") }
 }
 
+pub spec fn all_fit(patterns: [Pattern]) -> Bool {
+  every pattern in patterns { pattern.fits_in_64_bits() }
+}
+
 pub fn candidates(patterns: [Pattern]) -> Text {
+  proved require every pattern in patterns { pattern.keeps_apart() }
+  claim succeeds == all_fit(patterns)
+
   var rows: List<List<Text>> = [
     [
       "fleet", "orbits/days", "planes", "tracks", "node step", "phase step", "shortest gap",
@@ -46,6 +57,9 @@ pub fn candidates(patterns: [Pattern]) -> Text {
 
 // Lists the rejected fleets, each with a crossing at which two of its satellites meet.
 pub fn rejections(patterns: [Pattern]) -> Text {
+  proved require every pattern in patterns { not pattern.keeps_apart() }
+  claim succeeds == all_fit(patterns)
+
   var rows: List<List<Text>> = [
     [
       "orbits/days", "planes", "tracks", "node step", "phase step", "satellites", "time",
@@ -72,6 +86,10 @@ pub fn rejections(patterns: [Pattern]) -> Text {
 }
 
 fn meeting_in(pattern: Pattern) -> Meeting {
+  proved require not pattern.keeps_apart()
+  claim succeeds == pattern.fits_in_64_bits()
+  claim never panics
+
   _ = pattern.fleet() catch Meeting(meeting) { return meeting }
   panic("the search rejected a fleet that's safe")
 }

@@ -15,6 +15,8 @@ pub data Findings { offered: List<Pattern>, rejected: List<Pattern> }
 
 pub fn find(wanted: Request) -> Findings {
   claim succeeds == wanted.rates.are_countable(wanted.max_days)
+  claim never panics
+  claim terminates
   claim if succeeds {
     is_ranked(result.offered, wanted) and is_ranked(result.rejected, wanted)
   }
@@ -146,6 +148,17 @@ pub spec fn is_ranked(patterns: [Pattern], wanted: Request) -> Bool {
       ranks_above(patterns[i], patterns[j]) and not are_rivals(patterns[i], patterns[j])
     }
   }
+}
+
+// Unless the planner fixes the number of tracks, any ratio in the range is enough for a fleet.
+pub proof fn any_ratio_has_a_fleet(wanted: Request, ratio: Ratio) {
+  require wanted.tracks is none,
+    ratio.days <= wanted.max_days,
+    wanted.rates.has(ratio.orbits, ratio.days)
+  claim any pattern: Pattern { is_candidate(pattern, wanted) }
+
+  spec (satellites, planes) = (wanted.satellites, wanted.planes.low)
+  prove is_candidate(Pattern { ratio, satellites, planes, tracks: satellites, step: 1 }, wanted)
 }
 
 pub spec fn is_candidate(pattern: Pattern, wanted: Request) -> Bool {
