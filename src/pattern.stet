@@ -81,6 +81,8 @@ pub fn Pattern.fleet(self) -> Fleet {
     @has_motion(result.motion) and is_chained(result, @offsets(result.motion))
   }
 
+  claim if succeeds { @has_its_gaps(result) }
+
   motion = @motion()
   satellites = @place(motion)
   proof meeting_is_foreseen(self, motion, satellites)
