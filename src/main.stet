@@ -12,7 +12,7 @@ data NotListed { listed: Size }
 
 // Whatever could refuse the request comes before the first line is printed.
 fn run(wanted: Request) {
-  // A request is only turned away for the reason that's given.
+  // Each kind of refusal only happens when it has to.
   claim if fails NoFleet(_) {
     every pattern: Pattern { not is_candidate(pattern, wanted) }
   }

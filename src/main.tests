@@ -131,6 +131,15 @@ test "bad rates are refused" with scenarios {
   })
 }
 
+test "the highest rate may make a billion whole orbits, and no more" with scenarios {
+  with_tool(() => {
+    expect run_command("-r 1000000000..1000000000.9 -n 1 -p 1 -d 1").exit_code == 0
+    expect_refusal("-r 1000000000..1000000001 -n 1 -p 1 -d 1", "too large")
+    expect run_command("-r 100000000 -n 1 -p 1").exit_code == 0
+    expect_refusal("-r 100000000.1 -n 1 -p 1", "too large")
+  })
+}
+
 test "bad counts are refused" with scenarios {
   with_tool(() => {
     expect_refusal("-r 14 -p 1", "--satellites is needed")

@@ -76,6 +76,8 @@ def check_fleet(sections, size, number, whole_cycle):
     loads = Counter(node for node, _ in satellites.values())
     assert len(loads) == planes and max(loads.values()) == ceil(size / planes)
     assert max(loads.values()) - min(loads.values()) <= 1
+    lengths = [len(members) for members in tracks.values()]
+    assert max(lengths) - min(lengths) <= 1
     for name in range(1, size):
         if track_of[name] == track_of[name + 1]:
             node, phase = satellites[name]
@@ -98,13 +100,20 @@ def check_fleet(sections, size, number, whole_cycle):
     assert cells(sections["Equator"][2:]) == expected
 
 
-def check_rejections(sections):
+def check_rejections(sections, size, plane_counts):
     for row in cells(sections.get("Rejected", [])[2:]):
-        rate, _, _, node_step, phase_step = map(Fraction, row[:5])
+        rate, planes, tracks, node_step, phase_step = map(Fraction, row[:5])
+        assert int(planes) in plane_counts and (node_step * planes).denominator == 1
+        assert int(row[5].split(" and ")[1]) <= ceil(size / tracks), "both are on the first track"
         time, longitude = map(Fraction, row[6:])
         for name in map(int, row[5].split(" and ")):
             node, phase = place(((name - 1) * node_step, (name - 1) * phase_step), rate, time)
             assert phase in (0, HALF) and (node + phase) % 1 == longitude
+
+
+def ranking_key(row):
+    rate = Fraction(row[1])
+    return int(row[3]), -Fraction(row[8]), rate.denominator, int(row[2]), rate
 
 
 def room(rate, planes):
@@ -135,7 +144,7 @@ for _ in range(150):
         request += ["-t", tracks]
 
     code, sections = run(*request)
-    check_rejections(sections)
+    check_rejections(sections, size, plane_counts)
     assert code == (1 if tracks < fewest else 0)
     if code == 1:
         assert "Candidate" not in sections
@@ -147,6 +156,8 @@ for _ in range(150):
     for row in candidates:
         rate = Fraction(row[1])
         assert low <= rate <= high and rate.denominator <= days and least <= int(row[2]) <= most
+    keys = [ranking_key(row) for row in candidates]
+    assert keys == sorted(set(keys)) and len(keys) <= 10
     number = draw.randint(1, len(candidates))
     code, sections = run(*request, "-f", number, "--whole-cycle")
     assert code == 0

@@ -27,6 +27,11 @@ expect_text err 'lower end first'
 expect_exit 0 "$PROGRAM" --help
 expect_text out usage
 
+if [ -w /dev/full ]; then
+  expect_exit 3 sh -c '"$PROGRAM" -r 14 -n 3 -p 3 > /dev/full'
+  expect_text err 'the output is incomplete'
+fi
+
 # A large fleet and a wide search. The timetable has two crossings for each satellite.
 expect_exit 0 "$PROGRAM" --rates 11..16 --satellites 100000 --planes 1..2000 --max-days 60
 expect_text out 'Fleet 1: 100,000 satellites on 1 track'
