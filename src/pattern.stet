@@ -41,7 +41,11 @@ pub fn fills_planes(step: Positive, planes: Count, tracks: Count, satellites: Co
     not result or round * (satellites / planes) <= share <= round * satellites.ceil_div(planes)
   }
 
+  // The search asks this of every step, and most are settled without the divisions below.
   sets = step.gcd(planes)
+  if sets == 1 { return true }
+  if sets > tracks { return false }
+
   (length, extra) = (satellites / tracks, satellites % tracks)
   most = tracks.ceil_div(sets) * length + extra.ceil_div(sets)
   fewest = tracks / sets * length + extra / sets
