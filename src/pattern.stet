@@ -185,6 +185,10 @@ pub spec fn Pattern.fits_in_64_bits(self) -> Bool {
 // This is fine enough for each slot, each shift between tracks and each crossing to be whole.
 pub fn Pattern.motion(self) -> Motion { Motion(@ratio, @planes * @tracks) }
 
+spec fn Pattern.has_motion(self, motion: Motion) -> Bool {
+  motion.ratio == @ratio and motion.half_orbit == @ratio.days * @planes * @tracks
+}
+
 // Returns how far each satellite of a chain is from the one before it, in node and in phase.
 pub fn Pattern.offsets(self, motion: Motion) -> Satellite {
   proved require @has_motion(motion)

@@ -223,6 +223,25 @@ fn Rank.beats(self, other: Rank) -> Bool {
   (@days, @planes, @orbits) < (other.days, other.planes, other.orbits)
 }
 
+// The ranking that README.md gives, written apart from `beats` so that each checks the other.
+spec fn Rank.outranks(self, other: Rank) -> Bool {
+  opaque
+  (mine, theirs) = (@gaps.shortest * other.gaps.longest, other.gaps.shortest * @gaps.longest)
+  (@tracks, theirs, @days, @planes, @orbits)
+    < (other.tracks, mine, other.days, other.planes, other.orbits)
+}
+
+// `Pattern.fleet` claims that the fleet it builds has these tracks, gaps and planes.
+spec fn rank_of(pattern: Pattern) -> Rank {
+  Rank {
+    tracks: pattern.tracks,
+    gaps: Extremes { shortest: pattern.shortest_gap(), longest: pattern.longest_gap() },
+    days: pattern.ratio.days,
+    planes: pattern.planes,
+    orbits: pattern.ratio.orbits,
+  }
+}
+
 data Entry { rank: Rank, pattern: Pattern }
 
 // The best entries so far, best first.

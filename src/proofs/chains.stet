@@ -1,10 +1,6 @@
 // Says where `Pattern.place` puts each satellite. Chains are numbered from 0, as tracks are.
 part of pattern
 
-spec fn Pattern.has_motion(self, motion: Motion) -> Bool {
-  motion.ratio == @ratio and motion.half_orbit == @ratio.days * @planes * @tracks
-}
-
 spec fn Pattern.slot_ticks(self) -> Int { 2 * @ratio.orbits * @tracks }
 
 proof fn motion_sizes(pattern: Pattern, motion: Motion) {

@@ -1,24 +1,6 @@
 // The order of ranks, and what a shortlist keeps.
 part of search
 
-// `Rank.beats`, in the words of README.md.
-spec fn Rank.outranks(self, other: Rank) -> Bool {
-  opaque
-  (mine, theirs) = (@gaps.shortest * other.gaps.longest, other.gaps.shortest * @gaps.longest)
-  (@tracks, theirs, @days, @planes, @orbits)
-    < (other.tracks, mine, other.days, other.planes, other.orbits)
-}
-
-spec fn rank_of(pattern: Pattern) -> Rank {
-  Rank {
-    tracks: pattern.tracks,
-    gaps: Extremes { shortest: pattern.shortest_gap(), longest: pattern.longest_gap() },
-    days: pattern.ratio.days,
-    planes: pattern.planes,
-    orbits: pattern.ratio.orbits,
-  }
-}
-
 // The ranks are for one ratio and number of planes.
 spec fn Rank.is_rival_of(self, other: Rank) -> Bool {
   (@days, @planes, @orbits) == (other.days, other.planes, other.orbits)
