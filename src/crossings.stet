@@ -1,7 +1,7 @@
 // Equator crossings: when and where they happen, and whether two satellites share one.
 import ./fraction { Natural }
 import ./motion { Motion, Satellite, Units }
-import ./proofs/congruence { from_equation, laps, remainders_add, scaled_remainder, to_equation }
+import ./proofs/congruence { from_equation, laps, remainders_add, scaled_remainder }
 
 part proofs/crossings
 

@@ -76,11 +76,6 @@ pub fn in_fleet(fleet: Fleet) -> List<Units> {
   var gaps = List<Units>()
   for number in 0..fleet.tracks.size {
     invariant gaps.sum() == number * fleet.motion.turn
-    invariant gaps.size == fleet.tracks[..number].sum(track => track.followers.size)
-    invariant every gap in gaps {
-      any satellite in fleet.satellites { is_wait(fleet, satellite, gap) }
-    }
-
     invariant every track in fleet.tracks[..number] {
       every follower in track.followers {
         any gap in gaps { is_wait(fleet, fleet.satellites[follower.index], gap) }

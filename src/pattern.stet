@@ -15,8 +15,8 @@ import ./gaps { are_extremes, is_wait }
 import ./motion { Motion, Satellite, delay_is_unique, retraces_by_laps, retracing_shares_track }
 import ./proofs/congruence { from_equation, laps, remainders_add, scaled_remainder, to_equation }
 import ./proofs/divisors {
-  bezout_gives_gcd, bezout_pair, cancel, divides_gcd, divides_other_factor, gcd_commutes,
-  parity_of_product, reduced_is_coprime,
+  bezout_gives_gcd, bezout_pair, cancel, divides_other_factor, parity_of_product,
+  reduced_is_coprime,
 }
 import ./proofs/waits { Chain, longer_has_smaller_gaps }
 import ./ratios { Ratio }
@@ -197,7 +197,6 @@ pub fn Pattern.offsets(self, motion: Motion) -> Satellite {
     trailing_is_at(self, motion, Satellite { node: 0, phase: 0 }, result, 0, @step, @step)
   }
 
-  proof motion_sizes(self, motion)
   @trailing(motion, Satellite { node: 0, phase: 0 }, @step)
 }
 
@@ -215,7 +214,6 @@ fn Pattern.place(self, motion: Motion) -> List<Satellite> {
   var placed = List<Satellite>()
   for track in 0..@tracks {
     invariant placed.size == @chain_start(track) and @are_placed(motion, placed)
-    invariant next_slots.size == @sets()
     invariant every set, next in next_slots {
       next == (set + @in_set(set, track) * @step) % (@planes * @ratio.days)
     }

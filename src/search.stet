@@ -1,6 +1,6 @@
 // Finds the best pattern for each repeat ratio and number of planes, and ranks them.
 import ./fraction { Positive }
-import ./gaps { Extremes, evenness_is_transitive }
+import ./gaps { Extremes }
 import ./pattern { Pattern, longest_chain, meets_halfway }
 import ./proofs/divisors { parity_of_product }
 import ./ratios { Ratio }
@@ -272,7 +272,7 @@ fn Shortlist.add_each(edit self, alike: [Ratio], shape: Shape, choice: Choice) {
 
   Shape { satellites, planes, tracks, .. } = shape
   for done, ratio in alike {
-    invariant @improves_on(old self)
+    // Each ratio so far is listed, or has no need to be.
     invariant every i in 0..done { @covers(Rank(shape, choice.gaps, alike[i])) }
     invariant every entry in @entries {
       (old @entries).has(entry) or is_chosen(entry.pattern, alike[..done], shape, choice)
@@ -301,7 +301,6 @@ fn Shortlist.add(edit self, entry: Entry) {
   proof order_partitions(@entries, entry.rank)
   at = @entries.partition_point(other => other.rank.beats(entry.rank))
   @entries.insert(at, entry)
-  prove are_in_order(@entries)
   @entries.truncate(@wanted.top)
   proof insertion_improves(old self, self, entry, at)
 }

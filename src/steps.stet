@@ -1,9 +1,9 @@
 // Chooses the step that spaces a pattern's chains most evenly, without placing any satellites.
 import ./fraction { Positive }
-import ./gaps { Extremes, evenness_is_transitive }
+import ./gaps { Extremes }
 import ./pattern { fills_planes, longest_chain, meets_no_sooner }
-import ./proofs/congruence { from_equation, laps, to_equation }
-import ./proofs/divisors { cancel, gcd_commutes, gcd_of_complement }
+import ./proofs/congruence { laps, to_equation }
+import ./proofs/divisors { gcd_commutes, gcd_of_complement }
 import ./proofs/waits { Chain, alone_waits_a_cycle, mirror_has_same_gaps }
 import ./request { Count }
 
@@ -32,7 +32,6 @@ pub fn fewest_tracks(days: Count, planes: Count, satellites: Count, avoids_halfw
     }
   } by {
     first_step_has_most_room(days * planes, step, avoids_halfway)
-    sharing_fits(satellites, tracks, longest_chain(days * planes, 1, avoids_halfway))
   }
 
   satellites.ceil_div(longest_chain(days * planes, 1, avoids_halfway))
@@ -92,6 +91,7 @@ pub fn Shape.best_step(self) -> Choice? {
 
   // The steps past halfway mirror these.
   for step in 2..@slots() / 2 + 1 {
+    // No smaller step is better than the best so far.
     invariant @is_best_below(best, step)
 
     if best.gaps == ideal { return best }
@@ -100,12 +100,8 @@ pub fn Shape.best_step(self) -> Choice? {
         and fills_planes(step, @planes, @tracks, @satellites))
     if longest > longest_chain(@slots(), step, @avoids_halfway) { continue }
     if not fills_planes(step, @planes, @tracks, @satellites) { continue }
-    prove @allows(step)
     choice = @with_step(step)
-    if choice.gaps.is_more_even_than(best.gaps) {
-      proof better_stays_best(self, best, choice)
-      best = choice
-    }
+    if choice.gaps.is_more_even_than(best.gaps) { best = choice }
   }
 
   proof half_is_enough(self, best)
@@ -150,10 +146,7 @@ fn chain_gaps(slots: Positive, step: Positive, length: Positive) -> Extremes {
   claim never panics
   claim terminates
 
-  if length == 1 {
-    proof alone_waits_a_cycle(chain)
-    return Extremes { shortest: slots, longest: slots }
-  }
+  if length == 1 { return Extremes { shortest: slots, longest: slots } }
 
   proof second_satellite_flanks(chain)
   var near = Neighbor { index: 1, distance: step }

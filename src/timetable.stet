@@ -50,7 +50,6 @@ pub fn for_each<E>(fleet: Fleet, whole_cycle: Bool, visit: fn(Entry) fails E) fa
   for half in 0..halves(fleet.motion, whole_cycle) {
     spec start = half * fleet.motion.half_orbit
 
-    invariant has_passed_on_all(fleet, start)
     invariant every pass_on(earlier, _) returned _ { earlier.crossing.time < start }
 
     entries = in_half_orbit(fleet, half)

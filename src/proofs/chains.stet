@@ -9,9 +9,6 @@ proof fn motion_sizes(pattern: Pattern, motion: Motion) {
   claim motion.day / pattern.planes == pattern.slot_ticks()
   claim motion.day / (2 * pattern.tracks) == pattern.ratio.orbits * pattern.planes
   claim motion.turn == pattern.ratio.days * pattern.planes * pattern.slot_ticks()
-
-  prove pattern.ratio.days * motion.day
-    == pattern.ratio.days * (pattern.planes * pattern.slot_ticks())
 }
 
 spec fn Pattern.chain_length(self, chain: Int) -> Int {
@@ -43,8 +40,6 @@ proof fn chain_exists(pattern: Pattern, index: Int) {
   spec chain = pattern.chain_of(index)
   claim 0 <= chain < pattern.tracks
   claim 0 <= index - pattern.chain_start(chain) < pattern.chain_length(chain)
-
-  chain_holds(pattern, chain, index)
 }
 
 proof fn chain_fits(pattern: Pattern, chain: Int) {
@@ -89,8 +84,6 @@ proof fn stagger_formula(pattern: Pattern, chain: Int) {
 
   claim pattern.half_spacings(chain)
     == chain * (if pattern.are_staggered() { tracks + 1 } else { 2 }) % (2 * tracks)
-
-  from_equation(chain * (tracks + 1), chain + chain % 2 * tracks, chain / 2, 2 * tracks)
 }
 
 spec fn Pattern.first_phase(self, chain: Int) -> Int {
@@ -162,9 +155,4 @@ proof fn placed_crosses_on_ticks(
 ) {
   require pattern.has_motion(motion), pattern.is_at(motion, satellite, chain, slot)
   claim crosses_on_ticks(motion, satellite)
-
-  spec orbits = pattern.ratio.orbits
-  spec lead = pattern.half_spacings(chain) * pattern.planes - slot * pattern.slot_ticks()
-  prove satellite.phase == (orbits * lead).floor_mod(orbits * (2 * motion.half_orbit))
-  scaled_remainder(lead, orbits, 2 * motion.half_orbit)
 }

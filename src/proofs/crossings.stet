@@ -95,7 +95,6 @@ pub proof fn no_delay_meets(motion: Motion, a: Satellite, b: Satellite) {
   spec time = first_time(motion, a)
   crosses_each_half_orbit(motion, a, time)
   prove motion.phase_at(b, time + 0) == motion.phase_at(a, time)
-  prove meet_at(motion, a, b, time) and meet_at(motion, b, a, time)
 }
 
 // `b` is some half turns from `a`, and by the same number in both node and phase.
@@ -141,6 +140,5 @@ pub proof fn aligned_meet(motion: Motion, a: Satellite, b: Satellite, halves: In
   from_equation(a.node + a.phase, b.node + b.phase, times - halves, turn)
   shifted(a.node + a.phase, b.node + b.phase, (orbits - days) * time, turn)
   longitude_drifts(motion, a, time)
-  longitude_drifts(motion, b, time)
   prove meet_at(motion, a, b, time)
 }

@@ -40,7 +40,6 @@ proof fn retracer_is_on_track(fleet: Fleet, number: Int, index: Int, delay: Int)
     spec other_leader = fleet.satellites[track.leader]
     retracing_reverses(motion, other_leader, fleet.satellites[index], follower.delay)
     delays_add(motion, leader, fleet.satellites[index], delay, other_leader, -follower.delay)
-    retracing_reverses(motion, leader, other_leader, delay - follower.delay)
   }
 }
 
@@ -60,17 +59,11 @@ proof fn none_comes_sooner(fleet: Fleet, number: Int, place: Int, index: Int, so
   spec ahead = track.followers[place]
   spec behind = fleet.satellites[index]
   if motion.retraces(fleet.satellites[ahead.index], behind, sooner) {
-    delays_are_in_order(fleet, track, 0, place)
     delays_add(motion, leader, fleet.satellites[ahead.index], ahead.delay, behind, sooner)
     retracer_is_on_track(fleet, number, index, ahead.delay + sooner)
     if track.followers.find_where(follower => follower.index == index) is some(at) {
       delay_is_unique(motion, leader, behind, track.followers[at].delay, ahead.delay + sooner)
       delays_are_in_order(fleet, track, 0, at)
-      if at <= place {
-        delays_are_in_order(fleet, track, at, place)
-      } else {
-        delays_are_in_order(fleet, track, place + 1, at)
-      }
     }
   }
 }
@@ -106,16 +99,4 @@ proof fn gap_is_wait(fleet: Fleet, number: Int, place: Int) {
   } by {
     none_comes_sooner(fleet, number, place, index, sooner)
   }
-}
-
-// Evenness is a ratio, so it puts gaps in a consistent order.
-pub proof fn evenness_is_transitive(a: Extremes, b: Extremes, c: Extremes) {
-  require not b.is_more_even_than(a), not c.is_more_even_than(b)
-  claim not c.is_more_even_than(a)
-  claim a.is_more_even_than(c) == (a.is_more_even_than(b) or b.is_more_even_than(c))
-
-  spec first = a.shortest * b.longest - b.shortest * a.longest
-  spec second = b.shortest * c.longest - c.shortest * b.longest
-  spec both = a.shortest * c.longest - c.shortest * a.longest
-  prove both * b.longest == first * c.longest + second * a.longest
 }

@@ -26,7 +26,6 @@ proof fn alignment_equations(
   claim 2 * slots == across * planes and spacings == tracks * (across * orbits + along * days)
 
   cancel(2 * slots, across * planes, orbits * days * tracks)
-  prove orbits * delay == across * planes * orbits * orbits * tracks
   cancel(spacings, tracks * (across * orbits + along * days), orbits * planes)
 }
 
@@ -50,11 +49,9 @@ proof fn only_one_chain_aligns(
   claim a == b and sum == 0
 
   prove -1 <= sum <= 1
-  parity_of_product(across, pattern.ratio.orbits)
   parity_of_product(along, pattern.ratio.days)
   parity_of_product(across, pattern.planes)
-  prove sum == 0 by { cases pattern.are_staggered() }
-  spacings_differ(pattern, a, b)
+  prove sum == 0
 }
 
 proof fn whole_half_cycles(pattern: Pattern, across: Int, along: Int) {
@@ -67,9 +64,6 @@ proof fn whole_half_cycles(pattern: Pattern, across: Int, along: Int) {
   divides_other_factor(orbits, days, across, -along)
   spec half_cycles = across / days
   cancel(along, -half_cycles * orbits, days)
-  parity_of_product(half_cycles, days)
-  parity_of_product(-half_cycles, orbits)
-  if orbits % 2 == 0 and days % 2 == 0 { divides_gcd(orbits, days, 2, orbits / 2, days / 2) }
 }
 
 // No chain comes back to its first slot, or halfway from it, before `longest_chain` says.
@@ -87,19 +81,11 @@ pub proof fn meets_no_sooner(
 
   spec common = slots.gcd(step)
   spec (period, stride) = (slots / common, step / common)
-  prove slots == period * common and step == stride * common
   reduced_is_coprime(slots, step)
-  gcd_commutes(period, stride)
-  cancel(stride * (2 * steps), period * half_cycles, common)
   divides_other_factor(stride, period, 2 * steps, half_cycles)
   spec times = 2 * steps / period
   prove 2 * steps == times * period and times >= 1
-  if times == 1 {
-    cancel(stride, half_cycles, period)
-    if stride % 2 == 0 { divides_gcd(period, stride, 2, steps, stride / 2) }
-  } else {
-    prove steps >= period
-  }
+  if times == 1 { cancel(stride, half_cycles, period) } else { prove steps >= period }
 }
 
 // Satellites that are placed like this meet only if they're on one chain, and far along it.
@@ -134,7 +120,6 @@ proof fn aligned_are_far_apart(
   )
   only_one_chain_aligns(pattern, a, b, slots, across, along)
   whole_half_cycles(pattern, across, along)
-  prove slots == (j - i) * pattern.step
   meets_no_sooner(
     pattern.planes * pattern.ratio.days,
     pattern.step,
@@ -271,8 +256,6 @@ proof fn long_chain_meets(pattern: Pattern, motion: Motion, satellites: [Satelli
   spec common = slots.gcd(pattern.step)
   spec (period, stride) = (slots / common, pattern.step / common)
   spec half_cycles = if room == period { 2 * stride } else { stride }
-  prove slots == period * common and pattern.step == stride * common
-  prove 2 * (room * pattern.step) == half_cycles * slots
   chain_fits(pattern, 0)
   chain_holds(pattern, 0, 0)
   chain_holds(pattern, 0, room)
@@ -289,7 +272,6 @@ proof fn long_chain_meets(pattern: Pattern, motion: Motion, satellites: [Satelli
     room * pattern.step,
     half_cycles.floor_mod(2),
   )
-  placed_crosses_on_ticks(pattern, motion, satellites[0], 0, 0)
   aligned_meet(motion, satellites[0], satellites[room], half_cycles.floor_mod(2))
 }
 

@@ -114,15 +114,10 @@ pub proof fn other_tracks_never_retrace(motion: Motion, a: Satellite, b: Satelli
   }
 }
 
-pub proof fn retraces_itself(motion: Motion, satellite: Satellite) {
-  claim motion.retraces(satellite, satellite, 0)
-}
-
 pub proof fn retracing_reverses(motion: Motion, a: Satellite, b: Satellite, delay: Int) {
   require motion.retraces(a, b, delay)
   claim motion.retraces(b, a, -delay)
 
-  retraces_itself(motion, a)
   followers_retrace(motion, a, b, delay, a, 0, 0)
 }
 
@@ -154,6 +149,8 @@ pub proof fn delay_is_unique(motion: Motion, a: Satellite, b: Satellite, one: In
   spec node_laps = laps(b.node - days * one, b.node - days * other, motion.turn)
   prove orbits * (one - other) == phase_laps * motion.turn
   prove days * (other - one) == node_laps * motion.turn
+
+  // Orbits and days share no divisor, so those two multiples combine to give the difference itself.
   prove one - other == motion.x * (orbits * (one - other)) + motion.y * (days * (other - one))
   from_equation(one, other, motion.x * phase_laps + motion.y * node_laps, motion.turn)
 }

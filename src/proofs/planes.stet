@@ -51,11 +51,6 @@ proof fn first_gets_most(
   require most == tracks.ceil_div(sets) * length + extra.ceil_div(sets)
 
   claim fewest <= dealt(set, sets, tracks, satellites) <= most
-
-  spec chains = with_remainder(tracks, set, sets)
-  prove tracks / sets <= chains <= tracks.ceil_div(sets)
-  prove tracks / sets * length <= chains * length <= tracks.ceil_div(sets) * length
-  prove extra / sets <= with_remainder(extra, set, sets) <= extra.ceil_div(sets)
 }
 
 proof fn rotation_is_fair(total: Int, visit: Int, round: Int, fewest: Int, most: Int) {
@@ -82,8 +77,9 @@ proof fn visits_rotate(pattern: Pattern, plane: Int, set: Int, count: Int) {
   spec (stride, place, slot) = (step / sets, plane / sets, set + count * step)
   bezout_gives_gcd(step, planes)
   prove step == stride * sets and planes == round * sets
-  prove (stride * x + round * y) * sets == sets
   prove stride * x + round * y == 1
+
+  // `x` undoes the stride, so the count gives the plane, and the plane gives the count.
   if slot % planes == plane {
     spec times = slot / planes
     prove plane == (count * stride - times * round) * sets + set
@@ -115,10 +111,8 @@ proof fn slot_gives_plane(
 
   spec spacing = pattern.ratio.days * pattern.slot_ticks()
   motion_sizes(pattern, motion)
-  prove motion.turn == spacing * pattern.planes and motion.turn / pattern.planes == spacing
   scaled_remainder(slot, spacing, pattern.planes)
   prove satellite.node == spacing * (slot % pattern.planes)
-  prove satellite.node * pattern.planes == slot % pattern.planes * motion.turn
 }
 
 // Counts a plane's satellites, as far as a place in a chain.
@@ -142,7 +136,6 @@ proof fn plane_so_far(
   claim satellites[..index].count(satellite => pattern.is_in_plane(motion, satellite, plane))
     == with_remainder(visits, pattern.first_visit(plane), pattern.round())
 
-  chain_fits(pattern, chain)
   if place > 0 {
     plane_so_far(pattern, motion, satellites, plane, chain, place - 1)
     chain_holds(pattern, chain, index - 1)
@@ -157,7 +150,6 @@ proof fn plane_so_far(
       one_more_number(visits - 1, pattern.first_visit(plane), pattern.round())
     }
   } else if chain > 0 {
-    chain_fits(pattern, chain - 1)
     plane_so_far(pattern, motion, satellites, plane, chain - 1, pattern.chain_length(chain - 1))
   }
 }
@@ -177,8 +169,6 @@ proof fn plane_has_fair_share(
 
   spec (set, last) = (plane % pattern.sets(), pattern.tracks - 1)
   prove pattern.planes == pattern.sets() * pattern.round()
-  chain_fits(pattern, last)
-  prove pattern.chain_start(pattern.tracks) == satellites.size
   plane_so_far(pattern, motion, satellites, plane, last, pattern.chain_length(last))
   set_so_far(pattern, set, pattern.tracks)
   prove pattern.in_set(set, pattern.tracks)
@@ -201,7 +191,6 @@ proof fn planes_are_level(pattern: Pattern, fleet: Fleet) {
     0 <= pattern.plane_of(motion, satellite) < pattern.planes
       and pattern.is_in_plane(motion, satellite, pattern.plane_of(motion, satellite))
   } by {
-    chain_exists(pattern, index)
     slot_gives_plane(pattern, motion, satellite, pattern.chain_of(index), pattern.slot_of(index))
   }
 

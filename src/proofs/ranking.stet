@@ -14,10 +14,6 @@ proof fn ranks_are_ordered(a: Rank, b: Rank) {
 
 proof fn ranks_are_transitive(a: Rank, b: Rank, c: Rank) {
   claim if a.outranks(c) { a.outranks(b) or b.outranks(c) }
-
-  if not a.gaps.is_more_even_than(b.gaps) and not b.gaps.is_more_even_than(c.gaps) {
-    evenness_is_transitive(c.gaps, b.gaps, a.gaps)
-  }
 }
 
 spec fn are_in_order(entries: [Entry]) -> Bool {
@@ -54,12 +50,6 @@ proof fn worse_is_covered(list: Shortlist, rank: Rank, worse: Rank) {
   require not worse.outranks(rank)
   claim if list.shuts_out(rank) { list.shuts_out(worse) }
   claim if list.covers(rank) and worse.is_rival_of(rank) { list.covers(worse) }
-
-  prove every entry in list.entries {
-    if worse.outranks(entry.rank) { rank.outranks(entry.rank) }
-  } by {
-    ranks_are_transitive(worse, rank, entry.rank)
-  }
 }
 
 proof fn order_partitions(entries: [Entry], rank: Rank) {
@@ -68,8 +58,6 @@ proof fn order_partitions(entries: [Entry], rank: Rank) {
     every i in 0..j {
       if entries[j].rank.outranks(rank) { entries[i].rank.outranks(rank) }
     }
-  } by {
-    ranks_are_transitive(entries[j].rank, entries[i].rank, rank)
   }
 }
 
@@ -87,12 +75,6 @@ proof fn insertion_improves(earlier: Shortlist, later: Shortlist, entry: Entry, 
     prove inserted[inserted.size - 1] == dropped and later.shuts_out(dropped.rank)
     prove every rank: Rank {
       if not rank.outranks(dropped.rank) { later.shuts_out(rank) }
-    } by {
-      worse_is_covered(later, dropped.rank, rank)
     }
-
-    prove every kept in earlier.entries { kept == dropped or later.entries.has(kept) }
-  } else {
-    prove every kept in earlier.entries { later.entries.has(kept) }
   }
 }

@@ -30,11 +30,7 @@ proof fn safe_shape_keeps_apart(pattern: Pattern, alike: [Ratio], shape: Shape, 
   claim competes(pattern, alike, shape, wanted) == is_candidate(pattern, wanted)
 
   // An odd number of slots has none at halfway.
-  spec slots = pattern.planes * pattern.ratio.days
-  spec common = slots.gcd(pattern.step)
   parity_of_product(pattern.planes, pattern.ratio.days)
-  parity_of_product(slots / common, common)
-  prove slots == slots / common * common
 }
 
 // A competitor either has the shape's tracks, and so one of its steps, or has more tracks.
@@ -45,8 +41,6 @@ proof fn competitor_has_a_step(pattern: Pattern, alike: [Ratio], shape: Shape, w
   } else {
     pattern.tracks > shape.tracks and shape.allows(1)
   }
-
-  prove pattern.ratio.days == shape.days and 1.gcd(shape.planes) == 1
 }
 
 proof fn best_is_unbeaten(
@@ -80,7 +74,6 @@ proof fn all_are_shut_out(
   prove every pattern: Pattern {
     if competes(pattern, alike, shape, offered.wanted) { offered.shuts_out(rank_of(pattern)) }
   } by {
-    competitor_has_a_step(pattern, alike, shape, offered.wanted)
     prove alike[0].orbits <= pattern.ratio.orbits
     worse_is_covered(offered, Rank(shape, ideal, alike[0]), rank_of(pattern))
   }
@@ -88,11 +81,7 @@ proof fn all_are_shut_out(
 
 proof fn none_competes(alike: [Ratio], shape: Shape, wanted: Request) {
   require suits(shape, alike, wanted), every step: Positive { not shape.allows(step) }
-  claim every pattern: Pattern { not competes(pattern, alike, shape, wanted) } by {
-    if competes(pattern, alike, shape, wanted) {
-      competitor_has_a_step(pattern, alike, shape, wanted)
-    }
-  }
+  claim every pattern: Pattern { not competes(pattern, alike, shape, wanted) }
 }
 
 proof fn none_has_slots(offered: Shortlist, rejected: Shortlist, alike: [Ratio], shape: Shape) {
@@ -103,7 +92,6 @@ proof fn none_has_slots(offered: Shortlist, rejected: Shortlist, alike: [Ratio],
     and has_rejections(offered, rejected, alike, shape.planes)
 
   none_competes(alike, shape, offered.wanted)
-  prove every pattern: Pattern { not competes(pattern, alike, shape, offered.wanted) }
 }
 
 proof fn none_is_safe(offered: Shortlist, alike: [Ratio], shape: Shape) {
@@ -114,7 +102,6 @@ proof fn none_is_safe(offered: Shortlist, alike: [Ratio], shape: Shape) {
     if is_in(pattern, alike, shape.planes) { not is_candidate(pattern, offered.wanted) }
   } by {
     none_competes(alike, shape, offered.wanted)
-    safe_shape_keeps_apart(pattern, alike, shape, offered.wanted)
   }
 }
 
@@ -151,7 +138,6 @@ proof fn best_are_offered(offered: Shortlist, alike: [Ratio], shape: Shape, choi
       offered.covers(rank_of(pattern))
     }
   } by {
-    safe_shape_keeps_apart(pattern, alike, shape, offered.wanted)
     best_are_covered(offered, alike, shape, choice, pattern)
   }
 }
@@ -204,9 +190,6 @@ proof fn none_is_rejected(
     spec rival = Pattern { ..pattern, tracks: shape.tracks, step: safe.step }
     spec best = Rank(free_shape, free.gaps, pattern.ratio)
     safe_shape_keeps_apart(rival, alike, shape, wanted)
-    prove is_candidate(rival, wanted) and are_rivals(pattern, rival)
-    prove rank_of(rival) == Rank(shape, safe.gaps, pattern.ratio)
-    prove not best.outranks(rank_of(rival))
     best_is_unbeaten(pattern, alike, free_shape, free, wanted)
     ranks_are_transitive(rank_of(pattern), best, rank_of(rival))
   }
@@ -242,12 +225,7 @@ proof fn chosen_beat_safe_rivals(
     } by {
       safe_shape_keeps_apart(rival, alike, shape, wanted)
       competitor_has_a_step(rival, alike, shape, wanted)
-      if best_safe is some(safe) {
-        spec best = Rank(shape, safe.gaps, pattern.ratio)
-        best_is_unbeaten(rival, alike, shape, safe, wanted)
-        prove rank_of(pattern).outranks(best)
-        ranks_are_transitive(rank_of(pattern), rank_of(rival), best)
-      }
+      if best_safe is some(safe) { best_is_unbeaten(rival, alike, shape, safe, wanted) }
     }
   }
 }

@@ -113,15 +113,10 @@ proof fn rejected_are_complete(offered: Shortlist, rejected: Shortlist, list: [P
     spec rank = rank_of(pattern)
     prove every entry in rejected.entries {
       if not rank.outranks(entry.rank) { not offered.shuts_out(entry.rank) }
-    } by {
-      worse_is_covered(offered, entry.rank, rank)
     }
 
     if rejected.shuts_out(rank) {
       order_partitions(rejected.entries, rank)
-      prove every entry in rejected.entries { not rank.outranks(entry.rank) } by {
-        ranks_are_transitive(rank, rejected.entries[rejected.entries.size - 1].rank, entry.rank)
-      }
 
       prove kept == rejected.entries
     }

@@ -29,7 +29,6 @@ proof fn placed_retraces(
     (first - orbits * a_delay).floor_div(turn) - (first - orbits * b_delay).floor_div(turn)
   motion_sizes(pattern, motion)
   to_equation(b_slot - a_slot, wait, slots)
-  prove wait * ticks == b_delay - a_delay - cycles * turn
   prove b.node - a.node == days * (b_delay - a_delay) + node_laps * turn
   prove b.phase - a.phase == phase_laps * turn - orbits * (b_delay - a_delay)
   retraces_by_laps(
@@ -54,8 +53,6 @@ proof fn lead_retraces(
   require pattern.chain_of(i) == pattern.chain_of(j),
     pattern.chain_for(pattern.chain_of(i)).leads_by(j - i, wait)
   claim motion.retraces(satellites[i], satellites[j], wait * pattern.slot_ticks())
-
-  prove pattern.slot_of(j) - pattern.slot_of(i) == (j - i) * pattern.step
 
   placed_retraces(
     pattern,
@@ -88,7 +85,6 @@ proof fn no_retracing_sooner(
     retracing_shares_track(motion, satellites[i], satellites[j], delay)
     chains_share_tracks(pattern, motion, satellites, i, j)
     chain_exists(pattern, j)
-    prove chain.leads_by(j - start - (i - start), wait)
     lead_retraces(pattern, motion, satellites, i, j, wait)
     delay_is_unique(motion, satellites[i], satellites[j], delay, wait * ticks)
     motion_sizes(pattern, motion)
@@ -162,7 +158,6 @@ proof fn wait_is_within(pattern: Pattern, index: Int) {
 
   claim pattern.shortest_gap() * ticks <= wait * ticks <= pattern.longest_gap() * ticks
 
-  chain_exists(pattern, index)
   longer_has_smaller_gaps(pattern.chain_for(pattern.tracks - 1), pattern.chain_for(0))
   prove pattern.shortest_gap() <= wait <= pattern.longest_gap()
 }

@@ -3,14 +3,6 @@ part of steps
 
 proof fn first_step_has_most_room(slots: Positive, step: Positive, avoids_halfway: Bool) {
   claim longest_chain(slots, step, avoids_halfway) <= longest_chain(slots, 1, avoids_halfway)
-
-  prove slots.gcd(1) == 1
-  prove slots.gcd(step) == 1 or slots / slots.gcd(step) <= slots / 2
-}
-
-proof fn sharing_fits(satellites: Count, tracks: Count, room: Positive) {
-  claim (satellites.ceil_div(tracks) <= room) == (satellites <= tracks * room)
-  claim (satellites.ceil_div(room) <= tracks) == (satellites <= tracks * room)
 }
 
 proof fn ideal_is_best(shape: Shape, step: Positive, ideal: Extremes) {
@@ -43,7 +35,6 @@ proof fn mirror_is_as_good(shape: Shape, step: Positive) {
   if step == slots {
     prove slots.gcd(slots) == slots and long == 1 and short == 1
     alone_waits_a_cycle(Chain { slots, step, length: 1 })
-    alone_waits_a_cycle(Chain { slots, step: 1, length: 1 })
   } else if mirror != step {
     gcd_of_complement(step, mirror, shape.planes, shape.days)
     gcd_of_complement(step, mirror, slots, 1)
@@ -60,18 +51,6 @@ proof fn mirror_is_as_good(shape: Shape, step: Positive) {
   }
 }
 
-proof fn better_stays_best(shape: Shape, best: Choice, better: Choice) {
-  require shape.is_best_below(best, better.step), better.gaps == shape.gaps_with(better.step)
-  require shape.allows(better.step), better.gaps.is_more_even_than(best.gaps)
-  claim shape.is_best_below(better, better.step + 1)
-
-  prove every step in 1..better.step {
-    if shape.allows(step) { better.gaps.is_more_even_than(shape.gaps_with(step)) }
-  } by {
-    evenness_is_transitive(better.gaps, best.gaps, shape.gaps_with(step))
-  }
-}
-
 proof fn half_is_enough(shape: Shape, best: Choice) {
   require shape.is_best_below(best, max(shape.slots() / 2, 1) + 1)
   claim shape.is_best(best)
@@ -80,6 +59,5 @@ proof fn half_is_enough(shape: Shape, best: Choice) {
     if shape.allows(step) { shape.prefers(best, step) }
   } by {
     mirror_is_as_good(shape, step)
-    prove shape.prefers(best, shape.mirror(step))
   }
 }

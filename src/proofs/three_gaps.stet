@@ -17,15 +17,6 @@ spec fn flank(chain: Chain, near: Neighbor, far: Neighbor) -> Bool {
 proof fn leads_add(chain: Chain, a: Int, a_wait: Int, b: Int, b_wait: Int, times: Int) {
   require chain.leads_by(a, a_wait), chain.leads_by(b, b_wait)
   claim chain.leads_by(a + times * b, a_wait + times * b_wait)
-
-  to_equation(a * chain.step, a_wait, chain.slots)
-  to_equation(b * chain.step, b_wait, chain.slots)
-  from_equation(
-    (a + times * b) * chain.step,
-    a_wait + times * b_wait,
-    laps(a * chain.step, a_wait, chain.slots) + times * laps(b * chain.step, b_wait, chain.slots),
-    chain.slots,
-  )
 }
 
 proof fn second_satellite_flanks(chain: Chain) {
@@ -33,8 +24,6 @@ proof fn second_satellite_flanks(chain: Chain) {
     chain.step <= chain.slots
   claim chain.step < chain.slots
   claim chain.leads_by(1, chain.step) and chain.leads_by(-1, chain.slots - chain.step)
-
-  prove chain.slots.gcd(chain.slots) == chain.slots
 }
 
 // Two neighbors at one distance would put a later satellite in the first one's slot.
@@ -46,7 +35,6 @@ proof fn distances_differ(chain: Chain, ahead: Neighbor, behind: Neighbor) {
   if ahead.distance == behind.distance {
     spec places = ahead.index + behind.index
     leads_add(chain, ahead.index, ahead.distance, -behind.index, behind.distance, -1)
-    prove (places * chain.step).floor_mod(chain.slots) == 0
     meets_no_sooner(chain.slots, chain.step, false, places, 2 * (places * chain.step / chain.slots))
   }
 }
@@ -89,12 +77,8 @@ proof fn moves_add_up(chain: Chain, ahead: Neighbor, behind: Neighbor, places: I
   claim wait == made.0 * ahead.distance + made.1 * behind.distance
 
   to_equation(places * chain.step, wait, chain.slots)
-  to_equation(ahead.index * chain.step, ahead.distance, chain.slots)
-  to_equation(-behind.index * chain.step, behind.distance, chain.slots)
   prove made.0 * chain.slots == places * behind.distance + wait * behind.index
   prove made.1 * chain.slots == wait * ahead.index - places * ahead.distance
-  cancel(places, made.0 * ahead.index - made.1 * behind.index, chain.slots)
-  cancel(wait, made.0 * ahead.distance + made.1 * behind.distance, chain.slots)
 }
 
 // The next satellite is a move to one neighbor, or else to the other, or else both.
@@ -123,22 +107,7 @@ proof fn none_is_nearer(
     chain.leads_by(other - place, wait)
   claim wait >= one_of_three(chain, ahead, behind, place)
 
-  spec (on, back) = moves(chain, ahead, behind, other - place, wait)
   moves_add_up(chain, ahead, behind, other - place, wait)
-  scales(on, ahead.index)
-  scales(on, ahead.distance)
-  scales(back, behind.index)
-  scales(back, behind.distance)
-}
-
-proof fn scales(times: Int, size: Positive) {
-  claim if times > 0 {
-    times * size >= size
-  } else if times < 0 {
-    times * size <= -size
-  } else {
-    times * size == 0
-  }
 }
 
 proof fn wait_is_one_of_three(chain: Chain, ahead: Neighbor, behind: Neighbor, place: Int) {
@@ -147,18 +116,7 @@ proof fn wait_is_one_of_three(chain: Chain, ahead: Neighbor, behind: Neighbor, p
   claim chain.wait(place) == one_of_three(chain, ahead, behind, place)
 
   spec wait = one_of_three(chain, ahead, behind, place)
-  spec next = place
-    + if place + ahead.index < chain.length {
-      ahead.index
-    } else if place >= behind.index {
-      -behind.index
-    } else {
-      ahead.index - behind.index
-    }
-
   leads_add(chain, ahead.index, ahead.distance, -behind.index, behind.distance, 1)
-  prove chain.leads_by(next - place, wait) and 0 <= next < chain.length
-  prove chain.is_followed(place, wait)
   prove every other in 0..chain.length {
     if chain.leads_by(other - place, chain.wait(place)) { chain.wait(place) >= wait }
   } by {
@@ -180,8 +138,6 @@ proof fn three_gaps(chain: Chain, ahead: Neighbor, behind: Neighbor) {
 
   prove every place in 0..chain.length {
     chain.wait(place) == one_of_three(chain, ahead, behind, place)
-  } by {
-    wait_is_one_of_three(chain, ahead, behind, place)
   }
 
   wait_is_one_of_three(chain, ahead, behind, 0)

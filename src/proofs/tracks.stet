@@ -25,7 +25,6 @@ proof fn track_of_chain(
     -(orbits * node_laps + days * phase_laps),
     motion.turn,
   )
-  prove 0 <= pattern.half_spacings(chain) < 2 * pattern.tracks
   spec spacing = orbits * days * pattern.planes
   prove motion.turn == 2 * pattern.tracks * spacing
   prove 0 <= pattern.half_spacings(chain) * spacing < 2 * pattern.tracks * spacing
@@ -100,14 +99,10 @@ proof fn track_is_whole_chain(pattern: Pattern, fleet: Fleet, track: Track) {
   spec chain = pattern.chain_of(track.leader)
   spec (start, end) = (pattern.chain_start(chain), pattern.chain_start(chain + 1))
   spec indexes = track.followers.map(follower => Int(follower.index))
-  chain_exists(pattern, track.leader)
   chain_fits(pattern, chain)
-  prove every index in indexes { start <= index < end } by { chain_holds(pattern, chain, index) }
+  prove every index in indexes { start <= index < end }
   pigeonhole_in_range(indexes, index => index, start, end)
-  prove every index in start..end { indexes.has(index) } by {
-    chain_holds(pattern, chain, index)
-    prove track.has(index)
-  }
+  prove every index in start..end { indexes.has(index) } by { chain_holds(pattern, chain, index) }
 
   pigeonhole(range_list(start, end), index => index, indexes)
 }
@@ -118,13 +113,10 @@ proof fn tracks_are_chains(pattern: Pattern, fleet: Fleet) {
 
   one_chain_per_track(pattern, fleet)
   spec chains = fleet.tracks.map(track => pattern.chain_of(track.leader))
-  prove every track in fleet.tracks { 0 <= pattern.chain_of(track.leader) < pattern.tracks } by {
-    chain_exists(pattern, track.leader)
-  }
+  prove every track in fleet.tracks { 0 <= pattern.chain_of(track.leader) < pattern.tracks }
 
   pigeonhole_in_range(chains, chain => chain, 0, pattern.tracks)
   prove every chain in 0..pattern.tracks { chains.has(chain) } by {
-    chain_fits(pattern, chain)
     chain_holds(pattern, chain, pattern.chain_start(chain))
     prove fleet.tracks.any(track => track.has(pattern.chain_start(chain)))
   }

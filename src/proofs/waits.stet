@@ -72,8 +72,6 @@ spec fn Chain.extremes_up_to(self, last: Int) -> (Int, Int) {
 pub proof fn alone_waits_a_cycle(chain: Chain) {
   require chain.length == 1
   claim chain.shortest() == chain.slots and chain.longest() == chain.slots
-
-  prove chain.leads_by(0, chain.wait(0))
 }
 
 // Adding a satellite only splits a gap.
@@ -128,7 +126,6 @@ proof fn mirror_waits_no_longer(a: Chain, b: Chain, place: Int) {
   prove every other in 0..a.length {
     if a.leads_by(other - place, wait) { b.is_followed(last - place, wait) }
   } by {
-    from_equation((other - place) * a.step, (place - other) * b.step, other - place, a.slots)
     prove b.leads_by(last - other - (last - place), wait)
   }
 }
