@@ -81,27 +81,48 @@ A **rejected** fleet would have been listed, but two of its satellites reach one
 together. Meetings away from the equator, and near misses, aren't looked for.
 
 ## What's proved and what's tested
-The proofs count time in ticks, which are chosen for each fleet so that every crossing falls on one.
-That choice is checked on every run. These are proved:
-- Every listed fleet is checked on every run for two satellites at the same equator crossing
-  together, and that check finds a meeting exactly when there is one.
-- Each satellite is on exactly one track, and retraces that track's first satellite after its delay.
-  The first satellites of two tracks never retrace each other, whatever the delay.
-- Each gap is a delay after which the next satellite retraces this one, and a track's gaps add up to
-  one cycle.
-- Each half orbit of the timetable has all of its crossings and no others, once each and in order,
-  with the right longitudes and headings.
-- Turning ticks and angles into fractions rounds nothing.
-- No ratio in the range is missed for a given cycle. Each pattern that the search offers has the
-  size, and keeps to the limits, that were asked for.
+The proofs start from the two laws of motion in src/motion.stet, and count time in ticks, which are
+chosen for each fleet so that every crossing falls on one. They suppose that memory and time don't
+run out. These are proved, for every request:
+- **Meetings.** No offered fleet has two satellites at the same equator crossing together, and every
+  rejected fleet does, at the crossing that's given. Each is also checked as it's built.
+- **Limits.** A listed fleet has the size that was asked for, and keeps to the limits on rates, days,
+  planes and tracks. Its satellites really are in that many evenly spaced planes and on that many
+  tracks, none of which is empty, or has two more than another. They follow by the steps that are
+  given.
+- **Tracks.** Each satellite is on exactly one track, and retraces that track's first satellite after
+  its delay. The first satellites of two tracks never retrace each other, whatever the delay.
+- **Gaps.** Each gap is the wait until a satellite retraces this one, and none does so sooner. A
+  track's gaps add up to one cycle. The evenness is the fleet's shortest gap over its longest, and
+  fleets are ranked by that same figure.
+- **The search.** Both lists are in ranking order, with one fleet for each ratio and number of planes.
+  No safe fleet of chains is left out, unless a listed one with its ratio and planes is as good, or
+  the list is full of fleets that are. The same goes for the rejected fleets. That covers the steps
+  that `fills_planes` accepts. That it accepts every step that fills the planes equally is only
+  tested.
+- **Refusals.** "No fleet" is only the answer if no such fleet is safe. Without `--tracks`, that
+  means that no rate in the range repeats in time. A request is only called too large if it's past
+  the limits below. The search always ends, and neither it nor building a fleet can panic.
+- **The timetable** has every crossing of its orbit or cycle and no others, once each, in order of
+  time and then of satellite, and with the right longitudes and headings.
+- **Fractions.** A rate is read exactly, and is only unreadable if it's malformed or its numbers
+  don't fit in 64 bits. Fractions are in lowest terms and print exactly, and turning ticks and angles
+  into fractions rounds nothing.
 
-These are only tested: that the search finds the best chains and ranks them properly, that placing
-the satellites fills the planes equally and gives the number of tracks that was asked for, the
-evenness figure, and reading arguments and laying out the tables. The search is compared with
-building every small fleet, and test/replay.py flies the printed fleets in independent arithmetic.
+The proofs stop at the values that src/report.stet is given or asks for. These are only tested:
+- laying those out in tables, and counting the gaps of each length
+- the exit codes, the wording of a refusal, and the simplest ratio that it suggests
+- reading the command line, apart from the values of `--rates` and `--planes`
+- that the tracks are spread evenly, or staggered.
+
+src/search.tests compares both lists with a slow model, at up to 12 days and 75 satellites.
+test/replay.py flies the printed fleets in independent arithmetic.
 
 ## Size
 A million satellites in 100 to 1,000 planes take about 4 s and 430 MB, and that grows with the fleet.
+The search may try half of planes × days steps for each cycle and number of planes, so a range of
+thousands of planes can take minutes, above all with `--tracks`.
+
 A request is refused, and never rounded, if it needs more than 64-bit arithmetic: if a count, or the
-highest rate times `--max-days`, is over a billion, or if a listed fleet's orbits × days × planes ×
-tracks is over 2^59.
+whole orbits that the highest rate makes in `--max-days`, is over a billion, or if a listed or
+rejected fleet's orbits × days × planes × tracks is over 2^59.
