@@ -85,7 +85,7 @@ The proofs start from the two laws of motion in src/motion.stet, and count time 
 chosen for each fleet so that every crossing falls on one. They suppose that memory and time don't
 run out. These are proved, for every request:
 - **Meetings.** No offered fleet has two satellites at the same equator crossing together, and every
-  rejected fleet does, at the crossing that's given. Each is also checked as it's built.
+  rejected fleet does. Each is also checked as it's built, and a meeting that this finds is real.
 - **Limits.** A listed fleet has the size that was asked for, and keeps to the limits on rates, days,
   planes and tracks. Its satellites really are in that many evenly spaced planes and on that many
   tracks, none of which is empty, or has two more than another. They follow by the steps that are
@@ -96,10 +96,10 @@ run out. These are proved, for every request:
   track's gaps add up to one cycle. The evenness is the fleet's shortest gap over its longest, and
   fleets are ranked by that same figure.
 - **The search.** Both lists are in ranking order, with one fleet for each ratio and number of planes.
-  No safe fleet of chains is left out, unless a listed one with its ratio and planes is as good, or
-  the list is full of fleets that are. The same goes for the rejected fleets. That covers the steps
-  that `fills_planes` accepts. That it accepts every step that fills the planes equally is only
-  tested.
+  No safe fleet of the kind that's searched is left out, unless a listed one with its ratio and
+  planes is as good, or the list is full of fleets that are. The same goes for the rejected fleets.
+  That covers the steps that `fills_planes` accepts. That it accepts every step that fills the
+  planes equally is only tested.
 - **Refusals.** "No fleet" is only the answer if no such fleet is safe. Without `--tracks`, that
   means that no rate in the range repeats in time. A request is only called too large if it's past
   the limits below. The search always ends, and neither it nor building a fleet can panic.

@@ -1,6 +1,6 @@
 // A fleet that's safe to offer, with its satellites grouped by ground track. Everything here is
 // worked out from where the satellites are, and doesn't rely on how they were placed.
-import ./crossings { Meeting, all_keep_apart, crosses_on_ticks }
+import ./crossings { Meeting, all_keep_apart, crosses_on_ticks, longitude_at, meet_at }
 import ./motion { Motion, Satellite, Units, other_tracks_never_retrace }
 
 // A satellite, by its place in the fleet, and how long after its track's leader it comes.
@@ -57,6 +57,11 @@ pub fn Fleet.new(motion: Motion, satellites: [Satellite]) -> Fleet {
   require satellites.all(satellite => crosses_on_ticks(motion, satellite))
   claim succeeds == all_keep_apart(motion, satellites)
   claim if succeeds { result.motion == motion and result.satellites == satellites }
+  claim if fails Meeting { first, second, time, longitude } {
+    first < second < satellites.size
+      and meet_at(motion, satellites[first], satellites[second], time)
+      and longitude == longitude_at(motion, satellites[first], time)
+  }
 
   if crossings.find_meeting(motion, satellites) is some(meeting) { fail meeting }
 
