@@ -140,6 +140,10 @@ test "the highest rate may make a billion whole orbits, and no more" with scenar
   })
 }
 
+test "too many days are refused without searching them" with scenarios {
+  with_tool(() => expect_refusal("-r 14..15 -n 3 -p 3 -d 100000000", "too large"))
+}
+
 test "bad counts are refused" with scenarios {
   with_tool(() => {
     expect_refusal("-r 14 -p 1", "--satellites is needed")
