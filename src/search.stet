@@ -17,6 +17,10 @@ pub fn find(wanted: Request) -> Findings {
   claim succeeds == wanted.rates.are_countable(wanted.max_days)
   claim never panics
   claim terminates
+
+  // A refusal comes before any of the search, so nobody has to wait for one.
+  claim if fails { ratios.with_cycle never called and consider never called }
+
   claim if succeeds {
     is_ranked(result.offered, wanted) and is_ranked(result.rejected, wanted)
   }
