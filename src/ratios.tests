@@ -1,4 +1,5 @@
 import ./fraction { Fraction }
+import ./request { max_count }
 
 fn listed(low: Fraction, high: Fraction, days: Count) -> Text {
   with_cycle(Rates { low, high }, days).map(ratio => "{ratio}").join(" ")
@@ -16,7 +17,7 @@ test "a ratio belongs only to its shortest cycle" {
 
 test "a rate of 0 isn't an orbit" { expect listed(Fraction(0, 1), Fraction(1, 1), 1) == "1/1" }
 
-test "too many orbits are refused" {
+test "too many orbits can't be counted" {
   rate = Fraction(each(max_count, Int.max_value()), 1)
-  expect with_cycle(Rates { low: rate, high: rate }, 2) fails TooLarge {}
+  expect not Rates { low: rate, high: rate }.are_countable(2)
 }

@@ -44,8 +44,10 @@ pub spec fn Rates.has(self, orbits: Int, days: Int) -> Bool {
 }
 
 // The fastest rate makes no more than a billion whole orbits in this many days.
-pub spec fn Rates.are_countable(self, days: Int) -> Bool {
-  @high.numerator * days < 1_000_000_001 * @high.denominator
+pub fn Rates.are_countable(self, days: Count) -> Bool {
+  claim result == (@high.numerator * days < 1_000_000_001 * @high.denominator)
+
+  i128(@high.numerator) * days < i128(@high.denominator) * (max_count + 1)
 }
 
 pub Rates is Shown {

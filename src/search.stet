@@ -4,7 +4,7 @@ import ./gaps { Extremes }
 import ./pattern { Pattern, longest_chain, meets_halfway }
 import ./proofs/divisors { parity_of_product }
 import ./ratios { Ratio }
-import ./request { Count, Request }
+import ./request { Count, Request, TooLarge }
 import ./steps { Choice, Shape }
 
 part proofs/ranking, proofs/rivals, proofs/search
@@ -51,10 +51,11 @@ pub fn find(wanted: Request) -> Findings {
     }
   }
 
+  if not wanted.rates.are_countable(wanted.max_days) { fail TooLarge {} }
+
   var offered = Shortlist { wanted }, rejected = Shortlist { wanted }
   for days in 1..wanted.max_days + 1 {
     invariant has_reached(wanted, offered, rejected, days, 0, 0)
-    invariant wanted.rates.are_countable(days - 1)
 
     found = ratios.with_cycle(wanted.rates, days)
 
