@@ -144,6 +144,12 @@ test "too many days are refused without searching them" with scenarios {
   with_tool(() => expect_refusal("-r 14..15 -n 3 -p 3 -d 100000000", "too large"))
 }
 
+test "a long --max-days is quick, though its range has billions of ratios" with scenarios {
+  with_tool(() => {
+    expect run_command("-r 14..15 -n 3 -p 3 -d 200000") == run_command("-r 14..15 -n 3 -p 3")
+  })
+}
+
 test "bad counts are refused" with scenarios {
   with_tool(() => {
     expect_refusal("-r 14 -p 1", "--satellites is needed")
