@@ -2,7 +2,7 @@ import random
 import ./crossings { Meeting }
 import ./fraction { Fraction }
 import ./model
-import ./request { PlaneLimits, Rates }
+import ./request { PlaneLimits, Rates, max_count }
 
 fn from_14_to_15(satellites: Count, planes: PlaneLimits, tracks: Count?, top: Count) -> Request {
   rates = Rates { low: Fraction(14, 1), high: Fraction(15, 1) }
@@ -162,4 +162,24 @@ test "both lists are the model's, for drawn requests" {
   }
 
   expect find(wanted) == findings_by_model(wanted)
+}
+
+// Every two orbits a day have a ratio of each cycle that meets halfway, if any does, and one that
+// doesn't. So faster rates can't be listed, and mustn't cost enough to reach a test's limit.
+test "a range of rates can be as wide as the limits allow" {
+  var draw = random.new(each(0..20))
+  (low, satellites) = (1 + draw.below(20), 1 + draw.below(40))
+  planes = 1 + draw.below(satellites)
+  top = 1 + draw.below(12)
+  narrow = Request {
+    rates: Rates { low: Fraction(low, 1), high: Fraction(low + 2 * top, 1) },
+    satellites,
+    planes: PlaneLimits { low: planes, high: planes + draw.below(3) },
+    max_days: 1 + draw.below(1000),
+    tracks: if draw.below(3) == 0 { 1 + draw.below(satellites) } else { none },
+    top,
+  }
+
+  widest = Rates { low: narrow.rates.low, high: Fraction(max_count, narrow.max_days) }
+  expect find(Request { ..narrow, rates: widest }) == find(narrow)
 }
