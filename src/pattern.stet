@@ -19,7 +19,7 @@ import ./proofs/divisors {
   reduced_is_coprime,
 }
 import ./proofs/waits { Chain, longer_has_smaller_gaps }
-import ./ratios { Ratio }
+import ./ratios { Ratio, meets_halfway }
 import ./request { Count, TooLarge }
 
 part proofs/chains, proofs/meetings, proofs/planes, proofs/spacing, proofs/tracks
@@ -56,10 +56,6 @@ pub fn fills_planes(step: Positive, planes: Count, tracks: Count, satellites: Co
   planes / sets * (satellites / planes) <= fewest
     and most <= planes / sets * satellites.ceil_div(planes)
 }
-
-// Half a cycle is then an odd number of half days and of half orbits. So a satellite that trails
-// another by that much is in the opposite plane and the opposite phase, and they meet head on.
-pub fn meets_halfway(ratio: Ratio) -> Bool { ratio.orbits % 2 == 1 and ratio.days % 2 == 1 }
 
 // Returns how many satellites a chain holds before it comes back to its first slot, or to the slot
 // half a cycle from that one.

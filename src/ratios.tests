@@ -2,7 +2,16 @@ import ./fraction { Fraction }
 import ./request { max_count }
 
 fn listed(low: Fraction, high: Fraction, days: Count) -> Text {
-  with_cycle(Rates { low, high }, days).map(ratio => "{ratio}").join(" ")
+  var found = List<Ratio>()
+  for halfway in [false, true] {
+    var next = family(Rates { low, high }, days, halfway)
+    while next is some(left) {
+      found.push(left.slowest)
+      next = left.rest()
+    }
+  }
+
+  found.sorted_by(ratio => ratio.orbits).map(ratio => "{ratio}").join(" ")
 }
 
 test "both ends of the range count" {

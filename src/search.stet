@@ -1,10 +1,10 @@
 // Finds the best pattern for each repeat ratio and number of planes, and ranks them.
 import ./fraction { Positive }
 import ./gaps { Extremes }
-import ./pattern { Pattern, longest_chain, meets_halfway }
+import ./pattern { Pattern, longest_chain }
 import ./proofs/divisors { parity_of_product }
-import ./ratios { Ratio }
-import ./request { Count, Request, TooLarge }
+import ./ratios { Family, Ratio, meets_halfway }
+import ./request { Count, Request, TooLarge, max_count }
 import ./steps { Choice, Shape }
 
 part proofs/ranking, proofs/rivals, proofs/search
@@ -19,7 +19,7 @@ pub fn find(wanted: Request) -> Findings {
   claim terminates
 
   // A refusal comes before any of the search, so nobody has to wait for one.
-  claim if fails { ratios.with_cycle never called and consider never called }
+  claim if fails { ratios.family never called and consider never called }
 
   claim if succeeds {
     is_ranked(result.offered, wanted) and is_ranked(result.rejected, wanted)
@@ -57,14 +57,10 @@ pub fn find(wanted: Request) -> Findings {
   for days in 1..wanted.max_days + 1 {
     invariant has_reached(wanted, offered, rejected, days, 0, 0)
 
-    found = ratios.with_cycle(wanted.rates, days)
-
-    // Ratios with the same cycle have the same best step, unless only one of them meets halfway.
     for kind, halfway in [false, true] {
       invariant has_reached(wanted, offered, rejected, days, kind, 0)
 
-      alike = found.filter(ratio => meets_halfway(ratio) == halfway)
-      if alike.is_empty() { continue }
+      alike = ratios.family(wanted.rates, days, halfway) else continue
       for planes in wanted.planes.low..min(wanted.planes.high, wanted.satellites) + 1 {
         invariant has_reached(wanted, offered, rejected, days, kind, planes)
 
@@ -86,7 +82,7 @@ pub fn find(wanted: Request) -> Findings {
 }
 
 // Solves one number of planes, for ratios that have the same best step.
-fn consider(alike: [Ratio], planes: Count, edit offered: Shortlist, edit rejected: Shortlist) {
+fn consider(alike: Family, planes: Count, edit offered: Shortlist, edit rejected: Shortlist) {
   proved require offered.wanted == rejected.wanted, is_group(alike, planes, offered.wanted)
   proved require every entry in offered.entries + rejected.entries {
     not is_in(entry.pattern, alike, planes)
@@ -105,7 +101,7 @@ fn consider(alike: [Ratio], planes: Count, edit offered: Shortlist, edit rejecte
 
   claim has_offers(offered, alike, planes) and has_rejections(offered, rejected, alike, planes)
 
-  slowest = alike[0]
+  slowest = alike.slowest
 
   // Keeping the satellites apart can only make a fleet worse, so begin without that rule.
   free_shape = shape_for(offered.wanted, slowest.days, planes, false)
@@ -263,36 +259,54 @@ fn Shortlist.has_room_for(self, rank: Rank) -> Bool {
 }
 
 // The ratios come slowest first, so once one doesn't make the list, the rest won't.
-fn Shortlist.add_each(edit self, alike: [Ratio], shape: Shape, choice: Choice) {
+fn Shortlist.add_each(edit self, alike: Family, shape: Shape, choice: Choice) {
   proved require is_group(alike, shape.planes, @wanted),
     is_shape_for(shape, @wanted),
-    shape.days == alike[0].days
+    shape.days == alike.slowest.days
   proved require shape.allows(choice.step), choice.gaps == shape.gaps_with(choice.step)
   proved require every entry in @entries { not is_in(entry.pattern, alike, shape.planes) }
   claim @improves_on(old self)
-  claim every ratio in alike { @covers(Rank(shape, choice.gaps, ratio)) }
+  claim every ratio: Ratio {
+    if alike.has(ratio) { @covers(Rank(shape, choice.gaps, ratio)) }
+  }
+
   claim every entry in @entries {
     (old @entries).has(entry) or is_chosen(entry.pattern, alike, shape, choice)
   }
 
   Shape { satellites, planes, tracks, .. } = shape
-  for done, ratio in alike {
+  var left = alike
+  loop {
     // Each ratio so far is listed, or has no need to be.
-    invariant every i in 0..done { @covers(Rank(shape, choice.gaps, alike[i])) }
-    invariant every entry in @entries {
-      (old @entries).has(entry) or is_chosen(entry.pattern, alike[..done], shape, choice)
+    invariant every other: Ratio {
+      if left.has(other) {
+        alike.has(other)
+      } else if alike.has(other) {
+        @covers(Rank(shape, choice.gaps, other))
+      }
     }
 
+    invariant every entry in @entries {
+      (old @entries).has(entry)
+        or is_chosen(entry.pattern, alike, shape, choice) and not left.has(entry.pattern.ratio)
+    }
+
+    decreases max_count - left.slowest.orbits
+
+    ratio = left.slowest
     rank = Rank(shape, choice.gaps, ratio)
     if not @has_room_for(rank) {
-      prove every i in done..alike.size { @shuts_out(Rank(shape, choice.gaps, alike[i])) } by {
-        worse_is_covered(self, rank, Rank(shape, choice.gaps, alike[i]))
+      prove every faster: Ratio {
+        if left.has(faster) { @shuts_out(Rank(shape, choice.gaps, faster)) }
+      } by {
+        worse_is_covered(self, rank, Rank(shape, choice.gaps, faster))
       }
 
       return
     }
 
     @add(Entry { rank, pattern: Pattern { ratio, satellites, planes, tracks, step: choice.step } })
+    left = left.rest() else return
   }
 }
 

@@ -1,7 +1,7 @@
 import ./crossings { Meeting }
 import ./gaps
-import ./pattern { Pattern, meets_halfway }
-import ./ratios { Ratio }
+import ./pattern { Pattern }
+import ./ratios { Ratio, meets_halfway }
 
 test "a chain's gaps are those that sorting its slots gives" {
   slots = each(1..=40)

@@ -2,14 +2,14 @@
 part of search
 
 // The shape is the one that the search uses for these ratios.
-spec fn suits(shape: Shape, alike: [Ratio], wanted: Request) -> Bool {
+spec fn suits(shape: Shape, alike: Family, wanted: Request) -> Bool {
   is_group(alike, shape.planes, wanted)
-    and shape.days == alike[0].days
+    and shape.days == alike.slowest.days
     and is_shape_for(shape, wanted)
 }
 
 // The pattern keeps to the limits, and to the shape's rule about chains.
-spec fn competes(pattern: Pattern, alike: [Ratio], shape: Shape, wanted: Request) -> Bool {
+spec fn competes(pattern: Pattern, alike: Family, shape: Shape, wanted: Request) -> Bool {
   is_in(pattern, alike, shape.planes)
     and keeps_limits(pattern, wanted)
     and pattern.satellites.ceil_div(pattern.tracks)
@@ -17,13 +17,12 @@ spec fn competes(pattern: Pattern, alike: [Ratio], shape: Shape, wanted: Request
 }
 
 // The shape's rule about chains is the one that keeps these ratios' satellites apart.
-spec fn is_safe_shape(shape: Shape, alike: [Ratio]) -> Bool {
-  alike.size > 0
-    and (shape.avoids_halfway == meets_halfway(alike[0])
-      or meets_halfway(alike[0]) and shape.planes % 2 == 1)
+spec fn is_safe_shape(shape: Shape, alike: Family) -> Bool {
+  shape.avoids_halfway == meets_halfway(alike.slowest)
+    or meets_halfway(alike.slowest) and shape.planes % 2 == 1
 }
 
-proof fn safe_shape_keeps_apart(pattern: Pattern, alike: [Ratio], shape: Shape, wanted: Request) {
+proof fn safe_shape_keeps_apart(pattern: Pattern, alike: Family, shape: Shape, wanted: Request) {
   require suits(shape, alike, wanted),
     is_safe_shape(shape, alike),
     is_in(pattern, alike, shape.planes)
@@ -34,7 +33,7 @@ proof fn safe_shape_keeps_apart(pattern: Pattern, alike: [Ratio], shape: Shape, 
 }
 
 // A competitor either has the shape's tracks, and so one of its steps, or has more tracks.
-proof fn competitor_has_a_step(pattern: Pattern, alike: [Ratio], shape: Shape, wanted: Request) {
+proof fn competitor_has_a_step(pattern: Pattern, alike: Family, shape: Shape, wanted: Request) {
   require suits(shape, alike, wanted), competes(pattern, alike, shape, wanted)
   claim if pattern.tracks == shape.tracks {
     shape.allows(pattern.step) and rank_of(pattern).gaps == shape.gaps_with(pattern.step)
@@ -45,7 +44,7 @@ proof fn competitor_has_a_step(pattern: Pattern, alike: [Ratio], shape: Shape, w
 
 proof fn best_is_unbeaten(
   pattern: Pattern,
-  alike: [Ratio],
+  alike: Family,
   shape: Shape,
   choice: Choice,
   wanted: Request,
@@ -62,29 +61,29 @@ proof fn best_is_unbeaten(
 proof fn all_are_shut_out(
   offered: Shortlist,
   rejected: Shortlist,
-  alike: [Ratio],
+  alike: Family,
   shape: Shape,
   ideal: Extremes,
 ) {
   require suits(shape, alike, offered.wanted), not shape.avoids_halfway, ideal == shape.ideal_gaps()
-  require offered.shuts_out(Rank(shape, ideal, alike[0]))
+  require offered.shuts_out(Rank(shape, ideal, alike.slowest))
   claim has_offers(offered, alike, shape.planes)
     and has_rejections(offered, rejected, alike, shape.planes)
 
   prove every pattern: Pattern {
     if competes(pattern, alike, shape, offered.wanted) { offered.shuts_out(rank_of(pattern)) }
   } by {
-    prove alike[0].orbits <= pattern.ratio.orbits
-    worse_is_covered(offered, Rank(shape, ideal, alike[0]), rank_of(pattern))
+    prove alike.slowest.orbits <= pattern.ratio.orbits
+    worse_is_covered(offered, Rank(shape, ideal, alike.slowest), rank_of(pattern))
   }
 }
 
-proof fn none_competes(alike: [Ratio], shape: Shape, wanted: Request) {
+proof fn none_competes(alike: Family, shape: Shape, wanted: Request) {
   require suits(shape, alike, wanted), every step: Positive { not shape.allows(step) }
   claim every pattern: Pattern { not competes(pattern, alike, shape, wanted) }
 }
 
-proof fn none_has_slots(offered: Shortlist, rejected: Shortlist, alike: [Ratio], shape: Shape) {
+proof fn none_has_slots(offered: Shortlist, rejected: Shortlist, alike: Family, shape: Shape) {
   require suits(shape, alike, offered.wanted),
     not shape.avoids_halfway,
     every step: Positive { not shape.allows(step) }
@@ -94,7 +93,7 @@ proof fn none_has_slots(offered: Shortlist, rejected: Shortlist, alike: [Ratio],
   none_competes(alike, shape, offered.wanted)
 }
 
-proof fn none_is_safe(offered: Shortlist, alike: [Ratio], shape: Shape) {
+proof fn none_is_safe(offered: Shortlist, alike: Family, shape: Shape) {
   require suits(shape, alike, offered.wanted),
     is_safe_shape(shape, alike),
     every step: Positive { not shape.allows(step) }
@@ -107,7 +106,7 @@ proof fn none_is_safe(offered: Shortlist, alike: [Ratio], shape: Shape) {
 
 proof fn best_are_covered(
   list: Shortlist,
-  alike: [Ratio],
+  alike: Family,
   shape: Shape,
   choice: Choice,
   pattern: Pattern,
@@ -115,16 +114,22 @@ proof fn best_are_covered(
   require suits(shape, alike, list.wanted),
     shape.is_best(choice),
     competes(pattern, alike, shape, list.wanted)
-  require every ratio in alike { list.covers(Rank(shape, choice.gaps, ratio)) }
+  require every ratio: Ratio {
+    if alike.has(ratio) { list.covers(Rank(shape, choice.gaps, ratio)) }
+  }
+
   claim list.covers(rank_of(pattern))
 
   best_is_unbeaten(pattern, alike, shape, choice, list.wanted)
   worse_is_covered(list, Rank(shape, choice.gaps, pattern.ratio), rank_of(pattern))
 }
 
-proof fn best_are_offered(offered: Shortlist, alike: [Ratio], shape: Shape, choice: Choice) {
+proof fn best_are_offered(offered: Shortlist, alike: Family, shape: Shape, choice: Choice) {
   require suits(shape, alike, offered.wanted), is_safe_shape(shape, alike), shape.is_best(choice)
-  require every ratio in alike { offered.covers(Rank(shape, choice.gaps, ratio)) }
+  require every ratio: Ratio {
+    if alike.has(ratio) { offered.covers(Rank(shape, choice.gaps, ratio)) }
+  }
+
   claim every entry in offered.entries {
     if is_chosen(entry.pattern, alike, shape, choice) { entry.pattern.keeps_apart() }
   } by {
@@ -145,7 +150,7 @@ proof fn best_are_offered(offered: Shortlist, alike: [Ratio], shape: Shape, choi
 proof fn best_are_rejected(
   offered: Shortlist,
   rejected: Shortlist,
-  alike: [Ratio],
+  alike: Family,
   shape: Shape,
   choice: Choice,
 ) {
@@ -153,7 +158,10 @@ proof fn best_are_rejected(
     suits(shape, alike, rejected.wanted),
     not shape.avoids_halfway,
     shape.is_best(choice)
-  require every ratio in alike { rejected.covers(Rank(shape, choice.gaps, ratio)) }
+  require every ratio: Ratio {
+    if alike.has(ratio) { rejected.covers(Rank(shape, choice.gaps, ratio)) }
+  }
+
   claim has_rejections(offered, rejected, alike, shape.planes)
 
   prove every pattern: Pattern {
@@ -167,7 +175,7 @@ proof fn best_are_rejected(
 proof fn none_is_rejected(
   offered: Shortlist,
   rejected: Shortlist,
-  alike: [Ratio],
+  alike: Family,
   free_shape: Shape,
   free: Choice,
   shape: Shape,
@@ -180,7 +188,8 @@ proof fn none_is_rejected(
     is_safe_shape(shape, alike),
     shape.is_best(safe),
     shape.planes == free_shape.planes
-  require not Rank(free_shape, free.gaps, alike[0]).outranks(Rank(shape, safe.gaps, alike[0]))
+  require not Rank(free_shape, free.gaps, alike.slowest)
+    .outranks(Rank(shape, safe.gaps, alike.slowest))
 
   claim has_rejections(offered, rejected, alike, shape.planes)
 
@@ -197,7 +206,7 @@ proof fn none_is_rejected(
 
 proof fn chosen_beat_safe_rivals(
   wanted: Request,
-  alike: [Ratio],
+  alike: Family,
   free_shape: Shape,
   free: Choice,
   shape: Shape,
@@ -209,7 +218,7 @@ proof fn chosen_beat_safe_rivals(
     shape.planes == free_shape.planes
   require if best_safe is some(safe) {
     shape.is_best(safe)
-      and Rank(free_shape, free.gaps, alike[0]).outranks(Rank(shape, safe.gaps, alike[0]))
+      and Rank(free_shape, free.gaps, alike.slowest).outranks(Rank(shape, safe.gaps, alike.slowest))
   } else {
     every step: Positive { not shape.allows(step) }
   }

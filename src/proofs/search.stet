@@ -1,26 +1,20 @@
 // What the search knows as it goes.
 part of search
 
-// Ratios that the search solves together, slowest first, and a number of planes to solve them for.
-spec fn is_group(alike: [Ratio], planes: Count, wanted: Request) -> Bool {
-  alike.size > 0
-    and wanted.planes.low <= planes <= min(wanted.planes.high, wanted.satellites)
-    and every ratio in alike {
-      wanted.rates.has(ratio.orbits, ratio.days)
-        and ratio.days == alike[0].days
-        and ratio.days <= wanted.max_days
-        and meets_halfway(ratio) == meets_halfway(alike[0])
-    }
-    and every j in 0..alike.size {
-      every i in 0..j { alike[i].orbits < alike[j].orbits }
+// Ratios that the search solves together, and a number of planes to solve them for.
+spec fn is_group(alike: Family, planes: Count, wanted: Request) -> Bool {
+  wanted.planes.low <= planes <= min(wanted.planes.high, wanted.satellites)
+    and alike.slowest.days <= wanted.max_days
+    and every ratio: Ratio {
+      if alike.has(ratio) { wanted.rates.has(ratio.orbits, ratio.days) }
     }
 }
 
-spec fn is_in(pattern: Pattern, alike: [Ratio], planes: Count) -> Bool {
+spec fn is_in(pattern: Pattern, alike: Family, planes: Count) -> Bool {
   alike.has(pattern.ratio) and pattern.planes == planes
 }
 
-spec fn is_chosen(pattern: Pattern, alike: [Ratio], shape: Shape, choice: Choice) -> Bool {
+spec fn is_chosen(pattern: Pattern, alike: Family, shape: Shape, choice: Choice) -> Bool {
   is_in(pattern, alike, shape.planes)
     and pattern.tracks == shape.tracks
     and pattern.step == choice.step
@@ -71,7 +65,7 @@ spec fn is_rejected(offered: Shortlist, rejected: Shortlist, pattern: Pattern) -
     or rejected.covers(rank_of(pattern))
 }
 
-spec fn has_offers(offered: Shortlist, alike: [Ratio], planes: Count) -> Bool {
+spec fn has_offers(offered: Shortlist, alike: Family, planes: Count) -> Bool {
   every pattern: Pattern {
     if is_in(pattern, alike, planes) { is_offered(offered, pattern) }
   }
@@ -80,7 +74,7 @@ spec fn has_offers(offered: Shortlist, alike: [Ratio], planes: Count) -> Bool {
 spec fn has_rejections(
   offered: Shortlist,
   rejected: Shortlist,
-  alike: [Ratio],
+  alike: Family,
   planes: Count,
 ) -> Bool {
   every pattern: Pattern {
