@@ -150,6 +150,14 @@ test "a long --max-days is quick, though its range has billions of ratios" with 
   })
 }
 
+test "tracks that can't be filled equally don't slow the search" with scenarios {
+  with_tool(() => {
+    expect run_command("-r 14..15 -n 5003 -p 1..5000 -t 7").stdout.contains(
+      "5,003 satellites on 7 tracks, in 715 planes 1/715 turn apart, making 14 orbits in 1 day\n"
+    )
+  })
+}
+
 test "bad counts are refused" with scenarios {
   with_tool(() => {
     expect_refusal("-r 14 -p 1", "--satellites is needed")
