@@ -54,3 +54,22 @@ test "the chosen step is the one that building every fleet finds" {
     }
   }
 }
+
+// Otherwise the search could never settle for the fleets that it has, and would try every step.
+test "no shape promises an evenness that a fleet of its size and tracks can't have" {
+  satellites = each(1..=16)
+  for tracks in 1..=satellites {
+    var promised = List<Extremes>(), reached = List<Extremes>()
+    for planes in 1..=satellites {
+      for days in 1..=satellites {
+        shape = Shape { days, planes, satellites, tracks, avoids_halfway: false }
+        promised.push(shape.ideal_gaps())
+        if shape.best_step() is some(choice) { reached.push(choice.gaps) }
+      }
+    }
+
+    for ideal in promised {
+      expect reached.any(real => not ideal.is_more_even_than(real))
+    }
+  }
+}
