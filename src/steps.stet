@@ -94,7 +94,7 @@ pub fn Shape.best_step(self) -> Choice? {
     // No smaller step is better than the best so far.
     invariant @is_best_below(best, step)
 
-    if best.gaps == ideal { return best }
+    if not ideal.is_more_even_than(best.gaps) { return best }
     prove @allows(step)
       == (longest <= longest_chain(@slots(), step, @avoids_halfway)
         and fills_planes(step, @planes, @tracks, @satellites))
@@ -108,7 +108,8 @@ pub fn Shape.best_step(self) -> Choice? {
   best
 }
 
-// No step is more even than this, as gaps are whole slots.
+// No step is more even than this, as gaps are whole slots. The search skips what this shows can't
+// be listed, so the nearer it is to the truth, the quicker the search.
 pub fn Shape.ideal_gaps(self) -> Extremes {
   claim every step: Positive {
     if @allows(step) { not @gaps_with(step).is_more_even_than(result) }
@@ -116,10 +117,12 @@ pub fn Shape.ideal_gaps(self) -> Extremes {
     ideal_is_best(self, step, result)
   }
 
-  Extremes {
-    shortest: @slots() / @satellites.ceil_div(@tracks),
-    longest: @slots().ceil_div(@satellites / @tracks),
-  }
+  shortest = @slots() / @satellites.ceil_div(@tracks)
+  longest = @slots().ceil_div(@satellites / @tracks)
+  if @satellites % @tracks == 0 { return Extremes { shortest, longest } }
+
+  // A shorter chain lacks a longer one's last satellite, and so has two of its gaps as one.
+  Extremes { shortest, longest: max(longest, 2 * shortest) }
 }
 
 fn Shape.slots(self) -> Positive { @days * @planes }

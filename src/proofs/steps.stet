@@ -8,16 +8,51 @@ proof fn first_step_has_most_room(slots: Positive, step: Positive, avoids_halfwa
 proof fn ideal_is_best(shape: Shape, step: Positive, ideal: Extremes) {
   spec (long, short) = (shape.satellites.ceil_div(shape.tracks), shape.satellites / shape.tracks)
 
-  require shape.allows(step),
-    ideal.shortest == shape.slots() / long,
-    ideal.longest == shape.slots().ceil_div(short)
+  require shape.allows(step), ideal.shortest == shape.slots() / long
+  require ideal.longest == shape.slots().ceil_div(short)
+    or long > short and ideal.longest == 2 * ideal.shortest
 
   claim not shape.gaps_with(step).is_more_even_than(ideal)
 
   spec gaps = shape.gaps_with(step)
   prove chain_gaps(shape.slots(), step, long).shortest == gaps.shortest
   prove chain_gaps(shape.slots(), step, short).longest == gaps.longest
-  prove gaps.shortest <= ideal.shortest and gaps.longest >= ideal.longest
+  prove gaps.shortest <= ideal.shortest and gaps.longest >= shape.slots().ceil_div(short)
+  if ideal.longest != shape.slots().ceil_div(short) {
+    shorter_chain_joins_gaps(
+      Chain { slots: shape.slots(), step, length: short },
+      Chain { slots: shape.slots(), step, length: long },
+    )
+    prove gaps.longest >= 2 * gaps.shortest
+    prove gaps.shortest * ideal.longest <= ideal.shortest * gaps.longest
+  }
+}
+
+// The satellite just ahead of the missing one has to wait for the one that's behind it.
+proof fn shorter_chain_joins_gaps(short: Chain, long: Chain) {
+  require short.slots == long.slots, short.step == long.step, long.length == short.length + 1
+  require long.length <= longest_chain(long.slots, long.step, false)
+  claim short.longest() >= 2 * long.shortest()
+
+  spec (last, wait) = (short.length, long.wait(0))
+  slots_differ(long, 1)
+  prove long.leads_by(1 - 0, long.step % long.slots) and wait < long.slots
+  prove every next in 0..long.length {
+    if long.leads_by(next - 0, wait) { next > 0 and short.wait(last - next) >= 2 * long.shortest() }
+  } by {
+    prove next > 0
+    spec (ahead, joined) = (last - next, short.wait(last - next))
+    prove every behind in 0..last {
+      if short.leads_by(behind - ahead, joined) { joined >= 2 * long.shortest() }
+    } by {
+      prove long.leads_by(behind - ahead, joined)
+      leads_add(long, next, wait, behind - ahead, joined, -1)
+      leads_add(long, behind - ahead, joined, next, wait, -1)
+      slots_differ(long, last - behind)
+      prove long.is_followed(0, wait - joined) and long.is_followed(last, joined - wait)
+      prove joined - wait >= long.wait(last)
+    }
+  }
 }
 
 // Returns a step that's no further than halfway, and is just as good.

@@ -26,6 +26,15 @@ proof fn second_satellite_flanks(chain: Chain) {
   claim chain.leads_by(1, chain.step) and chain.leads_by(-1, chain.slots - chain.step)
 }
 
+proof fn slots_differ(chain: Chain, places: Int) {
+  require 0 < places < chain.length <= longest_chain(chain.slots, chain.step, false)
+  claim not chain.leads_by(places, 0)
+
+  if chain.leads_by(places, 0) {
+    meets_no_sooner(chain.slots, chain.step, false, places, 2 * (places * chain.step / chain.slots))
+  }
+}
+
 // Two neighbors at one distance would put a later satellite in the first one's slot.
 proof fn distances_differ(chain: Chain, ahead: Neighbor, behind: Neighbor) {
   require are_neighbors(chain, ahead, behind), ahead.index + behind.index < chain.length
@@ -35,7 +44,7 @@ proof fn distances_differ(chain: Chain, ahead: Neighbor, behind: Neighbor) {
   if ahead.distance == behind.distance {
     spec places = ahead.index + behind.index
     leads_add(chain, ahead.index, ahead.distance, -behind.index, behind.distance, -1)
-    meets_no_sooner(chain.slots, chain.step, false, places, 2 * (places * chain.step / chain.slots))
+    slots_differ(chain, places)
   }
 }
 
