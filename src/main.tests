@@ -119,6 +119,15 @@ test "limits that no fleet fits end with 1, and the reason" with scenarios {
   })
 }
 
+test "a --max-days that would be refused isn't suggested" with scenarios {
+  with_tool(() => {
+    expect run_command("-r 14.3333333333 -n 3 -p 3") == CommandResult {
+      exit_code: 1,
+      stderr: "onetrack: none of those rates repeats within 10 days. The simplest is 143333333333/10000000000, which is too large to work with exactly. Widen --rates, or give a fraction such as 43/3\n",
+    }
+  })
+}
+
 test "bad rates are refused" with scenarios {
   with_tool(() => {
     expect_refusal("-n 6 -p 3 -r 15..14", "--rates has to give its lower end first")
