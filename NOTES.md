@@ -36,4 +36,5 @@ The brief leaves these open. Each says what the program does for now.
   time are in order of satellite number.
 - At most `--top` rejected fleets are listed, with one for each ratio and number of planes. They're
   printed even when no fleet is left to offer.
+- If no rate repeats in time, a longer `--max-days` is only suggested if the search would accept it.
 - The exit code is 3 if the output couldn't be written.

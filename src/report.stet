@@ -6,7 +6,7 @@ import ./fraction { Fraction }
 import ./gaps
 import ./motion { Units }
 import ./pattern { Pattern }
-import ./request { Request }
+import ./request { Count, Request }
 import ./timetable
 
 pub const units = "Angles are in turns, with longitudes to the east. Times are in days.\n"
@@ -100,7 +100,13 @@ pub fn why_no_fleet(wanted: Request, rejected: [Pattern]) -> Text {
   simplest = fraction.simplest_between(wanted.rates.low, wanted.rates.high)
   if simplest.denominator > wanted.max_days {
     limit = wanted.max_days.with_noun("day")
-    "none of those rates repeats within {limit}. The simplest is {simplest}, which needs --max-days {simplest.denominator}"
+    advice = if Count.of(simplest.denominator) is some(days) and wanted.rates.are_countable(days) {
+      "needs --max-days {days}"
+    } else {
+      "is too large to work with exactly. Widen --rates, or give a fraction such as 43/3"
+    }
+
+    "none of those rates repeats within {limit}. The simplest is {simplest}, which {advice}"
   } else if rejected.is_empty() {
     "the satellites don't fit on so few tracks. Allow more tracks, planes or days"
   } else {
