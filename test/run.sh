@@ -42,3 +42,8 @@ expect_exit 0 "$PROGRAM" -r 1000000000 -d 1 -n 24000 -p 24000 -t 24000
 expect_exit 2 "$PROGRAM" -r 1000000000 -d 1 -n 24100 -p 24100 -t 24100
 expect_text err 'too large to work with exactly'
 test ! -s out
+
+# A track's number can be wider than its heading.
+expect_exit 0 "$PROGRAM" -r 14 -n 100000 -p 1
+columns=$(awk 'match($0, /north|south/) { print RSTART }' out | sort -u | wc -l)
+test "$columns" -eq 1 || { echo "the timetable's headings aren't in one column"; exit 1; }
