@@ -20,11 +20,21 @@ def run(*arguments):
     print(*words)
     done = subprocess.run([os.environ["PROGRAM"], *words], capture_output=True, text=True)
     sections = [section.splitlines() for section in done.stdout.split("\n\n") if section]
-    return done.returncode, {lines[0].split()[0]: lines for lines in sections}
+    by_name = {lines[0].split()[0]: lines for lines in sections}
+    check_columns(by_name)
+    return done.returncode, by_name
 
 
 def cells(lines):
     return [re.split(r"  +", line) for line in lines]
+
+
+def check_columns(sections):
+    """Each cell of a table starts under its heading."""
+    for name, lines in sections.items():
+        table = lines[2 if name == "Fleet" else 1 :]
+        starts = {tuple(gap.end() for gap in re.finditer(r"  +", line)) for line in table}
+        assert len(starts) <= 1, f"the columns of the {name} table don't line up"
 
 
 def place(satellite, rate, time):
@@ -162,3 +172,8 @@ for _ in range(150):
     code, sections = run(*request, "-f", number, "--whole-cycle")
     assert code == 0
     check_fleet(sections, size, number, whole_cycle=True)
+
+# Numbers of every width, for `run` to check the columns.
+for digits in range(6):
+    for rate in (14, "233/16", 10**7):
+        assert run("-r", rate, "-n", 10**digits, "-p", 1, "-d", 16, "-t", 10**digits)[0] == 0
