@@ -168,15 +168,14 @@ pub fn write_timetable<E>(fleet: Fleet, whole_cycle: Bool, add: fn([u8]) fails E
   end = timetable.end(motion, whole_cycle)
   add("Equator crossings in the {period}, until day {motion.in_days(end)}\n")
 
-  // No time is longer than a cycle's ticks over a day's.
-  time_width = "{motion.turn}/{motion.day}".size
-  add(timetable_line(time_width, "time", "satellite", "track", "heading", "longitude"))
+  widths = Widths(fleet)
+  add(timetable_line(widths, "time", "satellite", "track", "heading", "longitude"))
   track_of = fleet.track_indexes()
   timetable.for_each(fleet, whole_cycle, entry => {
     Crossing { time, longitude, heading } = entry.crossing
     add(
       timetable_line(
-        time_width,
+        widths,
         "{motion.in_days(time)}",
         "{entry.index + 1}",
         "{track_of[entry.index] + 1}",
@@ -187,8 +186,20 @@ pub fn write_timetable<E>(fleet: Fleet, whole_cycle: Bool, add: fn([u8]) fails E
   })
 }
 
+// The widths of the timetable's columns, each of which fits its heading and its longest cell.
+data Widths { time: Size, satellite: Size, track: Size }
+
+fn Widths.new(fleet: Fleet) -> Widths {
+  Widths {
+    // No time is longer than a cycle's ticks over a day's.
+    time: max("time".size, "{fleet.motion.turn}/{fleet.motion.day}".size),
+    satellite: max("satellite".size, "{fleet.satellites.size}".size),
+    track: max("track".size, "{fleet.tracks.size}".size),
+  }
+}
+
 fn timetable_line(
-  time_width: Size,
+  widths: Widths,
   time: Str,
   satellite: Str,
   track: Str,
@@ -196,10 +207,10 @@ fn timetable_line(
   longitude: Str,
 ) -> Text {
   cells = [
-    time.pad_end(max(time_width, 4)),
-    satellite.pad_end(9),
-    track.pad_end(5),
-    heading.pad_end(7),
+    time.pad_end(widths.time),
+    satellite.pad_end(widths.satellite),
+    track.pad_end(widths.track),
+    heading.pad_end("heading".size),
   ]
   "{cells.join("  ")}  {longitude}\n"
 }
