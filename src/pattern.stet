@@ -35,16 +35,21 @@ pub data Pattern { ratio: Ratio, satellites: Count, planes: Count, tracks: Count
 // gets the fewest, and both have to be near enough to their planes' share.
 pub fn fills_planes(step: Positive, planes: Count, tracks: Count, satellites: Count) -> Bool {
   claim if step == 1 { result }
-  claim every set in 0..step.gcd(planes) {
-    share = dealt(set, step.gcd(planes), tracks, satellites)
-    round = planes / step.gcd(planes)
-    not result or round * (satellites / planes) <= share <= round * satellites.ceil_div(planes)
+
+  // A step is only ruled out if some set of planes can't be level.
+  claim if planes <= satellites {
+    result == every set in 0..step.gcd(planes) {
+      can_be_level(set, step.gcd(planes), planes, tracks, satellites)
+    }
   }
 
   // The search asks this of every step, and most are settled without the divisions below.
   sets = step.gcd(planes)
   if sets == 1 { return true }
-  if sets > tracks { return false }
+  if sets > tracks {
+    prove not can_be_level(tracks, sets, planes, tracks, satellites) or planes > satellites
+    return false
+  }
 
   (length, extra) = (satellites / tracks, satellites % tracks)
   most = tracks.ceil_div(sets) * length + extra.ceil_div(sets)
@@ -53,8 +58,28 @@ pub fn fills_planes(step: Positive, planes: Count, tracks: Count, satellites: Co
     first_gets_most(set, sets, tracks, satellites, fewest, most)
   }
 
+  prove can_be_level(0, sets, planes, tracks, satellites)
+    == (planes / sets * (satellites / planes)
+      <= most
+      <= planes / sets * satellites.ceil_div(planes))
+  prove can_be_level(sets - 1, sets, planes, tracks, satellites)
+    == (planes / sets * (satellites / planes)
+      <= fewest
+      <= planes / sets * satellites.ceil_div(planes))
   planes / sets * (satellites / planes) <= fewest
     and most <= planes / sets * satellites.ceil_div(planes)
+}
+
+// The set has enough satellites for each of its planes to get its share, and not too many.
+spec fn can_be_level(
+  set: Int,
+  sets: Positive,
+  planes: Count,
+  tracks: Count,
+  satellites: Count,
+) -> Bool {
+  share = dealt(set, sets, tracks, satellites)
+  planes / sets * (satellites / planes) <= share <= planes / sets * satellites.ceil_div(planes)
 }
 
 // Returns how many satellites a chain holds before it comes back to its first slot, or to the slot
