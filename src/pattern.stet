@@ -150,12 +150,13 @@ pub spec fn Pattern.is_spread_over_tracks(self, fleet: Fleet) -> Bool {
     and every track in fleet.tracks { is_fair_share(track.followers.size, @satellites, @tracks) }
 }
 
-// On each track, every satellite is these offsets from the one that's numbered before it.
+// A track's satellites are numbered in a row, and each is these offsets from the one before it.
 pub spec fn is_chained(fleet: Fleet, offsets: Satellite) -> Bool {
   every track in fleet.tracks {
     every index in 0..fleet.satellites.size - 1 {
-      if track.has(index) and track.has(index + 1) {
-        is_offset(fleet.motion, fleet.satellites[index], fleet.satellites[index + 1], offsets)
+      if track.has(index) and track.followers.any(later => later.index > index) {
+        track.has(index + 1)
+          and is_offset(fleet.motion, fleet.satellites[index], fleet.satellites[index + 1], offsets)
       }
     }
   }

@@ -71,6 +71,19 @@ def check_tracks(tracks, satellites, rate):
     return all_gaps
 
 
+def check_spread(tracks, satellites, rate, planes):
+    """The tracks are evenly spaced, or else their crossings would coincide, and are staggered."""
+    spacing = Fraction(1, rate.numerator)
+    leaders = [satellites[members[0][0]] for members in tracks.values()]
+    crossed = [entry for leader in leaders for entry in crossings(leader, rate, rate.denominator)]
+    rising = sorted(longitude for _, heading, longitude in crossed if heading == "north")
+    if planes % 2 == 0 and len(tracks) % 2 == 0 and (rate.numerator + rate.denominator) % 2 == 1:
+        longitudes, gap = sorted(entry[2] for entry in crossed), spacing / (2 * len(tracks))
+    else:
+        longitudes, gap = rising, spacing / len(tracks)
+    assert {b - a for a, b in zip(longitudes, longitudes[1:] + [longitudes[0] + 1])} == {gap}
+
+
 def check_fleet(sections, size, number, whole_cycle):
     row = cells(sections["Candidate"][2:])[number - 1]
     rate, planes, track_count, node_step, phase_step = map(Fraction, row[1:6])
@@ -93,6 +106,7 @@ def check_fleet(sections, size, number, whole_cycle):
             node, phase = satellites[name]
             assert satellites[name + 1] == ((node + node_step) % 1, (phase + phase_step) % 1)
 
+    check_spread(tracks, satellites, rate, planes)
     gaps = check_tracks(tracks, satellites, rate)
     assert (shortest, longest, evenness) == (min(gaps), max(gaps), min(gaps) / max(gaps))
     counts = ", ".join(f"{count} of length {gap}" for gap, count in sorted(Counter(gaps).items()))

@@ -130,6 +130,24 @@ proof fn tracks_are_chains(pattern: Pattern, fleet: Fleet) {
   }
 }
 
+proof fn track_is_unbroken(pattern: Pattern, fleet: Fleet, track: Track, index: Int) {
+  require pattern.is_fleet(fleet.motion, fleet.satellites), fleet.tracks.has(track)
+  require track.has(index), track.followers.any(later => later.index > index)
+  claim track.has(index + 1)
+
+  one_chain_per_track(pattern, fleet)
+  spec chain = pattern.chain_of(index)
+  prove every later in track.followers {
+    if later.index > index { pattern.chain_of(index + 1) == chain }
+  } by {
+    chain_holds(pattern, chain, index)
+    chain_holds(pattern, chain, later.index)
+    chain_holds(pattern, chain, index + 1)
+  }
+
+  prove fleet.tracks.any(other => other.has(index + 1))
+}
+
 proof fn next_is_a_step_on(
   pattern: Pattern,
   fleet: Fleet,
@@ -185,11 +203,13 @@ proof fn steps_are_offsets(pattern: Pattern, fleet: Fleet, offsets: Satellite) {
 
   prove every track in fleet.tracks {
     every index in 0..fleet.satellites.size - 1 {
-      if track.has(index) and track.has(index + 1) {
-        is_offset(fleet.motion, fleet.satellites[index], fleet.satellites[index + 1], offsets)
+      if track.has(index) and track.followers.any(later => later.index > index) {
+        track.has(index + 1)
+          and is_offset(fleet.motion, fleet.satellites[index], fleet.satellites[index + 1], offsets)
       }
     }
   } by {
+    track_is_unbroken(pattern, fleet, track, index)
     next_is_a_step_on(pattern, fleet, track, index, offsets)
   }
 }
