@@ -155,6 +155,7 @@ fn chain_gaps(slots: Positive, step: Positive, length: Positive) -> Extremes {
   var near = Neighbor { index: 1, distance: step }
   var far = Neighbor { index: 1, distance: slots - step }
   loop {
+    // The two are on opposite sides of the first satellite.
     invariant flank(chain, near, far)
     decreases near.distance + far.distance
 

@@ -94,7 +94,6 @@ pub proof fn no_delay_meets(motion: Motion, a: Satellite, b: Satellite) {
 
   spec time = first_time(motion, a)
   crosses_each_half_orbit(motion, a, time)
-  prove motion.phase_at(b, time + 0) == motion.phase_at(a, time)
 }
 
 // `b` is some half turns from `a`, and by the same number in both node and phase.

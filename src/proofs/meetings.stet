@@ -85,7 +85,6 @@ pub proof fn meets_no_sooner(
   divides_other_factor(stride, period, 2 * steps, half_cycles)
   spec times = 2 * steps / period
   prove 2 * steps == times * period and times >= 1
-  if times == 1 { cancel(stride, half_cycles, period) } else { prove steps >= period }
 }
 
 // Satellites that are placed like this meet only if they're on one chain, and far along it.

@@ -40,15 +40,15 @@ proof fn shorter_chain_joins_gaps(short: Chain, long: Chain) {
   prove every next in 0..long.length {
     if long.leads_by(next - 0, wait) { next > 0 and short.wait(last - next) >= 2 * long.shortest() }
   } by {
-    prove next > 0
     spec (ahead, joined) = (last - next, short.wait(last - next))
     prove every behind in 0..last {
       if short.leads_by(behind - ahead, joined) { joined >= 2 * long.shortest() }
     } by {
-      prove long.leads_by(behind - ahead, joined)
       leads_add(long, next, wait, behind - ahead, joined, -1)
       leads_add(long, behind - ahead, joined, next, wait, -1)
       slots_differ(long, last - behind)
+
+      // `behind` can't come before the missing one, or the first satellite's wait would be shorter.
       prove long.is_followed(0, wait - joined) and long.is_followed(last, joined - wait)
       prove joined - wait >= long.wait(last)
     }
@@ -74,7 +74,6 @@ proof fn mirror_is_as_good(shape: Shape, step: Positive) {
     gcd_of_complement(step, mirror, shape.planes, shape.days)
     gcd_of_complement(step, mirror, slots, 1)
     gcd_commutes(step, slots)
-    gcd_commutes(mirror, slots)
     mirror_has_same_gaps(
       Chain { slots, step, length: long },
       Chain { slots, step: mirror, length: long },

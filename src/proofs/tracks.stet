@@ -18,7 +18,6 @@ proof fn track_of_chain(
   spec node_laps = (days * delay).floor_div(motion.turn)
   spec phase_laps = (pattern.first_phase(chain) - orbits * delay).floor_div(motion.turn)
   prove satellite.node == days * delay - node_laps * motion.turn
-  prove satellite.phase == pattern.first_phase(chain) - orbits * delay - phase_laps * motion.turn
   from_equation(
     orbits * satellite.node + days * satellite.phase,
     days * pattern.first_phase(chain),
@@ -99,8 +98,6 @@ proof fn track_is_whole_chain(pattern: Pattern, fleet: Fleet, track: Track) {
   spec chain = pattern.chain_of(track.leader)
   spec (start, end) = (pattern.chain_start(chain), pattern.chain_start(chain + 1))
   spec indexes = track.followers.map(follower => Int(follower.index))
-  chain_fits(pattern, chain)
-  prove every index in indexes { start <= index < end }
   pigeonhole_in_range(indexes, index => index, start, end)
   prove every index in start..end { indexes.has(index) } by { chain_holds(pattern, chain, index) }
 
@@ -113,7 +110,6 @@ proof fn tracks_are_chains(pattern: Pattern, fleet: Fleet) {
 
   one_chain_per_track(pattern, fleet)
   spec chains = fleet.tracks.map(track => pattern.chain_of(track.leader))
-  prove every track in fleet.tracks { 0 <= pattern.chain_of(track.leader) < pattern.tracks }
 
   pigeonhole_in_range(chains, chain => chain, 0, pattern.tracks)
   prove every chain in 0..pattern.tracks { chains.has(chain) } by {
@@ -140,12 +136,9 @@ proof fn track_is_unbroken(pattern: Pattern, fleet: Fleet, track: Track, index: 
   prove every later in track.followers {
     if later.index > index { pattern.chain_of(index + 1) == chain }
   } by {
-    chain_holds(pattern, chain, index)
     chain_holds(pattern, chain, later.index)
     chain_holds(pattern, chain, index + 1)
   }
-
-  prove fleet.tracks.any(other => other.has(index + 1))
 }
 
 proof fn next_is_a_step_on(
