@@ -9,8 +9,13 @@ The brief leaves these open. Each says what the program does for now.
   track, divided by the longest such wait in the fleet.
 - **Which comes first, few tracks or even gaps?** Few tracks. `--tracks` asks for more.
 - **Which fleets have to be searched?** Only chains with one step, dealt to their sets of planes in
-  turn. When the chains differ in length, another dealing is sometimes more even: `-r 15 -n 7 -p 6`
-  gives an evenness of 1/5, where 1/2 is possible with both of the shorter chains in one set.
+  turn. Other fleets in the same planes are sometimes more even, but need another kind of search.
+  Each of these could have an evenness of 1/2:
+  - `-r 15 -n 7 -p 6` gets 1/5. Its chains could be dealt with both shorter ones in one set.
+  - `-r 14 -n 5 -p 4` gets 1/3. Each of its tracks could have a step of its own.
+  - `-r 29/2 -n 4 -p 3` gets 1/3. Its one track could have satellites that aren't a chain.
+- **How large a search has to be quick?** There's no limit on its time, and no sign of progress.
+  README.md says which requests are slow.
 - **Do meetings away from the equator count?** No. They depend on the inclination, which the planner
   doesn't give. A northbound and a southbound satellite at one equator crossing do count.
 
@@ -35,6 +40,7 @@ The brief leaves these open. Each says what the program does for now.
 - A timetable starts at time 0, and stops just short of the day in its heading. Crossings at the same
   time are in order of satellite number.
 - At most `--top` rejected fleets are listed, with one for each ratio and number of planes. They're
-  printed even when no fleet is left to offer.
+  printed even when no fleet is left to offer. A chain that comes back to a place that it has filled
+  doesn't fit at all, and isn't listed.
 - If no rate repeats in time, a longer `--max-days` is only suggested if the search would accept it.
-- The exit code is 3 if the output couldn't be written.
+- The exit code is 3 if the report couldn't be written, and 141 if its reader closed the pipe.

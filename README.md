@@ -69,8 +69,9 @@ Planes are evenly spaced. The satellites of a track form a chain, in which each 
 and one **phase step** from the one numbered before it. For each ratio and number of planes, the
 candidate has the fewest tracks, and the most even of the steps that solve the congruence and fill
 the planes equally. If a step skips planes, the planes fall into sets, and the chains are dealt to
-those in turn, longest first. Fleets that are dealt another way, that aren't chains, or whose planes
-are unevenly spaced, aren't searched.
+those in turn, longest first. Fleets that are dealt another way, that aren't chains with one step,
+or whose planes are unevenly spaced, aren't searched, and some of those are more even. If the tracks
+don't divide the fleet equally, such chains never have an evenness above 1/2.
 
 A **delay** is the time after its track's first satellite at which a satellite passes the same
 places, and a **gap** is the wait for the next one. **Evenness** is the fleet's shortest gap divided
@@ -88,8 +89,8 @@ run out. These are proved, for every request:
   rejected fleet does. Each is also checked as it's built, and a meeting that this finds is real.
 - **Limits.** A listed fleet has the size that was asked for, and keeps to the limits on rates, days,
   planes and tracks. Its satellites really are in that many evenly spaced planes and on that many
-  tracks, none of which is empty, or has two more than another. They follow by the steps that are
-  given.
+  tracks, none of which is empty, or has two more than another. A track's satellites are numbered in
+  a row, and follow by the steps that are given.
 - **Tracks.** Each satellite is on exactly one track, and retraces that track's first satellite after
   its delay. The first satellites of two tracks never retrace each other, whatever the delay.
 - **Gaps.** Each gap is the wait until a satellite retraces this one, and none does so sooner. A
@@ -98,11 +99,12 @@ run out. These are proved, for every request:
 - **The search.** Both lists are in ranking order, with one fleet for each ratio and number of planes.
   No safe fleet of the kind that's searched is left out, unless a listed one with its ratio and
   planes is as good, or the list is full of fleets that are. The same goes for the rejected fleets.
-  That covers the steps that `fills_planes` accepts. That it accepts every step that fills the
-  planes equally is only tested.
+  A step only counts as filling the planes unequally if some set of planes would get too many or too
+  few satellites for each to have its share.
 - **Refusals.** "No fleet" is only the answer if no such fleet is safe. Without `--tracks`, that
   means that no rate in the range repeats in time. A request is only called too large if it's past
-  the limits below. The search always ends, and neither it nor building a fleet can panic.
+  the limits below, and too many orbits are refused before the search begins. The search always
+  ends, though its time has no proved limit. Neither it nor building a fleet can panic.
 - **The timetable** has every crossing of its orbit or cycle and no others, once each, in order of
   time and then of satellite, and with the right longitudes and headings.
 - **Fractions.** A rate is read exactly, and is only unreadable if it's malformed or its numbers
@@ -111,7 +113,7 @@ run out. These are proved, for every request:
 
 The proofs stop at the values that src/report.stet is given or asks for. These are only tested:
 - laying those out in tables, and counting the gaps of each length
-- the exit codes, the wording of a refusal, and the simplest ratio that it suggests
+- the exit codes, the wording of a refusal, and the ratio and `--max-days` that it suggests
 - reading the command line, apart from the values of `--rates` and `--planes`
 - that the tracks are spread evenly, or staggered.
 
@@ -120,8 +122,17 @@ test/replay.py flies the printed fleets in independent arithmetic.
 
 ## Size
 A million satellites in 100 to 1,000 planes take about 4 s and 430 MB, and that grows with the fleet.
-The search may try half of planes × days steps for each cycle and number of planes, so a range of
-thousands of planes can take minutes, above all with `--tracks`.
+A wide range of rates costs no more than a narrow one with the same cycles. But the search may try
+half of planes × days steps for each cycle and number of planes. It's usually able to skip most, and
+is slow when it can't:
+
+| Request | Time |
+|-|-|
+| `-r 14..16 -n 359 -p 267..359 -d 100 -t 99` | 14 s |
+| `-r 11.2..11.3 -n 16365 -p 1..16365` | over 100 s |
+
+Keeping the list in order takes time that grows with the square of its length, so listing 100,000
+fleets with `--top` takes about 10 s.
 
 A request is refused, and never rounded, if it needs more than 64-bit arithmetic: if a count, or the
 whole orbits that the highest rate makes in `--max-days`, is over a billion, or if a listed or
