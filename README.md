@@ -122,9 +122,9 @@ test/replay.py flies the printed fleets in independent arithmetic.
 
 ## Size
 A million satellites in 100 to 1,000 planes take about 4 s and 430 MB, and that grows with the fleet.
-A wide range of rates costs no more than a narrow one with the same cycles. But the search may try
-half of planes × days steps for each cycle and number of planes. It's usually able to skip most, and
-is slow when it can't:
+The search only visits the slowest few ratios of each cycle, however wide the range of rates. But it
+may try half of planes × days steps for each cycle and number of planes. It can usually skip most of
+those, and is slow when it can't:
 
 | Request | Time |
 |-|-|
