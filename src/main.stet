@@ -2,6 +2,7 @@
 import cli
 import io
 import system
+import ./options { Options }
 import ./pattern { Pattern }
 import ./report
 import ./request { Request, TooLarge }
@@ -11,7 +12,7 @@ data NoFleet { reason: Text }
 data NotListed { listed: Size }
 
 // Whatever could refuse the request comes before the first line is printed.
-fn run(wanted: Request) {
+fn run(wanted: Request, given: Options) {
   // Each kind of refusal only happens when it has to.
   claim if fails NoFleet(_) {
     every pattern: Pattern { not is_candidate(pattern, wanted) }
@@ -24,7 +25,7 @@ fn run(wanted: Request) {
   }
 
   claim if fails NotListed(_) {
-    any search.find(_) returned found { wanted.fleet > found.offered.size }
+    any search.find(_) returned found { given.fleet > found.offered.size }
   }
 
   Findings { offered, rejected } = search.find(wanted)
@@ -34,19 +35,19 @@ fn run(wanted: Request) {
     fail NoFleet { reason: report.why_no_fleet(wanted, rejected) }
   }
 
-  chosen = offered.get(wanted.fleet - 1) else fail NotListed { listed: offered.size }
+  chosen = offered.get(given.fleet - 1) else fail NotListed { listed: offered.size }
   candidates = report.candidates(offered)
   fleet = report.safe_fleet(chosen)
   io.with_stdout(add => {
     add("{report.units}\n{candidates}{rejections}\n")
-    add("{report.details(wanted.fleet, chosen, fleet)}\n")
-    report.write_timetable(fleet, wanted.whole_cycle, add)
+    add("{report.details(given.fleet, chosen, fleet)}\n")
+    report.write_timetable(fleet, given.whole_cycle, add)
   })
 }
 
 fn main() -> u8 {
-  wanted = cli.read<Request>("onetrack") catch e { return cli.report(e) }
-  run(wanted) catch failure {
+  given = cli.read<Options>("onetrack") catch e { return cli.report(e) }
+  run(given.request(), given) catch failure {
     return match failure {
       NoFleet(e) => io.report(1, "onetrack: {system.unquoted_line(e.reason)}")
       NotListed(e) => io.report(2, "onetrack: --fleet is past the last fleet, which is {e.listed}")

@@ -1,5 +1,4 @@
-// What the planner asks for, and how it's written on the command line.
-import cli
+// What the planner asks a search for, and how its ranges are written on the command line.
 import ./fraction { Fraction, is_readable }
 
 // A number of orbits, days, planes, tracks or satellites. The limit lets any two be multiplied.
@@ -9,31 +8,19 @@ pub type Count = Int where 1 <= it <= max_count
 // The request needs numbers that exact arithmetic in 64 bits can't hold.
 pub data TooLarge {}
 
-// Spaces a fleet of satellites so that they retrace shared ground tracks.
 pub data Request {
-  rates: Rates,               // orbits a day, as in 14..15, 14.2..14.6 or 43/3
-  satellites: Count,          // the size of the fleet
-  planes: PlaneLimits,        // how many orbital planes to use, as in 2..6 or 4
-  max_days: Count = 10,       // the longest repeat cycle to try
-  tracks: Count?,             // use this many ground tracks, and not the fewest possible
-  top: Count = 10,            // how many fleets to list
-  fleet: Count = 1,           // which of the listed fleets to show in full
-  whole_cycle: Bool = false,  // give the timetable for a whole repeat cycle, and not just one orbit
+  rates: Rates,
+  satellites: Count,
+  planes: PlaneLimits,
+  max_days: Count = 10,
+  tracks: Count?,  // use this many ground tracks, and not the fewest possible
+  top: Count = 10,
 }
-  where rates.low.numerator > 0, "--rates has to be above 0",
-    not rates.high.is_below(rates.low), "--rates has to give its lower end first",
-    planes.low <= planes.high, "--planes has to give its lower end first",
-    planes.low <= satellites, "--planes asks for more planes than there are satellites",
-    (tracks else 1) <= satellites, "--tracks asks for more tracks than there are satellites"
-
-pub Request is cli.Cli {
-  rates as "-r --rates LOW..HIGH",
-  satellites as "-n --satellites N",
-  planes as "-p --planes LOW..HIGH",
-  max_days as "-d --max-days DAYS",
-  tracks as "-t --tracks N",
-  fleet as "-f --fleet N"
-}
+  where rates.low.numerator > 0,
+    not rates.high.is_below(rates.low),
+    planes.low <= planes.high,
+    planes.low <= satellites,
+    (tracks else 1) <= satellites
 
 // Orbits a day, with both ends included.
 pub data Rates { low: Fraction, high: Fraction }
