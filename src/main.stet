@@ -2,6 +2,7 @@
 import cli
 import io
 import system
+import ./numbered
 import ./options { Options }
 import ./pattern { Pattern }
 import ./report
@@ -29,13 +30,23 @@ fn run(wanted: Request, given: Options) {
   }
 
   Findings { offered, rejected } = search.find(wanted)
-  rejections = if rejected.is_empty() { "" } else { "\n{report.rejections(rejected)}" }
+  rejections = if given.list or rejected.is_empty() {
+    ""
+  } else {
+    "\n{report.rejections(rejected)}"
+  }
+
   if offered.is_empty() {
-    if not rejected.is_empty() { io.with_stdout(add => add("{report.units}{rejections}")) }
+    if not rejections.is_empty() { io.with_stdout(add => add("{report.units}{rejections}")) }
     fail NoFleet { reason: report.why_no_fleet(wanted, rejected) }
   }
 
   chosen = offered.get(given.fleet - 1) else fail NotListed { listed: offered.size }
+  if given.list {
+    shown = numbered.from_one(report.safe_fleet(chosen))
+    return io.with_stdout(add => report.write_list(shown, add))
+  }
+
   candidates = report.candidates(offered)
   fleet = report.safe_fleet(chosen)
   io.with_stdout(add => {

@@ -178,3 +178,18 @@ test "bad counts are refused" with scenarios {
     expect_refusal("-r 14 -n 6 -p 2 -t 7", "more tracks than there are satellites")
   })
 }
+
+test "--list prints only the chosen fleet" with scenarios {
+  with_tool(() => {
+    expect run_command("--rates 14..15 --satellites 6 --planes 2..3 --max-days 3 --fleet 2 --list")
+      == CommandResult { stdout: "1 0 0\n2 1/2 2/3\n3 0 1/3\n4 1/2 0\n5 0 2/3\n6 1/2 1/3\n" }
+  })
+}
+
+test "--list prints nothing if every fleet is rejected" with scenarios {
+  with_tool(() => {
+    outcome = run_command("-r 15 -n 4 -p 4 -t 1 --list")
+    expect (outcome.exit_code, outcome.stdout) == (1, "")
+    expect outcome.stderr.contains("every fleet on so few tracks has two satellites that meet")
+  })
+}

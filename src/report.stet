@@ -5,6 +5,7 @@ import ./fleet { Fleet }
 import ./fraction { Fraction }
 import ./gaps
 import ./motion { Units }
+import ./numbered { Numbered }
 import ./pattern { Pattern }
 import ./request { Count, Request }
 import ./timetable
@@ -159,6 +160,11 @@ fn gap_counts(fleet: Fleet) -> Text {
   counts
     .map((gap, count) => "{count.with_commas()} of length {fleet.motion.in_days(gap)}")
     .join(", ")
+}
+
+// Passes on the fleet in its file's form.
+pub fn write_list<E>(shown: Numbered, add: fn([u8]) fails E) fails E {
+  for index in 0..shown.numbers.size { add(shown.member(index).line()) }
 }
 
 // Passes on the timetable a line at a time, since a whole cycle may be too long to hold.

@@ -1,0 +1,24 @@
+// A fleet with the numbers by which the planner knows its satellites.
+import ./fleet { Fleet }
+import ./fraction { Positive }
+import ./roster { Member }
+
+// The satellites are in order of number.
+pub data Numbered { fleet: Fleet, numbers: List<Positive> }
+  where numbers.size == fleet.satellites.size
+
+pub fn from_one(take fleet: Fleet) -> Numbered {
+  numbers: List<Positive> = List.filled_by(fleet.satellites.size, index => index + 1)
+  Numbered { fleet, numbers }
+}
+
+pub fn Numbered.member(self, index: Size) -> Member {
+  require index < @numbers.size
+
+  satellite = @fleet.satellites[index]
+  Member {
+    number: @numbers[index],
+    node: @fleet.motion.in_turns(satellite.node),
+    phase: @fleet.motion.in_turns(satellite.phase),
+  }
+}
