@@ -1,16 +1,16 @@
 // A fleet as a file holds it, with a line for each satellite.
 import ./fraction { Fraction, Positive }
 
-// A satellite's number, and its node and phase at time 0, in turns.
-pub data Member { number: Positive, node: Fraction, phase: Fraction }
+// A part of a turn.
+pub type Angle = Fraction where it.numerator < it.denominator
+
+// A satellite's number, and its node and phase at time 0.
+pub data Member { number: Positive, node: Angle, phase: Angle }
 
 pub fn Member.line(self) -> Text { "{@number} {@node} {@phase}\n" }
 
-// An angle is written as a rate is, and is under one turn.
-pub fn parse_angle(text: Str) -> Fraction? {
-  angle = try fraction.parse(text)
-  if angle.numerator < angle.denominator { angle } else { none }
-}
+// An angle is written as a rate is.
+pub fn parse_angle(text: Str) -> Angle? { Angle.of(try fraction.parse(text)) }
 
 pub const angle_form =
   "from 0 to under 1 turn, such as 0.25 or 1/3, with up to 18 digits in a number"

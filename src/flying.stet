@@ -1,0 +1,65 @@
+// Turns the angles in a fleet's file into whole units, without rounding them.
+import ./crossings { Meeting }
+import ./fleet { Fleet }
+import ./fraction { Fraction, Positive }
+import ./motion { Motion, Satellite, Units }
+import ./numbered { Numbered }
+import ./ratios { Ratio }
+import ./request { TooLarge }
+import ./roster { Angle, Member }
+
+// Two satellites, by their numbers, and the day and longitude of their first shared crossing.
+pub data Unsafe { first: Positive, second: Positive, day: Fraction, longitude: Fraction }
+
+// Fails with Unsafe if two of the satellites meet.
+pub fn fleet_of(ratio: Ratio, members: [Member]) -> Numbered {
+  motion = motion_for(ratio, members)
+  satellites = members.map(member => Satellite {
+    node: in_units(motion, member.node),
+    phase: in_units(motion, member.phase),
+  })
+
+  fleet = Fleet(motion, satellites) catch meeting {
+    fail Unsafe {
+      first: members[meeting.first].number,
+      second: members[meeting.second].number,
+      day: motion.in_days(meeting.time),
+      longitude: motion.in_turns(meeting.longitude),
+    }
+  }
+
+  Numbered { fleet, numbers: members.map(member => member.number) }
+}
+
+// Returns the coarsest motion in which the Earth turns to each node in whole ticks, and an orbit
+// reaches each phase in whole ticks. So any fleet that was listed is coarse enough to read back.
+fn motion_for(ratio: Ratio, members: [Member]) -> Motion {
+  var detail: Positive = 1
+  for member in members {
+    detail = refine(detail, 2 * ratio.orbits, member.node)
+    detail = refine(detail, 2 * ratio.days, member.phase)
+  }
+
+  Motion(ratio, detail)
+}
+
+// Returns the least multiple of `detail` with which the angle is whole, if a turn is cut into
+// `parts * detail`.
+fn refine(detail: Positive, parts: Positive, angle: Fraction) -> Positive {
+  pieces = detail.checked_mul(parts) else fail TooLarge {}
+  detail.checked_mul(angle.denominator / angle.denominator.gcd(pieces)) else fail TooLarge {}
+}
+
+fn in_units(motion: Motion, angle: Angle) -> Units {
+  require motion.turn % angle.denominator == 0
+
+  motion.turn / angle.denominator * angle.numerator
+}
+
+// Returns the node of each plane that's in use, going east from longitude 0.
+pub fn planes(fleet: Fleet) -> List<Units> {
+  var nodes = fleet.satellites.map(satellite => satellite.node)
+  nodes.sort()
+  nodes.dedup()
+  nodes
+}
