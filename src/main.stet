@@ -1,19 +1,23 @@
-// The command. Only this module reads arguments or prints.
+// The command. Only this module reads arguments or files, or prints.
 import cli
 import io
 import system
+import ./flying { Unsafe }
 import ./numbered
 import ./options { Options }
 import ./pattern { Pattern }
+import ./ratios { Ratio }
 import ./report
 import ./request { Request, TooLarge }
+import ./roster { BadLine, NoSatellites }
 import ./search { Findings, is_candidate }
 
 data NoFleet { reason: Text }
 data NotListed { listed: Size }
+data Unreadable { cause: io.Error }
 
 // Whatever could refuse the request comes before the first line is printed.
-fn run(wanted: Request, given: Options) {
+fn run_search(wanted: Request, given: Options) {
   // Each kind of refusal only happens when it has to.
   claim if fails NoFleet(_) {
     every pattern: Pattern { not is_candidate(pattern, wanted) }
@@ -42,25 +46,59 @@ fn run(wanted: Request, given: Options) {
   }
 
   chosen = offered.get(given.fleet - 1) else fail NotListed { listed: offered.size }
-  if given.list {
-    shown = numbered.from_one(report.safe_fleet(chosen))
-    return io.with_stdout(add => report.write_list(shown, add))
-  }
+  shown = numbered.from_one(report.safe_fleet(chosen))
+  if given.list { return io.with_stdout(add => report.write_list(shown, add)) }
 
   candidates = report.candidates(offered)
-  fleet = report.safe_fleet(chosen)
   io.with_stdout(add => {
     add("{report.units}\n{candidates}{rejections}\n")
-    add("{report.details(given.fleet, chosen, fleet)}\n")
-    report.write_timetable(fleet, given.whole_cycle, add)
+    add("{report.details(given.fleet, chosen, shown)}\n")
+    report.write_timetable(shown, given.whole_cycle, report.roomy_widths(shown), add)
   })
+}
+
+// Here too, every refusal comes before the first line is printed.
+fn run_flying(file: Path, given: Options) {
+  contents = io.read(file) catch cause { fail Unreadable { cause } }
+  members = roster.parse(contents.utf8_lossy())
+  shown = flying.fleet_of(only_ratio(given), members)
+  if given.fleet > 1 { fail NotListed { listed: 1 } }
+  if given.list { return io.with_stdout(add => report.write_list(shown, add)) }
+
+  widths = report.exact_widths(shown, given.whole_cycle)
+  io.with_stdout(add => {
+    add("{report.units}\n{report.flying_details(given.fleet, shown)}\n")
+    report.write_timetable(shown, given.whole_cycle, widths, add)
+  })
+}
+
+// A flying fleet's one rate has the same limits as a search's range.
+fn only_ratio(given: Options) -> Ratio {
+  Options { rates, max_days, .. } = given
+  if not rates.are_countable(max_days) { fail TooLarge {} }
+  if rates.low.denominator > max_days {
+    fail NoFleet { reason: report.why_no_ratio(rates, max_days) }
+  }
+
+  Ratio { orbits: rates.low.numerator, days: rates.low.denominator }
 }
 
 fn main() -> u8 {
   given = cli.read<Options>("onetrack") catch e { return cli.report(e) }
-  run(given.request(), given) catch failure {
+  {
+    if given.flying is some(file) {
+      run_flying(file.path(), given)
+    } else {
+      run_search(given.request(), given)
+    }
+  } catch failure {
     return match failure {
       NoFleet(e) => io.report(1, "onetrack: {system.unquoted_line(e.reason)}")
+      Unsafe(e) => io.report(1, "onetrack: {system.unquoted_line(report.why_unsafe(e))}")
+      Unreadable(e) => io.report(2, "onetrack: the fleet can't be read: {e.cause}")
+      BadLine(e) =>
+        io.report(2, "onetrack: line {e.line}: {system.unquoted_line(e.problem.message)}")
+      NoSatellites(_) => io.report(2, "onetrack: the fleet's file has no satellite")
       NotListed(e) => io.report(2, "onetrack: --fleet is past the last fleet, which is {e.listed}")
       TooLarge(_) => io.report(2, "onetrack: these numbers are too large to work with exactly")
       io.Error(e) => io.report(3, "onetrack: the output is incomplete: {e}")

@@ -1,6 +1,6 @@
 // A fleet with the numbers by which the planner knows its satellites.
 import ./fleet { Fleet }
-import ./fraction { Positive }
+import ./fraction { Natural, Positive }
 import ./roster { Member }
 
 // The satellites are in order of number.
@@ -11,6 +11,8 @@ pub fn from_one(take fleet: Fleet) -> Numbered {
   numbers: List<Positive> = List.filled_by(fleet.satellites.size, index => index + 1)
   Numbered { fleet, numbers }
 }
+
+pub fn Numbered.highest_number(self) -> Natural { @numbers.last() else 0 }
 
 pub fn Numbered.member(self, index: Size) -> Member {
   require index < @numbers.size

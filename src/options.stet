@@ -2,23 +2,32 @@
 import cli
 import ./request { Count, PlaneLimits, Rates, Request }
 
-// Spaces a fleet of satellites so that they retrace shared ground tracks.
+// Spaces a fleet of satellites so that they retrace shared ground tracks, or checks one that flies.
 pub data Options {
   rates: Rates,  // orbits a day, as in 14..15, 14.2..14.6 or 43/3
-  satellites: Count,  // the size of the fleet
-  planes: PlaneLimits,  // how many orbital planes to use, as in 2..6 or 4
+  satellites: Count?,  // the size of the fleet, which a search needs
+  planes: PlaneLimits?,  // how many orbital planes to use, as in 2..6 or 4, which a search needs
   max_days: Count = 10,  // the longest repeat cycle to try
   tracks: Count?,  // use this many ground tracks, and not the fewest possible
+  flying: cli.File?,  // don't search, but read each satellite's number, node and phase
   top: Count = 10,  // how many fleets to list
   fleet: Count = 1,  // which of the listed fleets to show in full
   whole_cycle: Bool = false,  // give the timetable for a whole repeat cycle, and not just one orbit
-  list: Bool = false,  // print only the chosen fleet, as each satellite's number, node and phase
+  list: Bool = false,  // print only the chosen fleet, in the form that --flying reads
 }
-  where rates.low.numerator > 0, "--rates has to be above 0",
+  where flying is not none or satellites is not none, "--satellites is needed",
+    flying is not none or planes is not none, "--planes is needed",
+    flying is none or satellites is none, "--satellites can't be given with --flying",
+    flying is none or planes is none, "--planes can't be given with --flying",
+    flying is none or tracks is none, "--tracks can't be given with --flying",
+    flying is none or rates.low == rates.high, "--rates has to be one value with --flying",
+    rates.low.numerator > 0, "--rates has to be above 0",
     not rates.high.is_below(rates.low), "--rates has to give its lower end first",
-    planes.low <= planes.high, "--planes has to give its lower end first",
-    planes.low <= satellites, "--planes asks for more planes than there are satellites",
-    (tracks else 1) <= satellites, "--tracks asks for more tracks than there are satellites"
+    (planes?.low else 1) <= (planes?.high else 1), "--planes has to give its lower end first",
+    (planes?.low else 1) <= (satellites else 1),
+    "--planes asks for more planes than there are satellites",
+    (tracks else 1) <= (satellites else 1),
+    "--tracks asks for more tracks than there are satellites"
 
 pub Options is cli.Cli {
   rates as "-r --rates LOW..HIGH",
@@ -26,14 +35,17 @@ pub Options is cli.Cli {
   planes as "-p --planes LOW..HIGH",
   max_days as "-d --max-days DAYS",
   tracks as "-t --tracks N",
+  flying as "--flying FILE",
   fleet as "-f --fleet N"
 }
 
 pub fn Options.request(self) -> Request {
+  require @flying is none
+
   Request {
     rates: @rates,
-    satellites: @satellites,
-    planes: @planes,
+    satellites: @satellites else never,
+    planes: @planes else never,
     max_days: @max_days,
     tracks: @tracks,
     top: @top,

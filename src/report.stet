@@ -1,13 +1,14 @@
-// Writes out fleets. Track counts, delays and gaps are measured on the fleet that a pattern builds.
+// Writes out fleets. Track counts, delays and gaps are measured on the fleet itself.
 import unicode
 import ./crossings { Crossing, Meeting }
 import ./fleet { Fleet }
-import ./fraction { Fraction }
+import ./flying { Unsafe }
+import ./fraction { Fraction, Natural }
 import ./gaps
-import ./motion { Units }
+import ./motion { Satellite, Units }
 import ./numbered { Numbered }
 import ./pattern { Pattern }
-import ./request { Count, Request }
+import ./request { Count, Rates, Request }
 import ./timetable
 
 pub const units = "Angles are in turns, with longitudes to the east. Times are in days.\n"
@@ -98,16 +99,8 @@ fn meeting_in(pattern: Pattern) -> Meeting {
 // Given enough tracks, every ratio has a safe fleet in any number of planes. So if there's a ratio
 // but no fleet, the planner asked for too few tracks.
 pub fn why_no_fleet(wanted: Request, rejected: [Pattern]) -> Text {
-  simplest = fraction.simplest_between(wanted.rates.low, wanted.rates.high)
-  if simplest.denominator > wanted.max_days {
-    limit = wanted.max_days.with_noun("day")
-    advice = if Count.of(simplest.denominator) is some(days) and wanted.rates.are_countable(days) {
-      "needs --max-days {days}"
-    } else {
-      "is too large to work with exactly. Widen --rates, or give a fraction such as 43/3"
-    }
-
-    "none of those rates repeats within {limit}. The simplest is {simplest}, which {advice}"
+  if fraction.simplest_between(wanted.rates.low, wanted.rates.high).denominator > wanted.max_days {
+    why_no_ratio(wanted.rates, wanted.max_days)
   } else if rejected.is_empty() {
     "the satellites don't fit on so few tracks. Allow more tracks, planes or days"
   } else {
@@ -115,8 +108,55 @@ pub fn why_no_fleet(wanted: Request, rejected: [Pattern]) -> Text {
   }
 }
 
-// Describes one fleet, and lists each track's satellites in the order that they pass.
-pub fn details(number: Int, pattern: Pattern, fleet: Fleet) -> Text {
+pub fn why_no_ratio(rates: Rates, max_days: Count) -> Text {
+  simplest = fraction.simplest_between(rates.low, rates.high)
+  limit = max_days.with_noun("day")
+  advice = if Count.of(simplest.denominator) is some(days) and rates.are_countable(days) {
+    "needs --max-days {days}"
+  } else {
+    "is too large to work with exactly. Widen --rates, or give a fraction such as 43/3"
+  }
+
+  "none of those rates repeats within {limit}. The simplest is {simplest}, which {advice}"
+}
+
+pub fn why_unsafe(meeting: Unsafe) -> Text {
+  Unsafe { first, second, day, longitude } = meeting
+  "satellites {first} and {second} meet on the equator on day {day}, at longitude {longitude}"
+}
+
+// Describes a fleet that the search has offered.
+pub fn details(number: Int, pattern: Pattern, shown: Numbered) -> Text {
+  planes = if pattern.planes == 1 {
+    "1 plane"
+  } else {
+    "{pattern.planes.with_commas()} planes {Fraction(1, pattern.planes)} turn apart"
+  }
+
+  heading(number, shown.fleet, planes)
+    + satellite_table(shown, satellite => pattern.plane_of(shown.fleet.motion, satellite))
+}
+
+// Describes a fleet whose planes may be anywhere.
+pub fn flying_details(number: Int, shown: Numbered) -> Text {
+  nodes = flying.planes(shown.fleet)
+  heading(number, shown.fleet, nodes.size.with_noun("plane"))
+    + "Evenness: {gaps.extremes_in(shown.fleet).evenness()}\n"
+    + satellite_table(shown, satellite => nodes.partition_point(node => node < satellite.node))
+}
+
+fn heading(number: Int, fleet: Fleet, planes: Str) -> Text {
+  satellites = fleet.satellites.size.with_noun("satellite")
+  tracks = fleet.tracks.size.with_noun("track")
+  orbits = fleet.motion.ratio.orbits.with_noun("orbit")
+  days = fleet.motion.ratio.days.with_noun("day")
+  "Fleet {number}: {satellites} on {tracks}, in {planes}, making {orbits} in {days}\n"
+    + "Gaps: {gap_counts(fleet)}\n"
+}
+
+// Lists each track's satellites in the order that they pass. `plane_of` counts from 0.
+fn satellite_table(shown: Numbered, plane_of: fn(Satellite) -> Natural) -> Text {
+  Numbered { fleet, numbers } = shown
   motion = fleet.motion
   var rows: List<List<Text>> = [
     ["track", "satellite", "plane", "node", "phase", "delay", "gap to next"],
@@ -127,8 +167,8 @@ pub fn details(number: Int, pattern: Pattern, fleet: Fleet) -> Text {
       satellite = fleet.satellites[follower.index]
       rows.push([
         "{track_index + 1}",
-        "{follower.index + 1}",
-        "{pattern.plane_of(motion, satellite) + 1}",
+        "{numbers[follower.index]}",
+        "{plane_of(satellite) + 1}",
         "{motion.in_turns(satellite.node)}",
         "{motion.in_turns(satellite.phase)}",
         "{motion.in_days(follower.delay)}",
@@ -137,21 +177,7 @@ pub fn details(number: Int, pattern: Pattern, fleet: Fleet) -> Text {
     }
   }
 
-  "Fleet {number}: {summary(pattern, fleet)}\nGaps: {gap_counts(fleet)}\n"
-    + unicode.format_table(rows, [])
-}
-
-fn summary(pattern: Pattern, fleet: Fleet) -> Text {
-  satellites = fleet.satellites.size.with_noun("satellite")
-  tracks = fleet.tracks.size.with_noun("track")
-  planes = if pattern.planes == 1 {
-    "1 plane"
-  } else {
-    "{pattern.planes.with_commas()} planes {Fraction(1, pattern.planes)} turn apart"
-  }
-
-  orbits = pattern.ratio.orbits.with_noun("orbit")
-  "{satellites} on {tracks}, in {planes}, making {orbits} in {pattern.ratio.days.with_noun("day")}"
+  unicode.format_table(rows, [])
 }
 
 fn gap_counts(fleet: Fleet) -> Text {
@@ -168,13 +194,14 @@ pub fn write_list<E>(shown: Numbered, add: fn([u8]) fails E) fails E {
 }
 
 // Passes on the timetable a line at a time, since a whole cycle may be too long to hold.
-pub fn write_timetable<E>(fleet: Fleet, whole_cycle: Bool, add: fn([u8]) fails E) fails E {
+pub fn write_timetable<E>(shown: Numbered, whole_cycle: Bool, widths: Widths, add: fn([u8]) fails E)
+    fails E {
+  Numbered { fleet, numbers } = shown
   motion = fleet.motion
   period = if whole_cycle { "whole cycle" } else { "first orbit" }
   end = timetable.end(motion, whole_cycle)
   add("Equator crossings in the {period}, until day {motion.in_days(end)}\n")
 
-  widths = Widths(fleet)
   add(timetable_line(widths, "time", "satellite", "track", "heading", "longitude"))
   track_of = fleet.track_indexes()
   timetable.for_each(fleet, whole_cycle, entry => {
@@ -183,7 +210,7 @@ pub fn write_timetable<E>(fleet: Fleet, whole_cycle: Bool, add: fn([u8]) fails E
       timetable_line(
         widths,
         "{motion.in_days(time)}",
-        "{entry.index + 1}",
+        "{numbers[entry.index]}",
         "{track_of[entry.index] + 1}",
         heading.name,
         "{motion.in_turns(longitude)}",
@@ -193,14 +220,28 @@ pub fn write_timetable<E>(fleet: Fleet, whole_cycle: Bool, add: fn([u8]) fails E
 }
 
 // The widths of the timetable's columns, each of which fits its heading and its longest cell.
-data Widths { time: Size, satellite: Size, track: Size }
+pub data Widths { time: Size, satellite: Size, track: Size }
 
-fn Widths.new(fleet: Fleet) -> Widths {
+// These may leave room to spare, but don't need the timetable to be worked out.
+pub fn roomy_widths(shown: Numbered) -> Widths {
+  // No time is longer than a cycle's ticks over a day's.
+  Widths(shown, "{shown.fleet.motion.turn}/{shown.fleet.motion.day}".size)
+}
+
+pub fn exact_widths(shown: Numbered, whole_cycle: Bool) -> Widths {
+  var longest_time: Size = 0
+  timetable.for_each(shown.fleet, whole_cycle, entry => {
+    longest_time = max(longest_time, "{shown.fleet.motion.in_days(entry.crossing.time)}".size)
+  })
+
+  Widths(shown, longest_time)
+}
+
+fn Widths.new(shown: Numbered, longest_time: Size) -> Widths {
   Widths {
-    // No time is longer than a cycle's ticks over a day's.
-    time: max("time".size, "{fleet.motion.turn}/{fleet.motion.day}".size),
-    satellite: max("satellite".size, "{fleet.satellites.size}".size),
-    track: max("track".size, "{fleet.tracks.size}".size),
+    time: max("time".size, longest_time),
+    satellite: max("satellite".size, "{shown.highest_number()}".size),
+    track: max("track".size, "{shown.fleet.tracks.size}".size),
   }
 }
 
