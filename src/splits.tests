@@ -46,3 +46,35 @@ test "a split is the earliest of the best, among all that there are" {
     expect split_of(stops, count) == Split { picks, gaps }
   }
 }
+
+test "of two equal gaps, the first is split" {
+  expect best_picks([[0, 4], [0, 2, 4], [0, 2, 4]], 1) == [[], [2], []]
+}
+
+test "the longest gap is split first, however little that shortens it" {
+  expect best_picks([[0, 4, 8], [0, 1, 9]], 1) == [[], [1]]
+}
+
+test "the picks are the earliest of the best, among all the ways to share them out" {
+  var draw = random.new(each(0..300))
+  gaps = List.filled_by(1 + draw.below(3), _ => draw_stops(edit draw, 4))
+
+  // Each way has the gaps that it leaves, and each of its picks with the gap that it's in.
+  var ways: List<(List<Units>, List<(Int, Units)>)> = [([], [])]
+  for at, stops in gaps {
+    ways = ways.flat_map(
+      ((left, taken)) => all_picks(stops).map(
+        picks => (
+          (left + gaps_left(stops, picks)).sorted().reversed(),
+          taken + picks.map(pick => (Int(at), pick)),
+        )
+      )
+    )
+  }
+
+  for count in 0..=room(gaps) {
+    (_, taken) = ways.filter(way => way.1.size == count).min() else never
+    expect best_picks(gaps, count)
+      == List.filled_by(gaps.size, at => taken.filter(pick => pick.0 == at).map(pick => pick.1))
+  }
+}
