@@ -11,9 +11,9 @@ import ./roster { Angle, Member }
 // Two satellites, by their numbers, and the day and longitude of their first shared crossing.
 pub data Unsafe { first: Positive, second: Positive, day: Fraction, longitude: Fraction }
 
-// Fails with Unsafe if two of the satellites meet.
-pub fn fleet_of(ratio: Ratio, members: [Member]) -> Numbered {
-  motion = motion_for(ratio, members)
+// Fails with Unsafe if two of the satellites meet. The units are fine enough for `new_node` too.
+pub fn fleet_of(ratio: Ratio, members: [Member], new_node: Angle? = none) -> Numbered {
+  motion = motion_for(ratio, members, new_node)
   satellites = members.map(member => Satellite {
     node: in_units(motion, member.node),
     phase: in_units(motion, member.phase),
@@ -33,8 +33,9 @@ pub fn fleet_of(ratio: Ratio, members: [Member]) -> Numbered {
 
 // Returns the coarsest motion in which the Earth turns to each node in whole ticks, and an orbit
 // reaches each phase in whole ticks. So any fleet that was listed is coarse enough to read back.
-fn motion_for(ratio: Ratio, members: [Member]) -> Motion {
+fn motion_for(ratio: Ratio, members: [Member], new_node: Angle?) -> Motion {
   var detail: Positive = 1
+  if new_node is some(node) { detail = refine(detail, 2 * ratio.orbits, node) }
   for member in members {
     detail = refine(detail, 2 * ratio.orbits, member.node)
     detail = refine(detail, 2 * ratio.days, member.phase)
@@ -50,7 +51,7 @@ fn refine(detail: Positive, parts: Positive, angle: Fraction) -> Positive {
   detail.checked_mul(angle.denominator / angle.denominator.gcd(pieces)) else fail TooLarge {}
 }
 
-fn in_units(motion: Motion, angle: Angle) -> Units {
+pub fn in_units(motion: Motion, angle: Angle) -> Units {
   require motion.turn % angle.denominator == 0
 
   motion.turn / angle.denominator * angle.numerator
