@@ -3,7 +3,9 @@ import cli
 import io
 import system
 import ./flying { Unsafe }
-import ./numbered
+import ./launch { NoRoom }
+import ./motion { Units }
+import ./numbered { Numbered }
 import ./options { Options }
 import ./pattern { Pattern }
 import ./ratios { Ratio }
@@ -61,13 +63,30 @@ fn run_search(wanted: Request, given: Options) {
 fn run_flying(file: Path, given: Options) {
   contents = io.read(file) catch cause { fail Unreadable { cause } }
   members = roster.parse(contents.utf8_lossy())
-  shown = flying.fleet_of(only_ratio(given), members)
-  if given.fleet > 1 { fail NotListed { listed: 1 } }
+  new_node = given.node?.angle
+  aloft = flying.fleet_of(only_ratio(given), members, new_node)
+  count = given.add else {
+    if given.fleet > 1 { fail NotListed { listed: 1 } }
+    return print_flying(aloft, "", given)
+  }
+
+  nodes: List<Units> = if new_node is some(angle) {
+    [flying.in_units(aloft.fleet.motion, angle)]
+  } else {
+    flying.planes(aloft.fleet)
+  }
+
+  listed = launch.candidates(aloft.fleet, nodes, count, given.top)
+  chosen = listed.get(given.fleet - 1) else fail NotListed { listed: listed.size }
+  print_flying(aloft.grown_to(chosen.fleet), "{report.launches(listed, count)}\n", given)
+}
+
+fn print_flying(shown: Numbered, candidates: Str, given: Options) {
   if given.list { return io.with_stdout(add => report.write_list(shown, add)) }
 
   widths = report.exact_widths(shown, given.whole_cycle)
   io.with_stdout(add => {
-    add("{report.units}\n{report.flying_details(given.fleet, shown)}\n")
+    add("{report.units}\n{candidates}{report.flying_details(given.fleet, shown)}\n")
     report.write_timetable(shown, given.whole_cycle, widths, add)
   })
 }
@@ -95,6 +114,7 @@ fn main() -> u8 {
     return match failure {
       NoFleet(e) => io.report(1, "onetrack: {system.unquoted_line(e.reason)}")
       Unsafe(e) => io.report(1, "onetrack: {system.unquoted_line(report.why_unsafe(e))}")
+      NoRoom(e) => io.report(1, "onetrack: one launch has room for at most {e.room}")
       Unreadable(e) => io.report(2, "onetrack: the fleet can't be read: {e.cause}")
       BadLine(e) =>
         io.report(2, "onetrack: line {e.line}: {system.unquoted_line(e.problem.message)}")

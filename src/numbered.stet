@@ -1,6 +1,7 @@
 // A fleet with the numbers by which the planner knows its satellites.
 import ./fleet { Fleet }
 import ./fraction { Natural, Positive }
+import ./request { TooLarge }
 import ./roster { Member }
 
 // The satellites are in order of number.
@@ -13,6 +14,17 @@ pub fn from_one(take fleet: Fleet) -> Numbered {
 }
 
 pub fn Numbered.highest_number(self) -> Natural { @numbers.last() else 0 }
+
+// The fleet has the same satellites and then some more, which are numbered on from the highest.
+pub fn Numbered.grown_to(self, take fleet: Fleet) -> Numbered {
+  require fleet.satellites.size >= @numbers.size
+
+  highest = @highest_number()
+  added = fleet.satellites.size - @numbers.size
+  if highest > Int.max_value() - added { fail TooLarge {} }
+  new_numbers: List<Positive> = List.filled_by(added, index => highest + index + 1)
+  Numbered { fleet, numbers: @numbers + new_numbers }
+}
 
 pub fn Numbered.member(self, index: Size) -> Member {
   require index < @numbers.size

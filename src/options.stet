@@ -1,6 +1,7 @@
 // The command line.
 import cli
 import ./request { Count, PlaneLimits, Rates, Request }
+import ./roster { Angle }
 
 // Spaces a fleet of satellites so that they retrace shared ground tracks, or checks one that flies.
 pub data Options {
@@ -10,6 +11,8 @@ pub data Options {
   max_days: Count = 10,  // the longest repeat cycle to try
   tracks: Count?,  // use this many ground tracks, and not the fewest possible
   flying: cli.File?,  // don't search, but read each satellite's number, node and phase
+  add: Count?,  // plan one launch of this many more satellites for the flying fleet
+  node: Node?,  // launch into this plane, which may be new, and not the best of those in use
   top: Count = 10,  // how many fleets to list
   fleet: Count = 1,  // which of the listed fleets to show in full
   whole_cycle: Bool = false,  // give the timetable for a whole repeat cycle, and not just one orbit
@@ -21,6 +24,8 @@ pub data Options {
     flying is none or planes is none, "--planes can't be given with --flying",
     flying is none or tracks is none, "--tracks can't be given with --flying",
     flying is none or rates.low == rates.high, "--rates has to be one value with --flying",
+    add is none or flying is not none, "--add needs --flying",
+    node is none or add is not none, "--node needs --add",
     rates.low.numerator > 0, "--rates has to be above 0",
     not rates.high.is_below(rates.low), "--rates has to give its lower end first",
     (planes?.low else 1) <= (planes?.high else 1), "--planes has to give its lower end first",
@@ -36,6 +41,8 @@ pub Options is cli.Cli {
   max_days as "-d --max-days DAYS",
   tracks as "-t --tracks N",
   flying as "--flying FILE",
+  add as "--add N",
+  node as "--node ANGLE",
   fleet as "-f --fleet N"
 }
 
@@ -50,4 +57,16 @@ pub fn Options.request(self) -> Request {
     tracks: @tracks,
     top: @top,
   }
+}
+
+pub data Node { angle: Angle }
+
+pub Node is Shown {
+  fn text(self) -> Text { "{@angle}" }
+}
+
+pub Node is FromText {
+  misfit = "must be from 0 to under 1 turn, such as 0.25 or 1/3, with up to 18 digits in a number"
+
+  fn read(text: Str) -> Node? { Node { angle: try roster.parse_angle(text) } }
 }

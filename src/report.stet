@@ -5,6 +5,7 @@ import ./fleet { Fleet }
 import ./flying { Unsafe }
 import ./fraction { Fraction, Natural }
 import ./gaps
+import ./launch { Launch }
 import ./motion { Satellite, Units }
 import ./numbered { Numbered }
 import ./pattern { Pattern }
@@ -55,6 +56,26 @@ pub fn candidates(patterns: [Pattern]) -> Text {
   }
 
   "Candidate fleets, best first\n" + unicode.format_table(rows, [])
+}
+
+pub fn launches(listed: [Launch], added: Count) -> Text {
+  var rows: List<List<Text>> = [
+    ["fleet", "node", "shortest gap", "longest gap", "evenness", "new phases"],
+  ]
+  for index, one in listed {
+    motion = one.fleet.motion
+    extremes = gaps.extremes_in(one.fleet)
+    rows.push([
+      "{index + 1}",
+      "{motion.in_turns(one.node)}",
+      "{motion.in_days(extremes.shortest)}",
+      "{motion.in_days(extremes.longest)}",
+      "{extremes.evenness()}",
+      one.fleet.satellites.last_items(added).map(new => "{motion.in_turns(new.phase)}").join(", "),
+    ])
+  }
+
+  "Candidate launches, best first\n" + unicode.format_table(rows, [])
 }
 
 // Lists the rejected fleets, each with a crossing at which two of its satellites meet.
