@@ -9,16 +9,21 @@ import re
 import subprocess
 from collections import Counter
 from fractions import Fraction
+from itertools import combinations
 from math import ceil
 
 HALF = Fraction(1, 2)
 
 
-def run(*arguments):
-    """Returns the exit code, and each section's lines by its first word."""
+def call(*arguments):
     words = [str(argument) for argument in arguments]
     print(*words)
-    done = subprocess.run([os.environ["PROGRAM"], *words], capture_output=True, text=True)
+    return subprocess.run([os.environ["PROGRAM"], *words], capture_output=True, text=True)
+
+
+def run(*arguments):
+    """Returns the exit code, and each section's lines by its first word."""
+    done = call(*arguments)
     sections = [section.splitlines() for section in done.stdout.split("\n\n") if section]
     by_name = {lines[0].split()[0]: lines for lines in sections}
     check_columns(by_name)
@@ -32,7 +37,7 @@ def cells(lines):
 def check_columns(sections):
     """Each cell of a table starts under its heading."""
     for name, lines in sections.items():
-        table = lines[2 if name == "Fleet" else 1 :]
+        table = [line for line in lines[1:] if not line.startswith(("Gaps:", "Evenness:"))]
         starts = {tuple(gap.end() for gap in re.finditer(r"  +", line)) for line in table}
         assert len(starts) <= 1, f"the columns of the {name} table don't line up"
 
@@ -109,9 +114,16 @@ def check_fleet(sections, size, number, whole_cycle):
     check_spread(tracks, satellites, rate, planes)
     gaps = check_tracks(tracks, satellites, rate)
     assert (shortest, longest, evenness) == (min(gaps), max(gaps), min(gaps) / max(gaps))
-    counts = ", ".join(f"{count} of length {gap}" for gap, count in sorted(Counter(gaps).items()))
-    assert sections["Fleet"][1] == f"Gaps: {counts}"
+    assert sections["Fleet"][1] == gaps_line(gaps)
+    check_timetable(sections, satellites, track_of, rate, whole_cycle)
 
+
+def gaps_line(gaps):
+    counts = sorted(Counter(gaps).items())
+    return "Gaps: " + ", ".join(f"{count} of length {gap}" for gap, count in counts)
+
+
+def check_timetable(sections, satellites, track_of, rate, whole_cycle):
     flown = sorted(
         (time, name, track_of[name], heading, longitude)
         for name, satellite in satellites.items()
@@ -151,6 +163,124 @@ def first_crossing(satellite, rate):
     return time, longitude
 
 
+def check_reads_back(request, rate, sections):
+    """The listed fleet is the one that was shown, and is shown the same when it's read back."""
+    rows = [row for row in cells(sections["Fleet"][3:]) if row[0] != "track"]
+    listed = call(*request, "--list").stdout
+    assert listed.splitlines() == [
+        f"{row[1]} {row[3]} {row[4]}" for row in sorted(rows, key=lambda row: int(row[1]))
+    ]
+    with open("listed.txt", "w") as file:
+        file.write(listed)
+    code, again = run("--flying", "listed.txt", "-r", rate, "--whole-cycle")
+    assert code == 0 and again["Fleet"][1] == sections["Fleet"][1]
+    assert cells(again["Fleet"][4:]) == rows
+    assert cells(again["Equator"]) == cells(sections["Equator"])
+
+
+def delay_after(leader, follower, rate):
+    """Tries each time at which the follower's plane is where the leader's began."""
+    delays = ((follower[0] - leader[0]) % 1 + day for day in range(rate.denominator))
+    return next((delay for delay in delays if place(follower, rate, delay) == leader), None)
+
+
+def group(satellites, rate):
+    """Returns the tracks in order, each as the delays and numbers of its satellites."""
+    tracks = []
+    for name in sorted(satellites):
+        for track in tracks:
+            delay = delay_after(satellites[track[0][1]], satellites[name], rate)
+            if delay is not None:
+                track.append((delay, name))
+                break
+        else:
+            tracks.append([(0, name)])
+    return [sorted(track) for track in tracks]
+
+
+def longest_first(tracks, rate):
+    ends = [sorted(delay for delay, _ in track) + [rate.denominator] for track in tracks]
+    return sorted((b - a for delays in ends for a, b in zip(delays, delays[1:])), reverse=True)
+
+
+def free_slots(satellites, rate, node):
+    """Returns the track, delay and place of each safe slot in the plane, in order."""
+    taken = {first_crossing(satellite, rate) for satellite in satellites.values()}
+    slots = []
+    for number, track in enumerate(group(satellites, rate)):
+        leader = satellites[track[0][1]]
+        for day in range(rate.denominator):
+            delay = (node - leader[0]) % 1 + day
+            if first_crossing(place(leader, rate, -delay), rate) not in taken:
+                slots.append((number, delay, place(leader, rate, -delay)))
+    return slots
+
+
+def best_launch(satellites, rate, node, count):
+    """Tries every choice of slots, and returns the best one's gaps, node and slots."""
+    tracks, launches = group(satellites, rate), []
+    for slots in combinations(free_slots(satellites, rate, node), count):
+        grown = [
+            track + [(delay, None) for on, delay, _ in slots if on == number]
+            for number, track in enumerate(tracks)
+        ]
+        launches.append((longest_first(grown, rate), node, slots))
+    return min(launches, default=None)
+
+
+def check_flying(sections, satellites, rate, whole_cycle):
+    nodes = sorted({node for node, _ in satellites.values()})
+    tracks, track_of, order = {}, {}, []
+    for row in cells(sections["Fleet"][4:]):
+        track, name, plane, node, phase, delay, gap = map(Fraction, row)
+        assert satellites[name] == (node, phase) and nodes.index(node) + 1 == plane
+        tracks.setdefault(track, []).append((name, delay, gap))
+        track_of[name] = track
+        order.append((track, name))
+    grouped = enumerate(group(satellites, rate), 1)
+    assert order == [(number, name) for number, track in grouped for _, name in track]
+
+    gaps = check_tracks(tracks, satellites, rate)
+    counts = re.search(r": (\d+) \w+ on (\d+) \w+, in (\d+) planes?, ", sections["Fleet"][0])
+    assert list(map(int, counts.groups())) == [len(satellites), len(tracks), len(nodes)]
+    assert sections["Fleet"][1:3] == [gaps_line(gaps), f"Evenness: {min(gaps) / max(gaps)}"]
+    check_timetable(sections, satellites, track_of, rate, whole_cycle)
+    table = cells(sections["Equator"][1:])
+    widths = [max(map(len, column)) for column in zip(*table)]
+    assert sections["Equator"][1] == "  ".join(map(str.ljust, table[0], widths)).rstrip()
+
+
+def check_meeting(request, satellites, rate):
+    done = call(*request)
+    assert (done.returncode, done.stdout) == (1, "")
+    first, second, time, longitude = map(Fraction, re.findall(r"[\d/]+", done.stderr))
+    assert first < second
+    for name in (first, second):
+        assert first_crossing(satellites[name], rate) == (time, longitude)
+
+
+def check_launch(request, satellites, rate, nodes, count):
+    request = [*request, "--add", count]
+    launches = sorted(filter(None, (best_launch(satellites, rate, node, count) for node in nodes)))
+    if not launches:
+        done, most = call(*request), max(len(free_slots(satellites, rate, node)) for node in nodes)
+        assert (done.returncode, done.stdout) == (1, "")
+        assert done.stderr.endswith(f"room for at most {most}\n")
+        return
+
+    number = draw.randint(1, len(launches))
+    code, sections = run(*request, "-f", number, "--whole-cycle")
+    assert code == 0 and cells(sections["Candidate"][2:]) == [
+        [str(cell) for cell in (rank, node, gaps[-1], gaps[0], gaps[-1] / gaps[0])]
+        + [", ".join(str(phase) for _, _, (_, phase) in slots)]
+        for rank, (gaps, node, slots) in enumerate(launches, 1)
+    ]
+    _, _, slots = launches[number - 1]
+    added = {name: slot[2] for name, slot in enumerate(slots, max(satellites) + 1)}
+    check_flying(sections, satellites | added, rate, whole_cycle=True)
+    check_reads_back([*request, "-f", number], rate, sections)
+
+
 draw = random.Random(1)
 for _ in range(150):
     low = Fraction(draw.randint(1, 48), 3)
@@ -186,6 +316,37 @@ for _ in range(150):
     code, sections = run(*request, "-f", number, "--whole-cycle")
     assert code == 0
     check_fleet(sections, size, number, whole_cycle=True)
+    check_reads_back([*request, "-f", number], candidates[number - 1][1], sections)
+
+# Flying fleets. Most satellites are on the track of an earlier one, or on the track opposite it.
+for _ in range(200):
+    rate, grid = Fraction(draw.randint(1, 40), draw.randint(1, 7)), draw.choice([2, 4, 6])
+    satellites = {}
+    for name in draw.sample(range(1, 100), draw.randint(1, 7)):
+        node, phase = Fraction(draw.randrange(grid), grid), Fraction(draw.randrange(10), 10)
+        if satellites and draw.random() < 0.85:
+            delay = Fraction(draw.randrange(grid * rate.denominator), grid)
+            node, phase = place(draw.choice(list(satellites.values())), rate, delay)
+            if draw.random() < 0.3:
+                node, phase = (node + HALF) % 1, (phase + HALF) % 1
+        taken = {first_crossing(satellite, rate) for satellite in satellites.values()}
+        if first_crossing((node, phase), rate) not in taken or draw.random() < 0.1:
+            satellites[name] = node, phase
+    with open("fleet.txt", "w") as file:
+        file.writelines(f"{name} {node} {phase}\n" for name, (node, phase) in satellites.items())
+
+    request = ["--flying", "fleet.txt", "-r", rate]
+    firsts = {first_crossing(satellite, rate) for satellite in satellites.values()}
+    if len(firsts) < len(satellites):
+        check_meeting(request, satellites, rate)
+        continue
+    code, sections = run(*request)
+    assert code == 0
+    check_flying(sections, satellites, rate, whole_cycle=False)
+    in_use = {node for node, _ in satellites.values()}
+    check_launch(request, satellites, rate, in_use, draw.randint(1, 4))
+    node = Fraction(draw.randrange(12), 12)
+    check_launch([*request, "--node", node], satellites, rate, [node], draw.randint(1, 3))
 
 # Numbers of every width, for `run` to check the columns.
 for digits in range(6):

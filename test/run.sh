@@ -39,6 +39,10 @@ test "$(grep -c -e north -e south out)" = 200000
 
 # The finest angles that fit in 64 bits, and then some that don't.
 expect_exit 0 "$PROGRAM" -r 1000000000 -d 1 -n 24000 -p 24000 -t 24000
+expect_exit 0 "$PROGRAM" -r 1000000000 -d 1 -n 24000 -p 24000 -t 24000 --list
+mv out finest.txt
+expect_exit 0 "$PROGRAM" -r 1000000000 -d 1 --flying finest.txt --list
+cmp out finest.txt
 expect_exit 2 "$PROGRAM" -r 1000000000 -d 1 -n 24100 -p 24100 -t 24100
 expect_text err 'too large to work with exactly'
 test ! -s out
@@ -47,3 +51,16 @@ test ! -s out
 expect_exit 0 "$PROGRAM" -r 14 -n 100000 -p 1
 columns=$(awk 'match($0, /north|south/) { print RSTART }' out | sort -u | wc -l)
 test "$columns" -eq 1 || { echo "the timetable's headings aren't in one column"; exit 1; }
+
+# A launch of 30 for 500 satellites in 20 planes, on a 30-day cycle, has two seconds. More tracks
+# give it more slots to weigh.
+for tracks in 5 50 500; do
+  "$PROGRAM" -r 431/30 -d 30 -n 500 -p 20 -t "$tracks" --list > fleet.txt
+  expect_exit 0 timeout 2 "$PROGRAM" -r 431/30 -d 30 --flying fleet.txt --add 30
+  expect_text out "530 satellites on $tracks tracks, in 20 planes"
+done
+
+# A long cycle, with the whole launch in one gap.
+echo '1 0 0' > fleet.txt
+expect_exit 0 "$PROGRAM" -r 14.0001 -d 10000 --flying fleet.txt --add 99
+expect_text out 'Gaps: 100 of length 100'
