@@ -3,7 +3,8 @@ import ./crossings { no_delay_meets }
 import ./fleet { Fleet, Track, is_one_track }
 import ./fraction { Fraction, Natural, Positive }
 import ./motion {
-  Motion, Satellite, Units, delay_is_unique, delays_add, followers_retrace, retracing_reverses,
+  Motion, Satellite, Units, delay_is_unique, delays_add, followers_retrace, retraces_by_laps,
+  retracing_reverses,
 }
 
 part proofs/gaps
@@ -16,6 +17,29 @@ pub spec fn is_wait(fleet: Fleet, ahead: Satellite, wait: Int) -> Bool {
     and every behind in fleet.satellites {
       every sooner in 1..wait { not fleet.motion.retraces(ahead, behind, sooner) }
     }
+}
+
+// The fleet's gaps, as each satellite's wait for the next one to retrace it.
+pub spec fn waits(fleet: Fleet) -> [Units] {
+  fleet.satellites.map(ahead => wait_after(fleet, ahead))
+}
+
+pub spec fn wait_after(fleet: Fleet, ahead: Satellite) -> Units {
+  opaque
+  next_pass(fleet, ahead, 1)
+}
+
+// The first delay from this one on at which `ahead` is retraced, which takes a cycle at most.
+spec fn next_pass(fleet: Fleet, ahead: Satellite, delay: Units) -> Units {
+  decreases fleet.motion.turn - delay
+  claim result <= fleet.motion.turn
+
+  if delay >= fleet.motion.turn { return fleet.motion.turn }
+  if is_passed(fleet, ahead, delay) { delay } else { next_pass(fleet, ahead, delay + 1) }
+}
+
+pub spec fn is_passed(fleet: Fleet, ahead: Satellite, delay: Int) -> Bool {
+  any behind in fleet.satellites { fleet.motion.retraces(ahead, behind, delay) }
 }
 
 // Returns the wait from each of a track's followers to the next, and from the last to the first.
@@ -73,7 +97,11 @@ pub fn in_fleet(fleet: Fleet) -> List<Units> {
     any gap in result { is_wait(fleet, satellite, gap) }
   }
 
+  // Each satellite's gap is there once.
+  claim is_permutation(result, waits(fleet))
+
   var gaps = List<Units>()
+  spec var seen: [Int] = []
   for number in 0..fleet.tracks.size {
     invariant gaps.sum() == number * fleet.motion.turn
     invariant every track in fleet.tracks[..number] {
@@ -82,9 +110,24 @@ pub fn in_fleet(fleet: Fleet) -> List<Units> {
       }
     }
 
-    gaps.append(on_track(fleet, number))
+    invariant are_on_tracks(fleet, seen, number) and are_waits(fleet, seen, gaps)
+
+    more = on_track(fleet, number)
+    spec indexes = indexes_on(fleet.tracks[number])
+    proof next_track_is_new(fleet, seen, number)
+    prove are_waits(fleet, indexes, more) by {
+      prove every i in 0..more.size {
+        more[i] == wait_after(fleet, fleet.satellites[indexes[i]])
+      } by {
+        wait_is_unique(fleet, fleet.satellites[indexes[i]], more[i])
+      }
+    }
+
+    spec seen = seen + indexes
+    gaps.append(more)
   }
 
+  proof all_waits_are_seen(fleet, seen, gaps)
   gaps.sort()
   gaps
 }

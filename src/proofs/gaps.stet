@@ -100,3 +100,99 @@ proof fn gap_is_wait(fleet: Fleet, number: Int, place: Int) {
     none_comes_sooner(fleet, number, place, index, sooner)
   }
 }
+
+proof fn next_pass_is_first(fleet: Fleet, ahead: Satellite, delay: Units) {
+  require fleet.satellites.has(ahead), delay <= fleet.motion.turn
+  decreases fleet.motion.turn - delay
+
+  spec next = next_pass(fleet, ahead, delay)
+  claim next >= delay and is_passed(fleet, ahead, next)
+  claim every sooner in delay..next { not is_passed(fleet, ahead, sooner) }
+
+  spec motion = fleet.motion
+  if delay == motion.turn {
+    retraces_by_laps(motion, ahead, ahead, motion.turn, motion.ratio.orbits, -motion.ratio.days)
+  } else {
+    next_pass_is_first(fleet, ahead, delay + 1)
+  }
+}
+
+pub proof fn wait_after_is_wait(fleet: Fleet, ahead: Satellite) {
+  require fleet.satellites.has(ahead)
+  claim is_wait(fleet, ahead, wait_after(fleet, ahead))
+    and wait_after(fleet, ahead) <= fleet.motion.turn
+
+  next_pass_is_first(fleet, ahead, 1)
+}
+
+pub proof fn wait_is_unique(fleet: Fleet, ahead: Satellite, wait: Int) {
+  require fleet.satellites.has(ahead), is_wait(fleet, ahead, wait)
+  claim wait == wait_after(fleet, ahead)
+
+  wait_after_is_wait(fleet, ahead)
+}
+
+spec fn indexes_on(track: Track) -> [Int] { track.followers.map(follower => Int(follower.index)) }
+
+// These are the satellites of the first few tracks, once each.
+spec fn are_on_tracks(fleet: Fleet, seen: [Int], tracks: Int) -> Bool {
+  0 <= tracks <= fleet.tracks.size
+    and seen.all_distinct(index => index)
+    and (every index in seen {
+      any number in 0..tracks { fleet.tracks[number].has(index) }
+    })
+    and every number in 0..tracks {
+      every follower in fleet.tracks[number].followers { seen.has(follower.index) }
+    }
+}
+
+spec fn are_waits(fleet: Fleet, seen: [Int], gaps: [Units]) -> Bool {
+  gaps.size == seen.size and every at, index in seen {
+    0 <= index < fleet.satellites.size and gaps[at] == wait_after(fleet, fleet.satellites[index])
+  }
+}
+
+proof fn next_track_is_new(fleet: Fleet, seen: [Int], number: Int) {
+  require are_on_tracks(fleet, seen, number), number < fleet.tracks.size
+  claim are_on_tracks(fleet, seen + indexes_on(fleet.tracks[number]), number + 1)
+}
+
+proof fn all_waits_are_seen(fleet: Fleet, seen: [Int], gaps: [Units]) {
+  require are_on_tracks(fleet, seen, fleet.tracks.size), are_waits(fleet, seen, gaps)
+  claim is_permutation(gaps, waits(fleet))
+
+  spec all = range_list(0, fleet.satellites.size)
+  prove every index in 0..fleet.satellites.size { seen.has(index) }
+  fills_range(seen, fleet.satellites.size)
+  permutation_map(seen, all, index => wait_of(fleet, index))
+  prove gaps == seen.map(index => wait_of(fleet, index))
+  prove waits(fleet) == all.map(index => wait_of(fleet, index))
+}
+
+spec fn wait_of(fleet: Fleet, index: Int) -> Units {
+  ahead = fleet.satellites.get(index) else return 0
+  wait_after(fleet, ahead)
+}
+
+proof fn comes_once(indexes: [Int], index: Int) {
+  require indexes.all_distinct(other => other)
+  decreases indexes.size
+  claim indexes.count_of(index) == Int(indexes.has(index))
+
+  if indexes.size > 0 { comes_once(indexes[..indexes.size - 1], index) }
+}
+
+proof fn fills_range(indexes: [Int], size: Int) {
+  require indexes.all_distinct(index => index)
+  require every index in indexes { 0 <= index < size },
+    every index in 0..size { indexes.has(index) }
+  claim is_permutation(indexes, range_list(0, size))
+
+  spec all = range_list(0, size)
+  prove every index in indexes + all { indexes.count_of(index) == all.count_of(index) } by {
+    prove 0 <= index < size
+    prove all[index] == index
+    comes_once(indexes, index)
+    comes_once(all, index)
+  }
+}
