@@ -132,10 +132,12 @@ pub proof fn wait_is_unique(fleet: Fleet, ahead: Satellite, wait: Int) {
   wait_after_is_wait(fleet, ahead)
 }
 
-spec fn indexes_on(track: Track) -> [Int] { track.followers.map(follower => Int(follower.index)) }
+pub spec fn indexes_on(track: Track) -> [Int] {
+  track.followers.map(follower => Int(follower.index))
+}
 
 // These are the satellites of the first few tracks, once each.
-spec fn are_on_tracks(fleet: Fleet, seen: [Int], tracks: Int) -> Bool {
+pub spec fn are_on_tracks(fleet: Fleet, seen: [Int], tracks: Int) -> Bool {
   0 <= tracks <= fleet.tracks.size
     and seen.all_distinct(index => index)
     and (every index in seen {
@@ -152,7 +154,7 @@ spec fn are_waits(fleet: Fleet, seen: [Int], gaps: [Units]) -> Bool {
   }
 }
 
-proof fn next_track_is_new(fleet: Fleet, seen: [Int], number: Int) {
+pub proof fn next_track_is_new(fleet: Fleet, seen: [Int], number: Int) {
   require are_on_tracks(fleet, seen, number), number < fleet.tracks.size
   claim are_on_tracks(fleet, seen + indexes_on(fleet.tracks[number]), number + 1)
 }

@@ -1,0 +1,137 @@
+part of openings
+
+pub proof fn behind_retraces(motion: Motion, ahead: Satellite, delay: Int) {
+  spec new = behind(motion, ahead, delay)
+  claim motion.retraces(ahead, new, delay)
+  claim if crosses_on_ticks(motion, ahead) { crosses_on_ticks(motion, new) }
+
+  spec (orbits, days, turn) = (motion.ratio.orbits, motion.ratio.days, motion.turn)
+  spec phase_laps = (ahead.phase + orbits * (turn - delay)).floor_div(turn)
+  spec node_laps = (ahead.node - days * (turn - delay)).floor_div(turn)
+  retraces_by_laps(motion, ahead, new, delay, orbits - phase_laps, -days - node_laps)
+  if crosses_on_ticks(motion, ahead) {
+    spec ticks = ahead.phase / orbits + turn - delay - 2 * phase_laps * motion.half_orbit
+    from_equation(new.phase, 0, ticks, orbits)
+  }
+}
+
+spec fn is_in_way(motion: Motion, flying: Satellite, node: Int, phase: Int) -> Bool {
+  turn = motion.turn
+  flying.node % turn == node and flying.phase % turn == phase
+    or (flying.node + turn / 2) % turn == node and (flying.phase + turn / 2) % turn == phase
+}
+
+proof fn meets_if_in_way(motion: Motion, flying: Satellite, new: Satellite) {
+  require crosses_on_ticks(motion, flying), new.node < motion.turn, new.phase < motion.turn
+  claim never_meet(motion, flying, new) == not is_in_way(motion, flying, new.node, new.phase)
+
+  prove motion.ratio.orbits * motion.half_orbit == motion.turn / 2
+  prove is_in_way(motion, flying, new.node, new.phase)
+    == (are_aligned(motion, flying, new, 0) or are_aligned(motion, flying, new, 1))
+
+  if are_aligned(motion, flying, new, 0) {
+    aligned_meet(motion, flying, new, 0)
+  } else if are_aligned(motion, flying, new, 1) {
+    aligned_meet(motion, flying, new, 1)
+  } else {
+    prove every time: Int { not meet_at(motion, flying, new, time) } by {
+      if meet_at(motion, flying, new, time) { meeting_is_aligned(motion, flying, new, time) }
+    }
+  }
+}
+
+spec fn are_taken(fleet: Fleet, node: Units, taken: Set<Units>) -> Bool {
+  every phase: Units {
+    taken.has(phase) == fleet.satellites.any(flying => is_in_way(fleet.motion, flying, node, phase))
+  }
+}
+
+proof fn clear_unless_taken(fleet: Fleet, taken: Set<Units>, new: Satellite) {
+  require are_taken(fleet, new.node, taken),
+    new.node < fleet.motion.turn,
+    new.phase < fleet.motion.turn
+  claim is_clear(fleet, new) == not taken.has(new.phase)
+
+  prove every flying in fleet.satellites {
+    never_meet(fleet.motion, flying, new)
+      == not is_in_way(fleet.motion, flying, new.node, new.phase)
+  } by {
+    meets_if_in_way(fleet.motion, flying, new)
+  }
+}
+
+spec fn first_slot(motion: Motion, ahead: Satellite, node: Int) -> Int {
+  (node - ahead.node).floor_mod(motion.turn) / motion.ratio.days
+}
+
+proof fn one_slot_a_day(motion: Motion, ahead: Satellite, node: Units, delay: Int) {
+  require node < motion.turn, (node - ahead.node) % motion.ratio.days == 0
+  claim 0 <= first_slot(motion, ahead, node) < motion.day
+  claim (motion.node_at(ahead, motion.turn - delay) == node)
+    == (delay.floor_mod(motion.day) == first_slot(motion, ahead, node))
+
+  spec (days, turn) = (motion.ratio.days, motion.turn)
+  spec ticks = (node - ahead.node) / days
+  scaled_remainder(ticks, days, motion.day)
+  prove first_slot(motion, ahead, node) == ticks.floor_mod(motion.day)
+  spec moved = ahead.node - days * (turn - delay)
+  prove moved - node == days * (delay - ticks) - days * turn
+  if delay.floor_mod(motion.day) == ticks.floor_mod(motion.day) {
+    to_equation(delay, ticks, motion.day)
+    from_equation(moved, node, laps(delay, ticks, motion.day) - days, turn)
+  } else if moved.floor_mod(turn) == node {
+    to_equation(moved, node, turn)
+    spec times = laps(moved, node, turn) + days
+    cancel(delay - ticks, times * motion.day, days)
+    from_equation(delay, ticks, times, motion.day)
+  }
+}
+
+proof fn slot_is_alone(motion: Motion, ahead: Satellite, node: Units, delay: Int) {
+  require node < motion.turn, (node - ahead.node) % motion.ratio.days == 0
+  require delay.floor_mod(motion.day) == first_slot(motion, ahead, node)
+  claim every other in delay - motion.day + 1..delay + motion.day {
+    (motion.node_at(ahead, motion.turn - other) == node) == (other == delay)
+  } by {
+    one_slot_a_day(motion, ahead, node, other)
+  }
+}
+
+// The stops so far are 0 and the free slots before this delay.
+spec fn has_slots_until(
+  fleet: Fleet,
+  node: Units,
+  ahead: Satellite,
+  stops: [Units],
+  until: Int,
+) -> Bool {
+  every delay in 1..until { stops.has(delay) == is_free(fleet, node, ahead, delay) }
+}
+
+// Two satellites of a fleet that are in one place are the same one.
+pub proof fn no_two_share_a_place(fleet: Fleet, i: Int, j: Int) {
+  require 0 <= i < fleet.satellites.size, 0 <= j < fleet.satellites.size
+  require fleet.motion.retraces(fleet.satellites[i], fleet.satellites[j], 0)
+  claim i == j
+
+  no_delay_meets(fleet.motion, fleet.satellites[i], fleet.satellites[j])
+}
+
+spec fn are_behind(fleet: Fleet, openings: [Opening], seen: [Int]) -> Bool {
+  openings.size == seen.size and every at, index in seen {
+    0 <= index < fleet.satellites.size and openings[at].ahead == fleet.satellites[index]
+  }
+}
+
+proof fn each_has_one_opening(fleet: Fleet, openings: [Opening], seen: [Int]) {
+  require are_on_tracks(fleet, seen, fleet.tracks.size), are_behind(fleet, openings, seen)
+  claim openings.all_distinct(opening => opening.ahead)
+  claim every satellite in fleet.satellites { openings.any(opening => opening.ahead == satellite) }
+
+  prove every index in 0..fleet.satellites.size { seen.has(index) }
+  prove every j in 0..seen.size {
+    every i in 0..j { openings[i].ahead != openings[j].ahead }
+  } by {
+    if openings[i].ahead == openings[j].ahead { no_two_share_a_place(fleet, seen[i], seen[j]) }
+  }
+}
