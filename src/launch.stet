@@ -1,15 +1,66 @@
 // Plans one launch, whose satellites all share a plane.
-import ./crossings { Meeting }
+import ./crossings { Meeting, all_keep_apart, crosses_on_ticks, meet_at, never_meet }
 import ./fleet { Fleet }
 import ./fraction { Natural }
-import ./gaps
-import ./motion { Satellite, Units }
-import ./openings { is_on_ticks, trailing }
+import ./gaps { is_passed, wait_after, wait_is_unique, waits }
+import ./motion {
+  Motion, Satellite, Units, delay_is_unique, delays_add, followers_retrace,
+  other_tracks_never_retrace, retracing_reverses,
+}
+import ./openings {
+  Opening, are_openings, behind, behind_retraces, is_clear, is_free, is_on_ticks, is_opening,
+  no_two_share_a_place, plane_mates_never_meet, trailing,
+}
+import ./proofs/loads { less_is_lighter, load, order_keeps_load, weight }
 import ./request { Count }
-import ./splits
+import ./splits {
+  Price, are_best_at, are_picks, are_stops, load_left, no_picks_cost_less, picks_are_no_lighter,
+}
 
-// The fleet has the flying satellites and then the new ones. Its gaps are longest first.
-pub data Launch { node: Units, fleet: Fleet, gaps: List<Units> }
+part proofs/launch
+
+// The fleet has the flying satellites and then the new ones.
+pub type Launch { pub readonly node: Units, pub readonly fleet: Fleet, gaps: List<Units> }
+  claim @gaps == longest_first(@fleet)
+
+// Of two fleets, the one for which this list is less is the better.
+pub spec fn longest_first(fleet: Fleet) -> [Units] {
+  opaque
+  waits(fleet).sorted().reversed()
+}
+
+// No flying satellite has moved, and each new one is in the plane and on a track that was there.
+// It's safe, since every Fleet is.
+pub spec fn is_launch(flying: Fleet, grown: Fleet, node: Units) -> Bool {
+  grown.motion == flying.motion
+    and flying.satellites.is_prefix_of(grown.satellites)
+    and every at in flying.satellites.size..grown.satellites.size {
+      grown.satellites[at].node == node and is_on_a_track(flying, grown.satellites[at])
+    }
+}
+
+pub spec fn is_on_a_track(flying: Fleet, new: Satellite) -> Bool {
+  any ahead in flying.satellites { not flying.motion.never_retraces(ahead, new) }
+}
+
+// The launch has this size, and no other of that size into its plane is better.
+pub spec fn is_best(flying: Fleet, launch: Launch, count: Count) -> Bool {
+  is_launch(flying, launch.fleet, launch.node)
+    and launch.fleet.satellites.size == flying.satellites.size + count
+    and every rival: Fleet {
+      if is_launch(flying, rival, launch.node)
+          and rival.satellites.size == flying.satellites.size + count {
+        not (longest_first(rival) < longest_first(launch.fleet))
+      }
+    }
+}
+
+// No launch into the plane has more satellites than this.
+pub spec fn holds_at_most(flying: Fleet, node: Units, room: Int) -> Bool {
+  every grown: Fleet {
+    if is_launch(flying, grown, node) { grown.satellites.size <= flying.satellites.size + room }
+  }
+}
 
 // The most satellites that one launch has room for.
 pub data NoRoom { room: Natural }
@@ -35,22 +86,85 @@ fn Launch.beats(self, other: Launch) -> Bool {
   if @gaps == other.gaps { @node < other.node } else { @gaps < other.gaps }
 }
 
-// The new satellites are in order of track and then delay.
 fn into_plane(flying: Fleet, node: Units, count: Count) -> Launch {
   require is_on_ticks(flying, node)
+  claim if succeeds { result.node == node and is_best(flying, result, count) }
+  claim if fails NoRoom { room } { room < count and holds_at_most(flying, node, room) }
 
   open = openings.in_plane(flying, node)
   all_stops = open.map(opening => opening.stops)
   room = splits.room(all_stops)
+  prove every grown: Fleet {
+    if is_launch(flying, grown, node) { grown.satellites.size <= flying.satellites.size + room }
+  } by {
+    no_launch_is_larger(flying, node, open, grown)
+  }
+
   if room < count { fail NoRoom { room } }
 
-  var satellites: List<Satellite> = flying.satellites
-  for at, picks in splits.best_picks(all_stops, count) {
-    for delay in picks {
-      satellites.push(trailing(flying.motion, open[at].ahead, delay))
+  picks = splits.best_picks(all_stops, count)
+  added = place(flying, node, open, picks)
+  spec new = added
+  proof picks_keep_apart(flying, node, open, picks, added)
+  fleet = Fleet(flying.motion, flying.satellites + added) catch Meeting(_) {
+    prove false
+    panic("a free slot has a meeting")
+  }
+
+  prove is_launch(flying, fleet, node)
+  prove every rival: Fleet {
+    every price: Price {
+      if is_launch(flying, rival, node)
+          and rival.satellites.size == fleet.satellites.size
+          and (every at, opening in open { are_best_at(opening.stops, picks[at], price.load) }) {
+        not (longest_first(rival) < longest_first(fleet))
+      }
+    }
+  } by {
+    no_launch_is_better(flying, node, open, picks, new, fleet, price.load, rival)
+  }
+
+  Launch(node, fleet)
+}
+
+fn Launch.new(node: Units, take fleet: Fleet) -> Launch {
+  claim result.node == node and result.fleet == fleet
+
+  shortest_first = gaps.in_fleet(fleet)
+  prove shortest_first == waits(fleet).sorted()
+  Launch { node, gaps: shortest_first.reversed(), fleet }
+}
+
+// Returns the new satellites, in order of track and then delay.
+fn place(flying: Fleet, node: Units, open: [Opening], picks: [List<Units>]) -> List<Satellite> {
+  proved require are_openings(flying, node, open), are_all_picks(open, picks)
+  claim are_placed(flying.motion, open, picks, result) and result.all_distinct(new => new)
+  claim result.size == picks.sum(delays => delays.size)
+
+  motion = flying.motion
+  var added = List<Satellite>()
+  for at, delays in picks {
+    invariant added.size == picks[..at].sum(earlier => earlier.size)
+      and added.all_distinct(new => new)
+    invariant are_placed(motion, open, picks[..at], added)
+
+    for i, delay in delays {
+      invariant added.size == picks[..at].sum(earlier => earlier.size) + i
+        and added.all_distinct(new => new)
+      invariant every new in added {
+        is_picked(motion, open, picks[..at], new)
+          or any j in 0..i { new == behind(motion, open[at].ahead, delays[j]) }
+      }
+
+      invariant every j in 0..i { added.has(behind(motion, open[at].ahead, delays[j])) }
+      invariant every other in 0..at {
+        every pick in picks[other] { added.has(behind(motion, open[other].ahead, pick)) }
+      }
+
+      proof pick_is_new(flying, node, open, picks, at, i)
+      added.push(trailing(motion, open[at].ahead, delay))
     }
   }
 
-  fleet = Fleet(flying.motion, satellites) catch Meeting(_) { panic("a free slot has a meeting") }
-  Launch { node, fleet, gaps: gaps.in_fleet(fleet).reversed() }
+  added
 }

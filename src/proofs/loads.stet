@@ -81,3 +81,20 @@ pub proof fn less_is_lighter(a: [Units], b: [Units]) {
     }
   }
 }
+
+pub proof fn order_keeps_load(gaps: [Units]) {
+  claim load(gaps.sorted().reversed()) == load(gaps)
+
+  permutation_sum(gaps.sorted(), gaps, gap => weight(gap))
+  reversing_keeps_load(gaps.sorted())
+}
+
+proof fn reversing_keeps_load(gaps: [Units]) {
+  decreases gaps.size
+  claim load(gaps.reversed()) == load(gaps)
+
+  if gaps.size > 0 {
+    reversing_keeps_load(gaps[1..])
+    prove gaps.reversed() == gaps[1..].reversed() + [gaps[0]]
+  }
+}

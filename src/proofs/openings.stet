@@ -135,3 +135,14 @@ proof fn each_has_one_opening(fleet: Fleet, openings: [Opening], seen: [Int]) {
     if openings[i].ahead == openings[j].ahead { no_two_share_a_place(fleet, seen[i], seen[j]) }
   }
 }
+
+// Satellites in one plane can only meet by being in one place.
+pub proof fn plane_mates_never_meet(motion: Motion, a: Satellite, b: Satellite) {
+  require a.node == b.node,
+    a != b,
+    max(a.node, max(a.phase, b.phase)) < motion.turn,
+    crosses_on_ticks(motion, a)
+  claim never_meet(motion, a, b)
+
+  meets_if_in_way(motion, a, b)
+}

@@ -130,7 +130,7 @@ proof fn gains_diminish(stops: [Units], count: Int) {
   earlier_gains_more(stops, 0, pick, count)
 }
 
-proof fn picks_are_no_lighter(stops: [Units], start: Int, picks: [Units]) {
+pub proof fn picks_are_no_lighter(stops: [Units], start: Int, picks: [Units]) {
   require are_stops(stops), 0 <= start < stops.size - 1, are_picks(stops, stops[start], picks)
   decreases picks.size
   claim fits(stops, start, picks.size)
