@@ -59,6 +59,13 @@ pub fn in_units(motion: Motion, angle: Angle) -> Units {
 
 // Returns the node of each plane that's in use, going east from longitude 0.
 pub fn planes(fleet: Fleet) -> List<Units> {
+  claim every j in 0..result.size {
+    every i in 0..j { result[i] < result[j] }
+  }
+
+  claim every satellite in fleet.satellites { result.has(satellite.node) }
+  claim every node in result { fleet.satellites.any(satellite => satellite.node == node) }
+
   var nodes = fleet.satellites.map(satellite => satellite.node)
   nodes.sort()
   nodes.dedup()

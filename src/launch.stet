@@ -67,22 +67,88 @@ pub data NoRoom { room: Natural }
 
 // Returns the best launch into each of these planes that has room, best first.
 pub fn candidates(flying: Fleet, nodes: [Units], count: Count, top: Count) -> List<Launch> {
+  proved require nodes.all_distinct(node => node)
+  claim if succeeds { 0 < result.size <= top and is_ranked(result) }
+  claim if succeeds {
+    every launch in result { nodes.has(launch.node) and is_best(flying, launch, count) }
+  }
+
+  claim if succeeds {
+    every node in nodes { accounts_for(result, flying, node, count, top) }
+  }
+
+  claim if fails NoRoom { room } {
+    room < count and every node in nodes { holds_at_most(flying, node, room) }
+  }
+
   var listed = List<Launch>(), most_room: Natural = 0
-  for node in nodes {
+  for done, node in nodes {
+    invariant listed.size <= top and is_ranked(listed) and most_room < count
+    invariant every launch in listed {
+      nodes[..done].has(launch.node) and is_best(flying, launch, count)
+    }
+
+    invariant every earlier in nodes[..done] {
+      accounts_for(listed, flying, earlier, count, top)
+        and (listed.size > 0 or holds_at_most(flying, earlier, most_room))
+    }
+
     launch = into_plane(flying, node, count) catch full {
       most_room = max(most_room, full.room)
       continue
     }
 
-    listed.insert(listed.partition_point(other => other.beats(launch)), launch)
+    spec (before, new) = (listed, launch)
+    proof ranking_partitions(listed, launch)
+    at = listed.partition_point(other => other.beats(launch))
+    listed.insert(at, launch)
     listed.truncate(top)
+    proof insertion_keeps_ranking(before, new, at, top, listed)
+    prove every earlier in nodes[..done + 1] {
+      accounts_for(listed, flying, earlier, count, top)
+    } by {
+      insertion_accounts_for(before, new, at, top, listed, flying, earlier, count)
+    }
   }
 
   if listed.is_empty() { fail NoRoom { room: most_room } }
   listed
 }
 
+pub spec fn ranks_above(a: Fleet, a_node: Units, b: Fleet, b_node: Units) -> Bool {
+  opaque
+  longest_first(a) < longest_first(b) or longest_first(a) == longest_first(b) and a_node < b_node
+}
+
+// The best is first, and no plane is listed twice.
+pub spec fn is_ranked(listed: [Launch]) -> Bool {
+  every j in 0..listed.size {
+    every i in 0..j {
+      listed[i].node != listed[j].node
+        and ranks_above(listed[i].fleet, listed[i].node, listed[j].fleet, listed[j].node)
+    }
+  }
+}
+
+// The plane is listed, unless it has no room, or the list is full of launches that beat all of its
+// own.
+pub spec fn accounts_for(
+  listed: [Launch],
+  flying: Fleet,
+  node: Units,
+  count: Count,
+  top: Count,
+) -> Bool {
+  listed.any(launch => launch.node == node) or every grown: Fleet {
+    if is_launch(flying, grown, node) and grown.satellites.size == flying.satellites.size + count {
+      listed.size == top and ranks_above(listed[top - 1].fleet, listed[top - 1].node, grown, node)
+    }
+  }
+}
+
 fn Launch.beats(self, other: Launch) -> Bool {
+  claim result == ranks_above(@fleet, @node, other.fleet, other.node)
+
   if @gaps == other.gaps { @node < other.node } else { @gaps < other.gaps }
 }
 
