@@ -1,6 +1,7 @@
 // A fleet with the numbers by which the planner knows its satellites.
 import ./fleet { Fleet }
 import ./fraction { Natural, Positive }
+import ./motion { Motion, Satellite }
 import ./request { TooLarge }
 import ./roster { Member }
 
@@ -18,6 +19,15 @@ pub fn Numbered.highest_number(self) -> Natural { @numbers.last() else 0 }
 // The fleet has the same satellites and then some more, which are numbered on from the highest.
 pub fn Numbered.grown_to(self, take fleet: Fleet) -> Numbered {
   require fleet.satellites.size >= @numbers.size
+  claim if succeeds {
+    result.fleet == old fleet and @numbers.is_prefix_of(result.numbers)
+  }
+
+  claim if succeeds {
+    every at in @numbers.size..result.numbers.size {
+      result.numbers[at] == if at == 0 { 1 } else { result.numbers[at - 1] + 1 }
+    }
+  }
 
   highest = @highest_number()
   added = fleet.satellites.size - @numbers.size
@@ -28,6 +38,7 @@ pub fn Numbered.grown_to(self, take fleet: Fleet) -> Numbered {
 
 pub fn Numbered.member(self, index: Size) -> Member {
   require index < @numbers.size
+  claim result.number == @numbers[index] and is_at(@fleet.motion, @fleet.satellites[index], result)
 
   satellite = @fleet.satellites[index]
   Member {
@@ -35,4 +46,10 @@ pub fn Numbered.member(self, index: Size) -> Member {
     node: @fleet.motion.in_turns(satellite.node),
     phase: @fleet.motion.in_turns(satellite.phase),
   }
+}
+
+// The satellite has exactly the member's angles.
+pub spec fn is_at(motion: Motion, satellite: Satellite, member: Member) -> Bool {
+  member.node.equals(satellite.node, motion.turn)
+    and member.phase.equals(satellite.phase, motion.turn)
 }

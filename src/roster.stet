@@ -10,7 +10,11 @@ pub data Member { number: Positive, node: Angle, phase: Angle }
 pub fn Member.line(self) -> Text { "{@number} {@node} {@phase}\n" }
 
 // An angle is written as a rate is.
-pub fn parse_angle(text: Str) -> Angle? { Angle.of(try fraction.parse(text)) }
+pub fn parse_angle(text: Str) -> Angle? {
+  claim if result is some(angle) { angle.is_spelled_by(text) }
+
+  Angle.of(try fraction.parse(text))
+}
 
 pub const angle_form =
   "from 0 to under 1 turn, such as 0.25 or 1/3, with up to 18 digits in a number"
@@ -29,8 +33,15 @@ pub data NoSatellites {}
 
 // Returns the file's satellites in order of number.
 pub fn parse(text: Str) -> List<Member> {
+  claim if succeeds {
+    result.size > 0 and every i in 1..result.size { result[i - 1].number < result[i].number }
+  }
+
   var members = List<Member>(), numbers = Set<Positive>()
   for index, line in text.lines() {
+    invariant members.all_distinct(member => member.number)
+    invariant every member in members { numbers.has(member.number) }
+
     words = line.cut('#').0.split_in(blanks).filter(word => not word.is_empty())
     if words.is_empty() { continue }
 
@@ -48,6 +59,13 @@ pub fn parse(text: Str) -> List<Member> {
 const blanks = ascii_set(" \t")
 
 fn parse_member(words: [Str]) -> Member {
+  claim if succeeds {
+    words.size == 3
+      and result.number == value_of_digits(words[0], 10)
+      and result.node.is_spelled_by(words[1])
+      and result.phase.is_spelled_by(words[2])
+  }
+
   [number, node, phase] = words else fail Problem.not_three_words
   Member {
     number: Positive.of(number.parse_digits(10) else 0) else fail Problem.bad_number,
