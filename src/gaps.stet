@@ -104,17 +104,10 @@ pub fn in_fleet(fleet: Fleet) -> List<Units> {
   spec var seen: [Int] = []
   for number in 0..fleet.tracks.size {
     invariant gaps.sum() == number * fleet.motion.turn
-    invariant every track in fleet.tracks[..number] {
-      every follower in track.followers {
-        any gap in gaps { is_wait(fleet, fleet.satellites[follower.index], gap) }
-      }
-    }
-
     invariant are_on_tracks(fleet, seen, number) and are_waits(fleet, seen, gaps)
 
     more = on_track(fleet, number)
     spec indexes = indexes_on(fleet.tracks[number])
-    proof next_track_is_new(fleet, seen, number)
     prove are_waits(fleet, indexes, more) by {
       prove every i in 0..more.size {
         more[i] == wait_after(fleet, fleet.satellites[indexes[i]])

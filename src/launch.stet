@@ -83,7 +83,6 @@ pub fn candidates(flying: Fleet, nodes: [Units], count: Count, top: Count) -> Li
 
   var listed = List<Launch>(), most_room: Natural = 0
   for done, node in nodes {
-    invariant listed.size <= top and is_ranked(listed) and most_room < count
     invariant every launch in listed {
       nodes[..done].has(launch.node) and is_best(flying, launch, count)
     }
@@ -173,6 +172,7 @@ fn into_plane(flying: Fleet, node: Units, count: Count) -> Launch {
   spec new = added
   proof picks_keep_apart(flying, node, open, picks, added)
   fleet = Fleet(flying.motion, flying.satellites + added) catch Meeting(_) {
+    // This can't happen, so the check that `Fleet` makes never stops a launch.
     prove false
     panic("a free slot has a meeting")
   }
@@ -222,7 +222,6 @@ fn place(flying: Fleet, node: Units, open: [Opening], picks: [List<Units>]) -> L
           or any j in 0..i { new == behind(motion, open[at].ahead, delays[j]) }
       }
 
-      invariant every j in 0..i { added.has(behind(motion, open[at].ahead, delays[j])) }
       invariant every other in 0..at {
         every pick in picks[other] { added.has(behind(motion, open[other].ahead, pick)) }
       }

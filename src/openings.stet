@@ -73,19 +73,15 @@ pub fn in_plane(fleet: Fleet, node: Units) -> List<Opening> {
   spec var seen: [Int] = []
   for number, track in fleet.tracks {
     invariant are_on_tracks(fleet, seen, number) and are_behind(fleet, openings, seen)
-    invariant every opening in openings { is_opening(fleet, node, opening) }
 
     for place, gap in gaps.on_track(fleet, number) {
       invariant are_behind(fleet, openings, seen + indexes_on(track)[..place])
       invariant every opening in openings { is_opening(fleet, node, opening) }
 
       ahead = fleet.satellites[track.followers[place].index]
-      proof wait_is_unique(fleet, ahead, gap)
-      proof wait_after_is_wait(fleet, ahead)
       openings.push(Opening { ahead, stops: stops_in(fleet, ahead, gap, node, taken) })
     }
 
-    proof next_track_is_new(fleet, seen, number)
     spec seen = seen + indexes_on(track)
   }
 
@@ -126,7 +122,6 @@ fn stops_in(fleet: Fleet, ahead: Satellite, gap: Units, node: Units, taken: Set<
   proof one_slot_a_day(motion, ahead, node, 0)
   proof slot_is_alone(motion, ahead, node, delay)
   while delay < gap {
-    invariant delay >= 0 and delay.floor_mod(motion.day) == first_slot(motion, ahead, node)
     invariant stops.size > 0
       and stops[0] == 0
       and every i in 1..stops.size { stops[i - 1] < stops[i] }

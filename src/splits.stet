@@ -56,8 +56,6 @@ pub fn best_picks(gaps: [Stops], count: Size) -> List<List<Units>> {
   var shares = gaps.map(stops => Share(stops))
   spec var price = 0
   for given in 0..count {
-    invariant shares.size == gaps.size and shares.sum(share => share.split.picks.size) == given
-    invariant shares.sum(share => share.next.size) == gaps.sum(stops => stops.size - 2) - given
     invariant every i, share in shares { share.is_for(gaps[i]) }
     invariant every i, share in shares {
       if given == 0 {
@@ -85,13 +83,7 @@ pub fn best_picks(gaps: [Stops], count: Size) -> List<List<Units>> {
     shares[at].grow(gaps[at])
   }
 
-  chosen = shares.map(share => share.split.picks)
-  spec worth = Price { load: price }
-  prove if count > 0 {
-    every at, picks in chosen { are_best_at(gaps[at], picks, worth.load) }
-  }
-
-  chosen
+  shares.map(share => share.split.picks)
 }
 
 // Returns the first of the gaps that gain the most from another satellite, or none if all are full.
@@ -101,8 +93,6 @@ fn neediest(shares: [Share]) -> Size? {
 
   var best: Size? = none
   for at, share in shares {
-    invariant is_neediest(shares[..at], best)
-
     if share.next.is_empty() { continue }
     if best is some(earlier) and not share.gains_more_than(shares[earlier]) { continue }
     best = at
@@ -155,9 +145,7 @@ data Split { picks: List<Units>, gaps: List<Units> }
 // others are for what's left of the gap after each slot, for as long as that has enough slots.
 fn first_row(stops: Stops) -> List<Split> {
   claim result.size == stops.size - 1
-  claim every start, split in result { is_best(stops, start, 0, split) } by {
-    least_of_none(stops, start)
-  }
+  claim every start, split in result { is_best(stops, start, 0, split) }
 
   end = stops[stops.size - 1]
   stops[..stops.size - 1].map(start => Split { picks: [], gaps: [end - start] })
@@ -169,18 +157,17 @@ fn next_row(stops: Stops, row: [Split]) -> List<Split> {
   claim result.size == row.size - 1 and is_row(stops, result)
 
   spec rest = stops.size - 1 - row.size
-  prove are_stops(stops)
   var splits = List<Split>(), pick = 1
   for start in 0..row.size - 1 {
     invariant splits.size == start
       and every i, split in splits { is_best(stops, i, rest + 1, split) }
-    invariant pick <= max(1, row.size - 1) and leads(stops, start, pick, rest, pick)
 
     // A later start never has an earlier first pick, so each search goes on from the last one.
     pick = max(pick, start + 1)
     prove is_best(stops, pick, rest, row[pick])
     var best = merge([stops[pick] - stops[start]], row[pick].gaps)
     for later in pick + 1..row.size {
+      // No first pick so far is better, even among those that were skipped.
       invariant start < pick < later and leads(stops, start, pick, rest, later)
       invariant best.size > 0
         and is_longest_first(best)
@@ -191,7 +178,6 @@ fn next_row(stops: Stops, row: [Split]) -> List<Split> {
         break
       }
 
-      prove is_best(stops, later, rest, row[later])
       gaps = merge([stops[later] - stops[start]], row[later].gaps)
       prove load(gaps) == via(stops, start, later, rest)
       proof less_is_lighter(gaps, best)

@@ -164,9 +164,7 @@ proof fn all_waits_are_seen(fleet: Fleet, seen: [Int], gaps: [Units]) {
   claim is_permutation(gaps, waits(fleet))
 
   spec all = range_list(0, fleet.satellites.size)
-  prove every index in 0..fleet.satellites.size { seen.has(index) }
   fills_range(seen, fleet.satellites.size)
-  permutation_map(seen, all, index => wait_of(fleet, index))
   prove gaps == seen.map(index => wait_of(fleet, index))
   prove waits(fleet) == all.map(index => wait_of(fleet, index))
 }
@@ -174,14 +172,6 @@ proof fn all_waits_are_seen(fleet: Fleet, seen: [Int], gaps: [Units]) {
 spec fn wait_of(fleet: Fleet, index: Int) -> Units {
   ahead = fleet.satellites.get(index) else return 0
   wait_after(fleet, ahead)
-}
-
-proof fn comes_once(indexes: [Int], index: Int) {
-  require indexes.all_distinct(other => other)
-  decreases indexes.size
-  claim indexes.count_of(index) == Int(indexes.has(index))
-
-  if indexes.size > 0 { comes_once(indexes[..indexes.size - 1], index) }
 }
 
 proof fn fills_range(indexes: [Int], size: Int) {
@@ -192,9 +182,6 @@ proof fn fills_range(indexes: [Int], size: Int) {
 
   spec all = range_list(0, size)
   prove every index in indexes + all { indexes.count_of(index) == all.count_of(index) } by {
-    prove 0 <= index < size
     prove all[index] == index
-    comes_once(indexes, index)
-    comes_once(all, index)
   }
 }

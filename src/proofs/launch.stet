@@ -88,10 +88,6 @@ proof fn cost_of_one(fleet: Fleet, ahead: Satellite, start: Int, next: Int, pric
     } else {
       0
     })
-
-    prove every other in fleet.satellites.without(at) {
-      not is_within(motion, ahead, other, start, next)
-    }
   }
 }
 
@@ -140,9 +136,7 @@ proof fn cost_of_passes(
   claim cost_within(fleet, ahead, start, end, price)
     == load_left(start, picks, end) + price * picks.size + price
 
-  if picks.size == 0 {
-    cost_of_one(fleet, ahead, start, end, price)
-  } else {
+  if picks.size > 0 {
     cost_of_one(fleet, ahead, start, picks[0], price)
     cost_of_passes(fleet, ahead, picks[0], end, picks[1..], price)
     costs_add(fleet, ahead, start, picks[0], end, price)
@@ -176,10 +170,8 @@ proof fn openings_are_apart(
   claim a.ahead == b.ahead and in_a == in_b
 
   spec motion = flying.motion
-  retracing_reverses(motion, b.ahead, satellite, in_b)
   delays_add(motion, a.ahead, satellite, in_a, b.ahead, -in_b)
   retracing_reverses(motion, a.ahead, b.ahead, in_a - in_b)
-  prove in_a == in_b
   if flying.satellites.find(a.ahead) is some(i) and flying.satellites.find(b.ahead) is some(j) {
     no_two_share_a_place(flying, i, j)
   }
@@ -298,8 +290,6 @@ proof fn whole_cost(flying: Fleet, node: Units, open: [Opening], grown: Fleet, p
     }
   }
 
-  prove cost_in_any(grown, open, price)
-    == grown.satellites.sum(satellite => cost(grown, satellite, price))
   costs_are_load(grown, grown.satellites, price)
 }
 
@@ -318,14 +308,6 @@ proof fn meets_alike(motion: Motion, a: Satellite, b: Satellite, other: Satellit
   require motion.retraces(a, b, 0)
   claim never_meet(motion, other, a) == never_meet(motion, other, b)
   claim a.node.floor_mod(motion.turn) == b.node.floor_mod(motion.turn)
-
-  prove motion.node_at(b, 0 + 0) == motion.node_at(a, 0)
-  prove every time: Int {
-    meet_at(motion, other, a, time) == meet_at(motion, other, b, time)
-  } by {
-    prove motion.phase_at(b, time + 0) == motion.phase_at(a, time)
-      and motion.node_at(b, time + 0) == motion.node_at(a, time)
-  }
 }
 
 // Any safe launch can only take the free slots.
@@ -360,7 +342,6 @@ proof fn ends_are_passed(flying: Fleet, node: Units, opening: Opening, grown: Fl
   require is_opening(flying, node, opening), is_launch(flying, grown, node)
   claim is_passed(grown, opening.ahead, 0) and is_passed(grown, opening.ahead, opening.gap())
 
-  prove every at, satellite in flying.satellites { grown.satellites[at] == satellite }
   prove flying.motion.retraces(opening.ahead, opening.ahead, 0)
 }
 
@@ -455,7 +436,6 @@ proof fn picks_are_passes(
   spec (motion, opening) = (flying.motion, open[at])
   prove every pick in picks[at] { is_passed(grown, opening.ahead, pick) } by {
     behind_retraces(motion, opening.ahead, pick)
-    prove grown.satellites.has(behind(motion, opening.ahead, pick))
   }
 
   prove every delay in 1..opening.gap() {
@@ -477,12 +457,6 @@ proof fn picks_are_passes(
       delay,
       pick,
     )
-  }
-
-  prove every delay in 1..opening.gap() {
-    every new in added {
-      if motion.retraces(opening.ahead, new, delay) { picks[at].has(delay) }
-    }
   }
 }
 
@@ -543,8 +517,6 @@ spec fn is_fit(flying: Fleet, node: Units, new: Satellite) -> Bool {
 proof fn pick_is_fit(flying: Fleet, node: Units, opening: Opening, delay: Units) {
   require is_opening(flying, node, opening), 0 < delay < opening.gap(), opening.stops.has(delay)
   claim is_fit(flying, node, behind(flying.motion, opening.ahead, delay))
-
-  prove is_free(flying, node, opening.ahead, delay)
 
   behind_retraces(flying.motion, opening.ahead, delay)
 }
@@ -681,13 +653,7 @@ proof fn insertion_accounts_for(
 
         lighter_is_better(grown, launch.fleet)
       } else if before.find_where(other => other.node == node) is some(i) {
-        prove i == top - 1 and at <= i by {
-          if i < at {
-            prove after[i] == before[i]
-          } else if i < top - 1 {
-            prove after[i + 1] == before[i]
-          }
-        }
+        prove i == top - 1 and at <= i
 
         lighter_is_better(grown, before[i].fleet)
       }

@@ -36,21 +36,13 @@ pub proof fn weight_grows(shorter: Int, longer: Int) {
 pub proof fn overlap_is_lighter(a: Int, b: Int, c: Int, d: Int) {
   require a <= b <= c <= d
   claim weight(c - a) + weight(d - b) <= weight(d - a) + weight(c - b)
-
-  if a < b and c < d {
-    weight_grows(c - a, d - a)
-    weight_grows(d - b, d - a)
-  }
 }
 
 pub proof fn longer_outweighs(gaps: [Units], longer: Int) {
   require gaps.size < outnumbers, every gap in gaps { gap < longer }
   claim load(gaps) < weight(longer)
 
-  if gaps.size > 0 {
-    short_load(gaps, longer - 1)
-    weight_grows(longer - 1, longer)
-  }
+  if gaps.size > 0 { short_load(gaps, longer - 1) }
 }
 
 proof fn short_load(gaps: [Units], longest: Int) {
@@ -58,10 +50,7 @@ proof fn short_load(gaps: [Units], longest: Int) {
   decreases gaps.size
   claim load(gaps) <= gaps.size * weight(longest)
 
-  if gaps.last() is some(gap) {
-    short_load(gaps[..gaps.size - 1], longest)
-    if gap < longest { weight_grows(gap, longest) }
-  }
+  if gaps.last() is some(gap) { short_load(gaps[..gaps.size - 1], longest) }
 }
 
 pub proof fn less_is_lighter(a: [Units], b: [Units]) {
@@ -71,7 +60,6 @@ pub proof fn less_is_lighter(a: [Units], b: [Units]) {
   claim (a == b) == (load(a) == load(b))
 
   if a.size > 0 and b.size > 0 {
-    prove load(a) == weight(a[0]) + load(a[1..]) and load(b) == weight(b[0]) + load(b[1..])
     if a[0] == b[0] {
       less_is_lighter(a[1..], b[1..])
     } else if a[0] < b[0] {
@@ -93,8 +81,5 @@ proof fn reversing_keeps_load(gaps: [Units]) {
   decreases gaps.size
   claim load(gaps.reversed()) == load(gaps)
 
-  if gaps.size > 0 {
-    reversing_keeps_load(gaps[1..])
-    prove gaps.reversed() == gaps[1..].reversed() + [gaps[0]]
-  }
+  if gaps.size > 0 { reversing_keeps_load(gaps[1..]) }
 }

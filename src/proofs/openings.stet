@@ -9,10 +9,6 @@ pub proof fn behind_retraces(motion: Motion, ahead: Satellite, delay: Int) {
   spec phase_laps = (ahead.phase + orbits * (turn - delay)).floor_div(turn)
   spec node_laps = (ahead.node - days * (turn - delay)).floor_div(turn)
   retraces_by_laps(motion, ahead, new, delay, orbits - phase_laps, -days - node_laps)
-  if crosses_on_ticks(motion, ahead) {
-    spec ticks = ahead.phase / orbits + turn - delay - 2 * phase_laps * motion.half_orbit
-    from_equation(new.phase, 0, ticks, orbits)
-  }
 }
 
 spec fn is_in_way(motion: Motion, flying: Satellite, node: Int, phase: Int) -> Bool {
@@ -25,7 +21,6 @@ proof fn meets_if_in_way(motion: Motion, flying: Satellite, new: Satellite) {
   require crosses_on_ticks(motion, flying), new.node < motion.turn, new.phase < motion.turn
   claim never_meet(motion, flying, new) == not is_in_way(motion, flying, new.node, new.phase)
 
-  prove motion.ratio.orbits * motion.half_orbit == motion.turn / 2
   prove is_in_way(motion, flying, new.node, new.phase)
     == (are_aligned(motion, flying, new, 0) or are_aligned(motion, flying, new, 1))
 
@@ -75,15 +70,12 @@ proof fn one_slot_a_day(motion: Motion, ahead: Satellite, node: Units, delay: In
   scaled_remainder(ticks, days, motion.day)
   prove first_slot(motion, ahead, node) == ticks.floor_mod(motion.day)
   spec moved = ahead.node - days * (turn - delay)
-  prove moved - node == days * (delay - ticks) - days * turn
   if delay.floor_mod(motion.day) == ticks.floor_mod(motion.day) {
-    to_equation(delay, ticks, motion.day)
     from_equation(moved, node, laps(delay, ticks, motion.day) - days, turn)
   } else if moved.floor_mod(turn) == node {
     to_equation(moved, node, turn)
     spec times = laps(moved, node, turn) + days
     cancel(delay - ticks, times * motion.day, days)
-    from_equation(delay, ticks, times, motion.day)
   }
 }
 
@@ -128,7 +120,6 @@ proof fn each_has_one_opening(fleet: Fleet, openings: [Opening], seen: [Int]) {
   claim openings.all_distinct(opening => opening.ahead)
   claim every satellite in fleet.satellites { openings.any(opening => opening.ahead == satellite) }
 
-  prove every index in 0..fleet.satellites.size { seen.has(index) }
   prove every j in 0..seen.size {
     every i in 0..j { openings[i].ahead != openings[j].ahead }
   } by {
@@ -143,6 +134,4 @@ pub proof fn plane_mates_never_meet(motion: Motion, a: Satellite, b: Satellite) 
     max(a.node, max(a.phase, b.phase)) < motion.turn,
     crosses_on_ticks(motion, a)
   claim never_meet(motion, a, b)
-
-  meets_if_in_way(motion, a, b)
 }

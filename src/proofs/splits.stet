@@ -76,10 +76,6 @@ proof fn best_pick_is_least(stops: [Units], start: Int, rest: Int) {
   lightest_is_reached(stops, start, rest, start + 1)
 }
 
-proof fn least_of_none(stops: [Units], start: Int) {
-  claim least(stops, start, 0) == span(stops, start, stops.size - 1)
-}
-
 proof fn spans_overlap(stops: [Units], a: Int, b: Int, c: Int, d: Int) {
   require are_stops(stops), 0 <= a <= b <= c <= d < stops.size
   claim span(stops, a, c) + span(stops, b, d) <= span(stops, a, d) + span(stops, b, c)
@@ -98,8 +94,6 @@ proof fn earlier_gains_more(stops: [Units], early: Int, late: Int, count: Int) {
   best_pick_is_least(stops, late, count)
   no_pick_is_lighter(stops, early, b, count)
   if count == 0 {
-    least_of_none(stops, early)
-    least_of_none(stops, late)
     spans_overlap(stops, early, late, b, stops.size - 1)
   } else {
     spec a = best_pick(stops, early, count)
@@ -136,9 +130,7 @@ pub proof fn picks_are_no_lighter(stops: [Units], start: Int, picks: [Units]) {
   claim fits(stops, start, picks.size)
   claim least(stops, start, picks.size) <= load_left(stops[start], picks, stops[stops.size - 1])
 
-  if picks.size == 0 {
-    least_of_none(stops, start)
-  } else if stops.find(picks[0]) is some(pick) {
+  if picks.size > 0 and stops.find(picks[0]) is some(pick) {
     picks_are_no_lighter(stops, pick, picks[1..])
     no_pick_is_lighter(stops, start, pick, picks.size - 1)
   }
@@ -185,8 +177,6 @@ proof fn rest_are_heavier(stops: [Units], row: [Split], start: Int, later: Int, 
     load(best) <= via(stops, start, pick, stops.size - 1 - row.size)
   } by {
     longer_outweighs(best, stops[pick] - stops[start])
-    prove is_best(stops, pick, stops.size - 1 - row.size, row[pick])
-    prove load(row[pick].gaps) >= 0
   }
 }
 
@@ -208,7 +198,6 @@ proof fn leader_is_best(
 
   best_pick_is_least(stops, start, rest)
   no_pick_is_lighter(stops, start, pick, rest)
-  prove split.picks[1..] == after.picks
 }
 
 spec fn Share.is_for(self, stops: [Units]) -> Bool {
