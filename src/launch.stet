@@ -17,7 +17,7 @@ import ./splits {
   Price, are_best_at, are_picks, are_stops, load_left, no_picks_cost_less, picks_are_no_lighter,
 }
 
-part proofs/launch
+part proofs/candidates, proofs/launch, proofs/passes, proofs/slots
 
 // The fleet has the flying satellites and then the new ones.
 pub type Launch { pub readonly node: Units, pub readonly fleet: Fleet, gaps: List<Units> }
