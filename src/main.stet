@@ -48,10 +48,10 @@ fn run_search(wanted: Request, given: Options) {
   }
 
   chosen = offered.get(given.fleet - 1) else fail NotListed { listed: offered.size }
+  candidates = if given.list { "" } else { report.candidates(offered) }
   shown = numbered.from_one(report.safe_fleet(chosen))
   if given.list { return io.with_stdout(add => report.write_list(shown, add)) }
 
-  candidates = report.candidates(offered)
   io.with_stdout(add => {
     add("{report.units}\n{candidates}{rejections}\n")
     add("{report.details(given.fleet, chosen, shown)}\n")
