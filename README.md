@@ -1,8 +1,9 @@
 # Satellites on One Track
 
 `onetrack` spaces a fleet of satellites so that they retrace shared ground tracks, and reports
-exactly how evenly they follow one another. Give it a range of orbit rates, a fleet size and limits
-on the number of planes:
+exactly how evenly they follow one another. It can also check a fleet that's already flying, and plan
+its next launch. To search, give it a range of orbit rates, a fleet size and limits on the number of
+planes:
 
     stet build -o out/onetrack
     out/onetrack --rates 14..15 --satellites 6 --planes 2..3 --max-days 3 --top 3
@@ -56,8 +57,13 @@ time     satellite  track  heading  longitude
 | `--top N` | How many fleets to list (10) |
 | `-f`, `--fleet N` | Which listed fleet to show in full (1) |
 | `--whole-cycle` | Give the timetable for a whole repeat cycle, and not just one orbit |
+| `--flying FILE` | Read a fleet in place of searching. It takes one rate, and no `-n`, `-p` or `-t` |
+| `--add N` | Plan one launch of N more satellites for that fleet |
+| `--node ANGLE` | Launch into this plane, which may be new, and not the best of those in use |
+| `--list` | Print only the chosen fleet, in the form that `--flying` reads |
 
-It exits with 0 if it found a fleet, with 1 and the reason if none fits, and with 2 for a bad request.
+It exits with 0 if it has a fleet to show, and with 2 for a bad request or file. It exits with 1 and
+the reason if no fleet fits, if two flying satellites meet, or if there's no room for the launch.
 
 ## Reading the output
 Orbits are circles with one rate and one inclination, and a day is one turn of the Earth under them.
@@ -65,7 +71,7 @@ At time 0, a satellite's **node** is the longitude at which its plane rises thro
 its **phase** is how far it has flown past that point. With R orbits in D days, two satellites share
 a track exactly when their differences satisfy `R × node + D × phase ≡ 0 (mod 1 turn)`.
 
-Planes are evenly spaced. The satellites of a track form a chain, in which each is one **node step**
+A search's planes are evenly spaced. The satellites of a track form a chain, in which each is one **node step**
 and one **phase step** from the one numbered before it. For each ratio and number of planes, the
 candidate has the fewest tracks, and the most even of the steps that solve the congruence and fill
 the planes equally. If a step skips planes, the planes fall into sets, and the chains are dealt to
@@ -81,13 +87,47 @@ shortest cycle, the fewest planes and the slowest rate.
 A **rejected** fleet would have been listed, but two of its satellites reach one equator crossing
 together. Meetings away from the equator, and near misses, aren't looked for.
 
+## Flying fleets and launches
+A fleet's file has a line for each satellite, in any order, with its number, node and phase. Those
+are separated by spaces or tabs. An angle is a whole number, a decimal or a fraction, from 0 to under
+1 turn. Blank lines, and anything from `#` on, are skipped.
+
+```
+# number, node, phase
+1  0    0
+4  0    0.5
+2  1/3  1/6
+6  2/3  5/6
+```
+
+`onetrack --flying fleet.txt --rates 29/2` shows that fleet and its timetable. The satellites keep
+their numbers. A track's first satellite is its lowest-numbered, and tracks are numbered in that
+order. Planes are numbered eastward from longitude 0, and may be anywhere.
+
+With `--add 1`, it lists the best launch into each plane that has room, and shows the chosen one:
+
+```
+Candidate launches, best first
+fleet  node  shortest gap  longest gap  evenness  new phases
+1      1/3   1/3           2/3          1/2       2/3
+2      2/3   1/3           2/3          1/2       1/3
+```
+
+A launch's satellites share a node, and each goes on a track that the fleet already has, where it
+meets no other. To compare two launches, list each fleet's gaps from longest to shortest. The better
+has the shorter gap where the lists first differ. New satellites are numbered on from the highest
+number flying, in order of track and then delay. A tie goes to the lower node, and then to the launch
+whose new satellites come earlier in that order.
+
 ## What's proved and what's tested
 The proofs start from the two laws of motion in src/motion.stet, and count time in ticks, which are
 chosen for each fleet so that every crossing falls on one. They suppose that memory and time don't
 run out. These are proved, for every request:
-- **Meetings.** No offered fleet has two satellites at the same equator crossing together, and every
-  rejected fleet does. Each is also checked as it's built, and a meeting that this finds is real.
-- **Limits.** A listed fleet has the size that was asked for, and keeps to the limits on rates, days,
+- **Meetings.** No fleet that's shown, whether searched, flying or launched, has two satellites at
+  the same equator crossing together, and every rejected fleet does. Each is also checked as it's
+  built, and a meeting that this finds is real. A flying fleet is only called unsafe if the two
+  satellites that are named meet at that time and longitude.
+- **Limits.** A searched fleet has the size that was asked for, and keeps to the limits on rates, days,
   planes and tracks. Its satellites really are in that many evenly spaced planes and on that many
   tracks, none of which is empty, or has two more than another. A track's satellites are numbered in
   a row, and follow by the steps that are given.
@@ -95,33 +135,49 @@ run out. These are proved, for every request:
   its delay. The first satellites of two tracks never retrace each other, whatever the delay.
 - **Gaps.** Each gap is the wait until a satellite retraces this one, and none does so sooner. A
   track's gaps add up to one cycle. The evenness is the fleet's shortest gap over its longest, and
-  fleets are ranked by that same figure.
+  a search ranks fleets by that same figure.
 - **The search.** Both lists are in ranking order, with one fleet for each ratio and number of planes.
   No safe fleet of the kind that's searched is left out, unless a listed one with its ratio and
   planes is as good, or the list is full of fleets that are. The same goes for the rejected fleets.
   A step only counts as filling the planes unequally if some set of planes would get too many or too
   few satellites for each to have its share.
-- **Refusals.** "No fleet" is only the answer if no such fleet is safe. Without `--tracks`, that
+- **A search's refusals.** "No fleet" is only the answer if no such fleet is safe. Without `--tracks`, that
   means that no rate in the range repeats in time. A request is only called too large if it's past
   the limits below, and too many orbits are refused before the search begins. The search always
   ends, though its time has no proved limit. Neither it nor building a fleet can panic.
+- **A launch** adds the number of satellites that was asked for, all in one plane. It moves no flying
+  satellite and opens no track. No other such launch of that size into that plane is both safe and
+  better, where the others are those whose crossings fall on the same ticks.
+- **The list of launches** is in ranking order, with no plane twice. A plane that was considered is
+  only left out if it has no room, or the list is full of launches that rank above all of its own.
+  "No room" is only the answer if none of those planes has room, and none has more than it says.
 - **The timetable** has every crossing of its orbit or cycle and no others, once each, in order of
   time and then of satellite, and with the right longitudes and headings.
 - **Fractions.** A rate is read exactly, and is only unreadable if it's malformed or its numbers
   don't fit in 64 bits. Fractions are in lowest terms and print exactly, and turning ticks and angles
-  into fractions rounds nothing.
+  into fractions rounds nothing. A satellite's number and angles are read exactly from their words,
+  and are the same in the fleet and in its list. No number is used twice in a file that's accepted,
+  and new satellites are numbered on from the last.
 
 The proofs stop at the values that src/report.stet is given or asks for. These are only tested:
 - laying those out in tables, and counting the gaps of each length
 - the exit codes, the wording of a refusal, and the ratio and `--max-days` that it suggests
 - reading the command line, apart from the values of `--rates` and `--planes`
-- that the tracks are spread evenly, or staggered.
+- that the tracks are spread evenly, or staggered
+- cutting a file into lines and words, that a good file is accepted, and which line is blamed
+- that a listed fleet reads back with the same tracks, gaps and crossings
+- the order of tracks, which satellite leads each, and the numbers of a flying fleet's planes
+- the order of a launch's new satellites, and which of a plane's equally good launches is chosen
+- that a launch as large as the stated room fits, and that the ticks hold every slot of a plane
+- that checking a fleet or planning a launch doesn't panic, and when its numbers are too large.
 
 src/search.tests compares both lists with a slow model, at up to 12 days and 75 satellites.
-test/replay.py flies the printed fleets in independent arithmetic.
+src/splits.tests and src/launch.tests compare small launches with every other that's possible.
+test/replay.py flies the printed fleets in independent arithmetic, tries every launch for them, and
+reads their lists back.
 
 ## Size
-A million satellites in 100 to 1,000 planes take about 4 s and 430 MB, and that grows with the fleet.
+A million satellites in 100 to 1,000 planes take about 4 s and 450 MB, and that grows with the fleet.
 The search only visits the slowest few ratios of each cycle, however wide the range of rates. But it
 may try half of planes × days steps for each cycle and number of planes. It can usually skip most of
 those, and is slow when it can't:
@@ -134,6 +190,20 @@ those, and is slow when it can't:
 Keeping the list in order takes time that grows with the square of its length, so listing 100,000
 fleets with `--top` takes about 10 s.
 
+Checking a million flying satellites takes about 3 s and 460 MB. A launch looks at every slot, and a
+plane has one on each track for each day of the cycle. Its time grows with the planes, the slots and
+the launch's size, and its memory with one plane's slots and the launch's size:
+
+| Launch | Flying | Cycle | Time | Memory |
+|-|-|-|-|-|
+| 30 | 500 on 500 tracks, in 20 planes | 30 days | 0.05 s | 4 MB |
+| 60 | 10,000 on 10,000 tracks, in 200 planes | 30 days | 20 s | 60 MB |
+| 1,000 | 1 | 10,000 days | 35 s | 350 MB |
+| 30 | 1 | 1,000,000 days | 10 s | 1.1 GB |
+| 2 | 1 | 10,000,000 days | 4 s | 2.4 GB |
+
 A request is refused, and never rounded, if it needs more than 64-bit arithmetic: if a count, or the
 whole orbits that the highest rate makes in `--max-days`, is over a billion, or if a listed or
-rejected fleet's orbits × days × planes × tracks is over 2^59.
+rejected fleet's orbits × days × planes × tracks is over 2^59. For a flying fleet, that last limit
+is on orbits × days × the least number that makes each node × 2 × orbits and each phase × 2 × days
+whole, with `--node` among the nodes. A satellite's number, old or new, has to be under 2^63.
