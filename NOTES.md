@@ -12,7 +12,8 @@ Rules 1 to 3, 5 and 6 hold for searched fleets, flying fleets and launches alike
 2. Satellites are listed on one track only if one retraces the other after the delay that's shown,
    and the tracks that are counted as distinct really are.
 3. Every angle and time is an exact fraction. Nothing is rounded.
-4. Every searched fleet has the size that I asked for, and keeps to my limits on rates, days and planes.
+4. Every searched fleet has the size that I asked for, and keeps to my limits on rates, days and
+   planes.
 5. The gaps that I'm shown are the real waits between satellites, and on each track they add up to
    one repeat cycle.
 6. The timetable has every equator crossing in its period, once each and in order of time.
@@ -26,7 +27,8 @@ Rules 1 to 3, 5 and 6 hold for searched fleets, flying fleets and launches alike
   limit on its time, and shows no sign of progress.
 - No plane or track is empty. An upper limit on planes may be above the fleet's size, but a lower
   limit, or `--tracks`, that's above it is refused.
-- In a searched fleet, the tracks' numbers of satellites differ by one at most, and so do the planes'.
+- In a searched fleet, the tracks' numbers of satellites differ by one at most, and so do the
+  planes'.
 - Among equally even steps, the one with the shortest delay is chosen.
 - A search spreads its tracks evenly. If that would let two of them share their equator crossings
   between opposite planes, they're staggered.

@@ -71,13 +71,14 @@ At time 0, a satellite's **node** is the longitude at which its plane rises thro
 its **phase** is how far it has flown past that point. With R orbits in D days, two satellites share
 a track exactly when their differences satisfy `R × node + D × phase ≡ 0 (mod 1 turn)`.
 
-A search's planes are evenly spaced. The satellites of a track form a chain, in which each is one **node step**
-and one **phase step** from the one numbered before it. For each ratio and number of planes, the
-candidate has the fewest tracks, and the most even of the steps that solve the congruence and fill
-the planes equally. If a step skips planes, the planes fall into sets, and the chains are dealt to
-those in turn, longest first. Fleets that are dealt another way, that aren't chains with one step,
-or whose planes are unevenly spaced, aren't searched, and some of those are more even. If the tracks
-don't divide the fleet equally, such chains never have an evenness above 1/2.
+A search's planes are evenly spaced. The satellites of a track form a chain, in which each is one
+**node step** and one **phase step** from the one numbered before it. For each ratio and number of
+planes, the candidate has the fewest tracks, and the most even of the steps that solve the
+congruence and fill the planes equally. If a step skips planes, the planes fall into sets, and the
+chains are dealt to those in turn, longest first. Fleets that are dealt another way, that aren't
+chains with one step, or whose planes are unevenly spaced, aren't searched, and some of those are
+more even. If the tracks don't divide the fleet equally, such chains never have an evenness above
+1/2.
 
 A **delay** is the time after its track's first satellite at which a satellite passes the same
 places, and a **gap** is the wait for the next one. **Evenness** is the fleet's shortest gap divided
@@ -127,24 +128,25 @@ run out. These are proved, for every request:
   the same equator crossing together, and every rejected fleet does. Each is also checked as it's
   built, and a meeting that this finds is real. A flying fleet is only called unsafe if the two
   satellites that are named meet at that time and longitude.
-- **Limits.** A searched fleet has the size that was asked for, and keeps to the limits on rates, days,
-  planes and tracks. Its satellites really are in that many evenly spaced planes and on that many
-  tracks, none of which is empty, or has two more than another. A track's satellites are numbered in
-  a row, and follow by the steps that are given.
+- **Limits.** A searched fleet has the size that was asked for, and keeps to the limits on rates,
+  days, planes and tracks. Its satellites really are in that many evenly spaced planes and on that
+  many tracks, none of which is empty, or has two more than another. A track's satellites are
+  numbered in a row, and follow by the steps that are given.
 - **Tracks.** Each satellite is on exactly one track, and retraces that track's first satellite after
   its delay. The first satellites of two tracks never retrace each other, whatever the delay.
 - **Gaps.** Each gap is the wait until a satellite retraces this one, and none does so sooner. A
   track's gaps add up to one cycle. The evenness is the fleet's shortest gap over its longest, and
   a search ranks fleets by that same figure.
-- **The search.** Both lists are in ranking order, with one fleet for each ratio and number of planes.
-  No safe fleet of the kind that's searched is left out, unless a listed one with its ratio and
-  planes is as good, or the list is full of fleets that are. The same goes for the rejected fleets.
-  A step only counts as filling the planes unequally if some set of planes would get too many or too
-  few satellites for each to have its share.
-- **A search's refusals.** "No fleet" is only the answer if no such fleet is safe. Without `--tracks`, that
-  means that no rate in the range repeats in time. A request is only called too large if it's past
-  the limits below, and too many orbits are refused before the search begins. The search always
-  ends, though its time has no proved limit. Neither it nor building a fleet can panic.
+- **The search.** Both lists are in ranking order, with one fleet for each ratio and number of
+  planes. No safe fleet of the kind that's searched is left out, unless a listed one with its ratio
+  and planes is as good, or the list is full of fleets that are. The same goes for the rejected
+  fleets. A step only counts as filling the planes unequally if some set of planes would get too
+  many or too few satellites for each to have its share.
+- **A search's refusals.** "No fleet" is only the answer if no such fleet is safe. Without
+  `--tracks`, that means that no rate in the range repeats in time. A request is only called too
+  large if it's past the limits below, and too many orbits are refused before the search begins. The
+  search always ends, though its time has no proved limit. Neither it nor building a fleet can
+  panic.
 - **A launch** adds the number of satellites that was asked for, all in one plane. It moves no flying
   satellite and opens no track. No other such launch of that size into that plane is both safe and
   better, where the others are those whose crossings fall on the same ticks.
