@@ -1,13 +1,16 @@
 # Notes
 
 ## Open questions
-The ticket on flying fleets leaves these open. Each says what the program does for now.
-- **Is `--rates 14..14` a range?** No. With `--flying`, two equal ends count as one value.
-- **What do `--top` and `--fleet` mean with `--flying` alone?** The fleet is the only one listed, so
-  `--fleet 2` is refused.
+The ticket on degrees leaves these open. Each says what the program does for now.
+- **How is an angle printed if its decimal never ends?** As a fraction of degrees in lowest terms,
+  since nothing may be rounded (rule 3). A seventh of a turn is `360/7`. A decimal that does end is
+  printed in full, however long it is.
+- **May a number have more than 18 digits in degrees?** Yes, since a listed angle can have more, and
+  has to read back (rule 8). An angle is refused as too fine if it couldn't be written in turns.
 
 ## Rules that must always hold
-Rules 1 to 3, 5 and 6 hold for searched fleets, flying fleets and launches alike.
+Rules 1 to 3, 5 and 6 hold for searched fleets, flying fleets and launches alike. All of the rules
+hold in turns and in degrees.
 1. No fleet that I'm offered ever has two satellites at the same equator crossing together.
 2. Satellites are listed on one track only if one retraces the other after the delay that's shown,
    and the tracks that are counted as distinct really are.
@@ -20,6 +23,8 @@ Rules 1 to 3, 5 and 6 hold for searched fleets, flying fleets and launches alike
 7. A launch moves no flying satellite and opens no track, and no other such launch of that size into
    its plane is both safe and better.
 8. A fleet that I list and read back has the same tracks, gaps and crossings.
+9. For the same request and fleet, `--degrees` doesn't change which fleets or launches I'm offered,
+   or their order. Without it, every angle is in turns.
 
 ## Other rules
 - Only meetings on the equator count. A northbound and a southbound satellite at one crossing meet.
@@ -39,11 +44,15 @@ Rules 1 to 3, 5 and 6 hold for searched fleets, flying fleets and launches alike
   printed even when no fleet is left to offer, unless `--list` is given. A chain that comes back to a
   place that it has filled doesn't fit at all, and isn't listed.
 - If no rate repeats in time, a longer `--max-days` is only suggested if the search would accept it.
+- With `--flying`, two equal ends of `--rates`, as in `14..14`, count as one value.
+- With `--flying` and no `--add`, the fleet is the only one listed, so `--fleet 2` is refused.
 - A flying fleet's rate that doesn't repeat in time ends with 1, as a search's does. A bad file is
   refused first.
 - A flying fleet in which two satellites meet ends with 1 under `--add` and `--list` too. If several
   pairs meet, the one that's named has the lowest second number, and is given at its first crossing.
 - A fleet's file may have CR LF line ends and a byte order mark, and any bytes in a comment.
+- A fleet's file doesn't say which unit it's in, so a list in degrees needs `--degrees` to read back.
+- Planes are "1 degree apart" only if it's exactly 1, and otherwise "0.5 degrees apart" and so on.
 - If no plane has room for a launch, the room that's given is the most that any one plane has, or
   with `--node`, what that plane has.
 - The exit code is 3 if the report couldn't be written, and 141 if its reader closed the pipe.
