@@ -1,5 +1,7 @@
 // Angles as they're written in degrees. Everywhere else, an angle is a fraction of a turn.
-import ./fraction { Fraction, Positive }
+import big { Nat }
+import system
+import ./fraction { Fraction, Natural, Positive }
 
 const per_turn = 360
 
@@ -30,4 +32,37 @@ fn long_division(top: i128, bottom: Positive) -> Text {
   }
 
   if decimals.is_empty() { "{top / bottom}" } else { "{top / bottom}.{decimals}" }
+}
+
+// Reads degrees in the forms that `fraction.parse` takes, and returns turns. Returns none for
+// anything else, or if the turns are too fine or too many for a Fraction. The numbers may have any
+// length, since those that `text` gives can be too long for 64 bits, or even for 128.
+pub fn parse(text: Str) -> Fraction? {
+  (top, bottom) = try long_quotient(text)
+  in_lowest_terms(top, bottom.mul(Nat.from_u64(per_turn)))
+}
+
+fn long_quotient(text: Str) -> (Nat, Nat)? {
+  if text.cut('/') is (top, some(bottom)) {
+    divisor = try long_number(bottom)
+    return if divisor.is_zero() { none } else { (try long_number(top), divisor) }
+  }
+
+  (whole, some(decimals)) = text.cut('.') else return (try long_number(text), Nat.from_u64(1))
+  if whole.is_empty() or decimals.is_empty() { return none }
+  (try long_number("{whole}{decimals}"), Nat.from_u64(10).pow(decimals.size))
+}
+
+fn long_number(digits: Str) -> Nat? { Nat.parse_decimal(digits, system.no_limit) }
+
+fn in_lowest_terms(top: Nat, bottom: Nat) -> Fraction? {
+  common = top.gcd(bottom)
+  Fraction(try divided(top, common), try Positive.of(try divided(bottom, common)))
+}
+
+// Returns none if the answer doesn't fit in 64 bits.
+fn divided(number: Nat, factor: Nat) -> Natural? {
+  division = number.div_rem(factor) else panic("a common divisor is never 0")
+  if not division.remainder.is_zero() { panic("a common divisor leaves no remainder") }
+  Natural.of(try division.quotient.to_u64())
 }
