@@ -1,4 +1,5 @@
 // Turns the angles in a fleet's file into whole units, without rounding them.
+import ./angles { Angle }
 import ./crossings { Meeting, longitude_at, meet_at }
 import ./fleet { Fleet }
 import ./fraction { Fraction, Positive }
@@ -6,7 +7,7 @@ import ./motion { Motion, Satellite, Units }
 import ./numbered { Numbered, is_at }
 import ./ratios { Ratio }
 import ./request { TooLarge }
-import ./roster { Angle, Member }
+import ./roster { Member }
 
 // Two satellites, by their numbers, and the day and longitude of their first shared crossing.
 pub data Unsafe { first: Positive, second: Positive, day: Fraction, longitude: Fraction }

@@ -1,11 +1,11 @@
 fn from_file(orbits: request.Count, days: request.Count, text: Str) -> Numbered {
-  fleet_of(Ratio { orbits, days }, roster.parse(text))
+  fleet_of(Ratio { orbits, days }, roster.parse(text, :turns))
 }
 
 test "angles are kept exactly" {
   text = "12 0 0\n27 0 1/5\n31 1/7 123456/1000001\n"
   kept = from_file(72, 5, text)
-  expect List.filled_by(3, index => kept.member(index)) == roster.parse(text)
+  expect List.filled_by(3, index => kept.member(index)) == roster.parse(text, :turns)
 }
 
 test "a track is led by its lowest number, and planes go east" {

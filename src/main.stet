@@ -35,35 +35,41 @@ fn run_search(wanted: Request, given: Options) {
     any search.find(_) returned found { given.fleet > found.offered.size }
   }
 
+  unit = given.unit()
   Findings { offered, rejected } = search.find(wanted)
   rejections = if given.list or rejected.is_empty() {
     ""
   } else {
-    "\n{report.rejections(rejected)}"
+    "\n{report.rejections(rejected, unit)}"
   }
 
   if offered.is_empty() {
-    if not rejections.is_empty() { io.with_stdout(add => add("{report.units}{rejections}")) }
+    if not rejections.is_empty() {
+      io.with_stdout(add => add("{report.units(unit)}{rejections}"))
+    }
+
     fail NoFleet { reason: report.why_no_fleet(wanted, rejected) }
   }
 
   chosen = offered.get(given.fleet - 1) else fail NotListed { listed: offered.size }
-  candidates = if given.list { "" } else { report.candidates(offered) }
+  candidates = if given.list { "" } else { report.candidates(offered, unit) }
   shown = numbered.from_one(report.safe_fleet(chosen))
-  if given.list { return io.with_stdout(add => report.write_list(shown, add)) }
+  if given.list {
+    return io.with_stdout(add => report.write_list(shown, unit, add))
+  }
 
   io.with_stdout(add => {
-    add("{report.units}\n{candidates}{rejections}\n")
-    add("{report.details(given.fleet, chosen, shown)}\n")
-    report.write_timetable(shown, given.whole_cycle, report.roomy_widths(shown), add)
+    add("{report.units(unit)}\n{candidates}{rejections}\n")
+    add("{report.details(given.fleet, chosen, shown, unit)}\n")
+    report.write_timetable(shown, given.whole_cycle, report.roomy_widths(shown), unit, add)
   })
 }
 
 // Here too, every refusal comes before the first line is printed.
 fn run_flying(file: Path, given: Options) {
   contents = io.read(file) catch cause { fail Unreadable { cause } }
-  members = roster.parse(contents.utf8_lossy())
-  new_node = given.node?.angle
+  members = roster.parse(contents.utf8_lossy(), given.unit())
+  new_node = given.new_node()
   aloft = flying.fleet_of(only_ratio(given), members, new_node)
   count = given.add else {
     if given.fleet > 1 { fail NotListed { listed: 1 } }
@@ -78,16 +84,20 @@ fn run_flying(file: Path, given: Options) {
 
   listed = launch.candidates(aloft.fleet, nodes, count, given.top)
   chosen = listed.get(given.fleet - 1) else fail NotListed { listed: listed.size }
-  print_flying(aloft.grown_to(chosen.fleet), "{report.launches(listed, count)}\n", given)
+  candidates = report.launches(listed, count, given.unit())
+  print_flying(aloft.grown_to(chosen.fleet), "{candidates}\n", given)
 }
 
 fn print_flying(shown: Numbered, candidates: Str, given: Options) {
-  if given.list { return io.with_stdout(add => report.write_list(shown, add)) }
+  unit = given.unit()
+  if given.list {
+    return io.with_stdout(add => report.write_list(shown, unit, add))
+  }
 
   widths = report.exact_widths(shown, given.whole_cycle)
   io.with_stdout(add => {
-    add("{report.units}\n{candidates}{report.flying_details(given.fleet, shown)}\n")
-    report.write_timetable(shown, given.whole_cycle, widths, add)
+    add("{report.units(unit)}\n{candidates}{report.flying_details(given.fleet, shown, unit)}\n")
+    report.write_timetable(shown, given.whole_cycle, widths, unit, add)
   })
 }
 
@@ -113,11 +123,14 @@ fn main() -> u8 {
   } catch failure {
     return match failure {
       NoFleet(e) => io.report(1, "onetrack: {system.unquoted_line(e.reason)}")
-      Unsafe(e) => io.report(1, "onetrack: {system.unquoted_line(report.why_unsafe(e))}")
+      Unsafe(e) =>
+        io.report(1, "onetrack: {system.unquoted_line(report.why_unsafe(e, given.unit()))}")
       NoRoom(e) => io.report(1, "onetrack: one launch has room for at most {e.room}")
       Unreadable(e) => io.report(2, "onetrack: the fleet can't be read: {e.cause}")
-      BadLine(e) =>
-        io.report(2, "onetrack: line {e.line}: {system.unquoted_line(e.problem.message)}")
+      BadLine(e) => io.report(
+        2,
+        "onetrack: line {e.line}: {system.unquoted_line(e.problem.message(given.unit()))}",
+      )
       NoSatellites(_) => io.report(2, "onetrack: the fleet's file has no satellite")
       NotListed(e) => io.report(2, "onetrack: --fleet is past the last fleet, which is {e.listed}")
       TooLarge(_) => io.report(2, "onetrack: these numbers are too large to work with exactly")

@@ -7,7 +7,7 @@ import ./roster
 // Returns each gap's stops in days, for the plane of a node that's given in sixths of a turn.
 fn stops_of(orbits: request.Count, days: request.Count, text: Str, sixths: Int) -> List<Text> {
   node = fraction.Fraction(sixths, 6)
-  fleet = flying.fleet_of(Ratio { orbits, days }, roster.parse(text), node).fleet
+  fleet = flying.fleet_of(Ratio { orbits, days }, roster.parse(text, :turns), node).fleet
   in_plane(fleet, flying.in_units(fleet.motion, node))
     .map(opening => opening.stops.map(stop => "{fleet.motion.in_days(stop)}").join(" "))
 }

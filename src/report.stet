@@ -1,5 +1,6 @@
 // Writes out fleets. Track counts, delays and gaps are measured on the fleet itself.
 import unicode
+import ./angles { AngleUnit }
 import ./crossings { Crossing, Meeting }
 import ./fleet { Fleet }
 import ./flying { Unsafe }
@@ -12,7 +13,9 @@ import ./pattern { Pattern }
 import ./request { Count, Rates, Request }
 import ./timetable
 
-pub const units = "Angles are in turns, with longitudes to the east. Times are in days.\n"
+pub fn units(unit: AngleUnit) -> Text {
+  "Angles are in {unit.name}, with longitudes to the east. Times are in days.\n"
+}
 
 // Builds a fleet that the search has offered.
 pub fn safe_fleet(pattern: Pattern) -> Fleet {
@@ -27,7 +30,7 @@ pub spec fn all_fit(patterns: [Pattern]) -> Bool {
   every pattern in patterns { pattern.fits_in_64_bits() }
 }
 
-pub fn candidates(patterns: [Pattern]) -> Text {
+pub fn candidates(patterns: [Pattern], unit: AngleUnit) -> Text {
   proved require every pattern in patterns { pattern.keeps_apart() }
   claim succeeds == all_fit(patterns)
 
@@ -47,8 +50,8 @@ pub fn candidates(patterns: [Pattern]) -> Text {
       "{pattern.ratio}",
       "{pattern.planes}",
       "{fleet.tracks.size}",
-      "{motion.in_turns(offsets.node)}",
-      "{motion.in_turns(offsets.phase)}",
+      unit.format(motion.in_turns(offsets.node)),
+      unit.format(motion.in_turns(offsets.phase)),
       "{motion.in_days(extremes.shortest)}",
       "{motion.in_days(extremes.longest)}",
       "{extremes.evenness()}",
@@ -58,20 +61,21 @@ pub fn candidates(patterns: [Pattern]) -> Text {
   "Candidate fleets, best first\n" + unicode.format_table(rows, [])
 }
 
-pub fn launches(listed: [Launch], added: Count) -> Text {
+pub fn launches(listed: [Launch], added: Count, unit: AngleUnit) -> Text {
   var rows: List<List<Text>> = [
     ["fleet", "node", "shortest gap", "longest gap", "evenness", "new phases"],
   ]
   for index, one in listed {
     motion = one.fleet.motion
     extremes = gaps.extremes_in(one.fleet)
+    new_satellites = one.fleet.satellites.last_items(added)
     rows.push([
       "{index + 1}",
-      "{motion.in_turns(one.node)}",
+      unit.format(motion.in_turns(one.node)),
       "{motion.in_days(extremes.shortest)}",
       "{motion.in_days(extremes.longest)}",
       "{extremes.evenness()}",
-      one.fleet.satellites.last_items(added).map(new => "{motion.in_turns(new.phase)}").join(", "),
+      new_satellites.map(new => unit.format(motion.in_turns(new.phase))).join(", "),
     ])
   }
 
@@ -79,7 +83,7 @@ pub fn launches(listed: [Launch], added: Count) -> Text {
 }
 
 // Lists the rejected fleets, each with a crossing at which two of its satellites meet.
-pub fn rejections(patterns: [Pattern]) -> Text {
+pub fn rejections(patterns: [Pattern], unit: AngleUnit) -> Text {
   proved require every pattern in patterns { not pattern.keeps_apart() }
   claim succeeds == all_fit(patterns)
 
@@ -97,11 +101,11 @@ pub fn rejections(patterns: [Pattern]) -> Text {
       "{pattern.ratio}",
       "{pattern.planes}",
       "{pattern.tracks}",
-      "{motion.in_turns(offsets.node)}",
-      "{motion.in_turns(offsets.phase)}",
+      unit.format(motion.in_turns(offsets.node)),
+      unit.format(motion.in_turns(offsets.phase)),
       "{meeting.first + 1} and {meeting.second + 1}",
       "{motion.in_days(meeting.time)}",
-      "{motion.in_turns(meeting.longitude)}",
+      unit.format(motion.in_turns(meeting.longitude)),
     ])
   }
 
@@ -141,29 +145,34 @@ pub fn why_no_ratio(rates: Rates, max_days: Count) -> Text {
   "none of those rates repeats within {limit}. The simplest is {simplest}, which {advice}"
 }
 
-pub fn why_unsafe(meeting: Unsafe) -> Text {
+pub fn why_unsafe(meeting: Unsafe, unit: AngleUnit) -> Text {
   Unsafe { first, second, day, longitude } = meeting
-  "satellites {first} and {second} meet on the equator on day {day}, at longitude {longitude}"
+  place = unit.format(longitude)
+  "satellites {first} and {second} meet on the equator on day {day}, at longitude {place}"
 }
 
 // Describes a fleet that the search has offered.
-pub fn details(number: Int, pattern: Pattern, shown: Numbered) -> Text {
+pub fn details(number: Int, pattern: Pattern, shown: Numbered, unit: AngleUnit) -> Text {
   planes = if pattern.planes == 1 {
     "1 plane"
   } else {
-    "{pattern.planes.with_commas()} planes {Fraction(1, pattern.planes)} turn apart"
+    "{pattern.planes.with_commas()} planes {unit.with_noun(Fraction(1, pattern.planes))} apart"
   }
 
   heading(number, shown.fleet, planes)
-    + satellite_table(shown, satellite => pattern.plane_of(shown.fleet.motion, satellite))
+    + satellite_table(shown, unit, satellite => pattern.plane_of(shown.fleet.motion, satellite))
 }
 
 // Describes a fleet whose planes may be anywhere.
-pub fn flying_details(number: Int, shown: Numbered) -> Text {
+pub fn flying_details(number: Int, shown: Numbered, unit: AngleUnit) -> Text {
   nodes = flying.planes(shown.fleet)
   heading(number, shown.fleet, nodes.size.with_noun("plane"))
     + "Evenness: {gaps.extremes_in(shown.fleet).evenness()}\n"
-    + satellite_table(shown, satellite => nodes.partition_point(node => node < satellite.node))
+    + satellite_table(
+      shown,
+      unit,
+      satellite => nodes.partition_point(node => node < satellite.node),
+    )
 }
 
 fn heading(number: Int, fleet: Fleet, planes: Str) -> Text {
@@ -176,7 +185,7 @@ fn heading(number: Int, fleet: Fleet, planes: Str) -> Text {
 }
 
 // Lists each track's satellites in the order that they pass. `plane_of` counts from 0.
-fn satellite_table(shown: Numbered, plane_of: fn(Satellite) -> Natural) -> Text {
+fn satellite_table(shown: Numbered, unit: AngleUnit, plane_of: fn(Satellite) -> Natural) -> Text {
   Numbered { fleet, numbers } = shown
   motion = fleet.motion
   var rows: List<List<Text>> = [
@@ -190,8 +199,8 @@ fn satellite_table(shown: Numbered, plane_of: fn(Satellite) -> Natural) -> Text 
         "{track_index + 1}",
         "{numbers[follower.index]}",
         "{plane_of(satellite) + 1}",
-        "{motion.in_turns(satellite.node)}",
-        "{motion.in_turns(satellite.phase)}",
+        unit.format(motion.in_turns(satellite.node)),
+        unit.format(motion.in_turns(satellite.phase)),
         "{motion.in_days(follower.delay)}",
         "{motion.in_days(waits[place])}",
       ])
@@ -210,13 +219,18 @@ fn gap_counts(fleet: Fleet) -> Text {
 }
 
 // Passes on the fleet in its file's form.
-pub fn write_list<E>(shown: Numbered, add: fn([u8]) fails E) fails E {
-  for index in 0..shown.numbers.size { add(shown.member(index).line()) }
+pub fn write_list<E>(shown: Numbered, unit: AngleUnit, add: fn([u8]) fails E) fails E {
+  for index in 0..shown.numbers.size { add(shown.member(index).line(unit)) }
 }
 
 // Passes on the timetable a line at a time, since a whole cycle may be too long to hold.
-pub fn write_timetable<E>(shown: Numbered, whole_cycle: Bool, widths: Widths, add: fn([u8]) fails E)
-    fails E {
+pub fn write_timetable<E>(
+  shown: Numbered,
+  whole_cycle: Bool,
+  widths: Widths,
+  unit: AngleUnit,
+  add: fn([u8]) fails E,
+) fails E {
   Numbered { fleet, numbers } = shown
   motion = fleet.motion
   period = if whole_cycle { "whole cycle" } else { "first orbit" }
@@ -234,7 +248,7 @@ pub fn write_timetable<E>(shown: Numbered, whole_cycle: Bool, widths: Widths, ad
         "{numbers[entry.index]}",
         "{track_of[entry.index] + 1}",
         heading.name,
-        "{motion.in_turns(longitude)}",
+        unit.format(motion.in_turns(longitude)),
       )
     )
   })

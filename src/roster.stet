@@ -1,30 +1,24 @@
 // A fleet as a file holds it, with a line for each satellite.
-import ./fraction { Fraction, Positive }
-
-// A part of a turn.
-pub type Angle = Fraction where it.numerator < it.denominator
+import ./angles { Angle, AngleUnit }
+import ./fraction { Positive }
 
 // A satellite's number, and its node and phase at time 0.
 pub data Member { number: Positive, node: Angle, phase: Angle }
 
-pub fn Member.line(self) -> Text { "{@number} {@node} {@phase}\n" }
-
-// An angle is written as a rate is.
-pub fn parse_angle(text: Str) -> Angle? {
-  claim if result is some(angle) { angle.is_spelled_by(text) }
-
-  Angle.of(try fraction.parse(text))
+pub fn Member.line(self, unit: AngleUnit) -> Text {
+  "{@number} {unit.format(@node)} {unit.format(@phase)}\n"
 }
 
-pub const angle_form =
-  "from 0 to under 1 turn, such as 0.25 or 1/3, with up to 18 digits in a number"
+pub type Problem = not_three_words | bad_number | bad_node | bad_phase | repeated_number
 
-pub table Problem | message: Str {
-  not_three_words | "expected a satellite's number, node and phase"
-  bad_number      | "the satellite's number must be whole and above 0, with up to 18 digits"
-  bad_node        | "the node must be {angle_form}"
-  bad_phase       | "the phase must be {angle_form}"
-  repeated_number | "an earlier line has the same satellite's number"
+pub fn Problem.message(self, unit: AngleUnit) -> Text {
+  match self {
+    :not_three_words => "expected a satellite's number, node and phase"
+    :bad_number => "the satellite's number must be whole and above 0, with up to 18 digits"
+    :bad_node => "the node must be {unit.form()}"
+    :bad_phase => "the phase must be {unit.form()}"
+    :repeated_number => "an earlier line has the same satellite's number"
+  }
 }
 
 // Lines are counted from 1.
@@ -32,7 +26,7 @@ pub data BadLine { line: Positive, problem: Problem }
 pub data NoSatellites {}
 
 // Returns the file's satellites in order of number.
-pub fn parse(text: Str) -> List<Member> {
+pub fn parse(text: Str, unit: AngleUnit) -> List<Member> {
   claim if succeeds {
     result.size > 0 and every i in 1..result.size { result[i - 1].number < result[i].number }
   }
@@ -45,7 +39,7 @@ pub fn parse(text: Str) -> List<Member> {
     words = line.cut('#').0.split_in(blanks).filter(word => not word.is_empty())
     if words.is_empty() { continue }
 
-    member = parse_member(words) catch problem { fail BadLine { line: index + 1, problem } }
+    member = parse_member(words, unit) catch problem { fail BadLine { line: index + 1, problem } }
     if numbers.has(member.number) { fail BadLine { line: index + 1, problem: :repeated_number } }
     numbers.add(member.number)
     members.push(member)
@@ -58,18 +52,18 @@ pub fn parse(text: Str) -> List<Member> {
 
 const blanks = ascii_set(" \t")
 
-fn parse_member(words: [Str]) -> Member {
+fn parse_member(words: [Str], unit: AngleUnit) -> Member {
   claim if succeeds {
     words.size == 3
       and result.number == value_of_digits(words[0], 10)
-      and result.node.is_spelled_by(words[1])
-      and result.phase.is_spelled_by(words[2])
+      and unit.spells(words[1], result.node)
+      and unit.spells(words[2], result.phase)
   }
 
   [number, node, phase] = words else fail Problem.not_three_words
   Member {
     number: Positive.of(number.parse_digits(10) else 0) else fail Problem.bad_number,
-    node: parse_angle(node) else fail Problem.bad_node,
-    phase: parse_angle(phase) else fail Problem.bad_phase,
+    node: unit.parse(node) else fail Problem.bad_node,
+    phase: unit.parse(phase) else fail Problem.bad_phase,
   }
 }

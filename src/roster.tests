@@ -1,4 +1,8 @@
-fn lines_of(text: Str) -> Text { parse(text).map(member => member.line()).join("") }
+import ./fraction { Fraction }
+
+fn lines_of(text: Str) -> Text {
+  parse(text, :turns).map(member => member.line(:turns)).join("")
+}
 
 test "comments, blank lines, spacing and order don't matter" {
   expect lines_of("# number, node, phase\n31 0.5 0.8   # first\n \t\n12\t0\t0\n  27 0 2/10#")
@@ -10,7 +14,7 @@ test "a file from Windows is read" {
 }
 
 test "a file needs a satellite" {
-  expect parse(each("", "\n", "# 1 0 0\n")) fails NoSatellites {}
+  expect parse(each("", "\n", "# 1 0 0\n"), :turns) fails NoSatellites {}
 }
 
 test "a bad line is named, counting those that are skipped" {
@@ -30,7 +34,7 @@ test "a bad line is named, counting those that are skipped" {
     ("2 0 0.1234567890123456789", Problem.bad_phase),
     ("01 0 1/2", Problem.repeated_number),
   )
-  expect parse("1 0 0\n\n# comment\n{line}\n3 0 0\n") fails BadLine { line: 4, problem }
+  expect parse("1 0 0\n\n# comment\n{line}\n3 0 0\n", :turns) fails BadLine { line: 4, problem }
 }
 
 test "a satellite's line reads back" (number: Positive, node: (u32, u32), phase: (u32, u32)) {
@@ -40,5 +44,6 @@ test "a satellite's line reads back" (number: Positive, node: (u32, u32), phase:
     phase: Fraction(phase.0, Int(phase.0) + phase.1 + 1),
   }
 
-  expect parse(member.line()) == [member]
+  unit = each(AngleUnit.all)
+  expect parse(member.line(unit), unit) == [member]
 }
