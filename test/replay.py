@@ -9,16 +9,74 @@ import re
 import subprocess
 from collections import Counter
 from fractions import Fraction
+from functools import cache
 from itertools import combinations
 from math import ceil
 
 HALF = Fraction(1, 2)
 
 
-def call(*arguments):
-    words = [str(argument) for argument in arguments]
+def call_once(words):
     print(*words)
     return subprocess.run([os.environ["PROGRAM"], *words], capture_output=True, text=True)
+
+
+def call(*arguments):
+    """Makes the request in turns, and checks that in degrees only the angles differ."""
+    words = [str(argument) for argument in arguments]
+    done, again = call_once(words), call_once(request_in_degrees(words))
+    convert = list_in_degrees if "--list" in words else report_in_degrees
+    assert (again.returncode, again.stdout) == (done.returncode, convert(done.stdout))
+    assert again.stderr == re.sub(r"(?<=at longitude )\S+", lambda m: degrees(m[0]), done.stderr)
+    return done
+
+
+@cache
+def degrees(turns):
+    """Gives the shortest decimal that's exact, or else a fraction."""
+    value = Fraction(turns) * 360
+    if 10**64 % value.denominator != 0:
+        return str(value)
+    whole, decimals = divmod(value.numerator * 10**64 // value.denominator, 10**64)
+    return f"{whole}.{decimals:064}".rstrip("0").rstrip(".")
+
+
+def request_in_degrees(words):
+    changed = words + ["--degrees"]
+    if "--node" in words:
+        at = words.index("--node") + 1
+        changed[at] = degrees(words[at])
+    if "--flying" in words:
+        at = words.index("--flying") + 1
+        changed[at] = "degrees.txt"
+        with open(words[at]) as turns, open(changed[at], "w") as file:
+            file.write(list_in_degrees(turns.read()))
+    return changed
+
+
+def list_in_degrees(text):
+    rows = map(str.split, text.splitlines())
+    return "".join(f"{name} {degrees(node)} {degrees(phase)}\n" for name, node, phase in rows)
+
+
+def report_in_degrees(text):
+    text = text.replace("Angles are in turns", "Angles are in degrees")
+    text = re.sub(r"(\S+) turn apart", lambda m: f"{degrees(m[1])} degrees apart", text)
+    text = text.replace(" 1 degrees apart", " 1 degree apart")
+    # Only a table's lines have two spaces after their first word.
+    return re.sub(r"(?m)^(\S+  .*\n)+", lambda m: table_in_degrees(m[0].splitlines()), text)
+
+
+def table_in_degrees(lines):
+    names, *rows = cells(lines)
+    for at, name in enumerate(names):
+        if name in ("node step", "phase step", "node", "phase", "new phases", "longitude"):
+            for row in rows:
+                row[at] = ", ".join(map(degrees, row[at].split(", ")))
+    widths = [max(map(len, column)) for column in zip(names, *rows)]
+    if names[0] == "time":  # A search's timetable may leave its times room to spare.
+        widths[0] = lines[0].index("satellite") - 2
+    return "".join("  ".join(map(str.ljust, row, widths)).rstrip() + "\n" for row in [names, *rows])
 
 
 def run(*arguments):
@@ -347,6 +405,16 @@ for _ in range(200):
     check_launch(request, satellites, rate, in_use, draw.randint(1, 4))
     node = Fraction(draw.randrange(12), 12)
     check_launch([*request, "--node", node], satellites, rate, [node], draw.randint(1, 3))
+
+# The finest angles, whose degrees have too many digits for 64 bits, or even for 128.
+for turn in (2**60, 2 * 5**25, 2 * 3**37, 2 * (2**59 - 1)):
+    phases = [Fraction(parts, turn) for parts in (1, draw.randrange(turn), turn - 1)]
+    with open("fleet.txt", "w") as file:
+        file.writelines(f"{name} 0 {phase}\n" for name, phase in enumerate(phases, 1))
+    request = ["--flying", "fleet.txt", "-r", 1, "--add", 1, "--node", Fraction(turn - 3, turn)]
+    code, sections = run(*request, "--whole-cycle")
+    assert code == 0
+    check_reads_back(request, 1, sections)
 
 # Numbers of every width, for `run` to check the columns.
 for digits in range(6):

@@ -43,6 +43,10 @@ expect_exit 0 "$PROGRAM" -r 1000000000 -d 1 -n 24000 -p 24000 -t 24000 --list
 mv out finest.txt
 expect_exit 0 "$PROGRAM" -r 1000000000 -d 1 --flying finest.txt --list
 cmp out finest.txt
+expect_exit 0 "$PROGRAM" -r 1000000000 -d 1 -n 24000 -p 24000 -t 24000 --list --degrees
+mv out finest.txt
+expect_exit 0 "$PROGRAM" -r 1000000000 -d 1 --flying finest.txt --list --degrees
+cmp out finest.txt
 expect_exit 2 "$PROGRAM" -r 1000000000 -d 1 -n 24100 -p 24100 -t 24100
 expect_text err 'too large to work with exactly'
 test ! -s out
