@@ -1,6 +1,6 @@
 // The units in which angles are read and printed. In between, they're always in turns.
 import ./degrees
-import ./fraction { Fraction, spelled }
+import ./fraction { Fraction, equal_values_are_equal }
 
 // A part of a turn.
 pub type Angle = Fraction where it.numerator < it.denominator
@@ -9,8 +9,10 @@ pub type AngleUnit = turns | degrees
 
 // The text gives exactly this many turns.
 pub spec fn AngleUnit.spells(self, text: [u8], turns: Fraction) -> Bool {
-  spelled(text) is some((top, bottom))
-    and turns.equals(top, if self is :degrees { 360 * bottom } else { bottom })
+  match self {
+    :turns => turns.is_spelled_by(text)
+    :degrees => degrees.spells(text, turns)
+  }
 }
 
 // An angle is written as a rate is.
@@ -24,10 +26,19 @@ pub fn AngleUnit.parse(self, text: Str) -> Angle? {
 }
 
 pub fn AngleUnit.format(self, turns: Fraction) -> Text {
+  claim @spells(result, turns)
+
   match self {
     :turns => "{turns}"
     :degrees => degrees.text(turns)
   }
+}
+
+// Printing an angle and reading it back never moves a satellite.
+pub proof fn reads_back_as_no_other(unit: AngleUnit, angle: Angle) {
+  claim if unit.parse(unit.format(angle)) is some(again) { again == angle }
+
+  if unit.parse(unit.format(angle)) is some(again) { equal_values_are_equal(again, angle) }
 }
 
 // Gives "1/3 turn", "120 degrees" or "1 degree".

@@ -78,4 +78,12 @@ pub fn Options.unit(self) -> AngleUnit {
   if @angles.degrees { :degrees } else { :turns }
 }
 
-pub fn Options.new_node(self) -> Angle? { @unit().parse(try @angles.node) }
+pub fn Options.new_node(self) -> Angle? {
+  claim if @angles.node is some(text) {
+    result is some(angle) and @unit().spells(text, angle)
+  } else {
+    result is none
+  }
+
+  @unit().parse(try @angles.node)
+}

@@ -10,7 +10,7 @@ pub proof fn equal_values_are_equal(a: Fraction, b: Fraction) {
   }
 }
 
-proof fn joined_digits(left: [u8], right: [u8]) {
+pub proof fn joined_digits(left: [u8], right: [u8]) {
   decreases right.size
   claim value_of_digits(left + right, 10)
     == value_of_digits(left, 10) * 10.power(right.size) + value_of_digits(right, 10)
