@@ -1,9 +1,9 @@
 # Satellites on One Track
 
 `onetrack` spaces a fleet of satellites so that they retrace shared ground tracks, and reports
-exactly how evenly they follow one another. It can also check a fleet that's already flying, and plan
-its next launch. To search, give it a range of orbit rates, a fleet size and limits on the number of
-planes:
+exactly how evenly they follow one another. It can also check a fleet that's already flying, and
+plan its next launch. To search, give it a range of orbit rates, a fleet size and limits on the
+number of planes:
 
     stet build -o out/onetrack
     out/onetrack --rates 14..15 --satellites 6 --planes 2..3 --max-days 3 --top 3
@@ -61,6 +61,7 @@ time     satellite  track  heading  longitude
 | `--add N` | Plan one launch of N more satellites for that fleet |
 | `--node ANGLE` | Launch into this plane, which may be new, and not the best of those in use |
 | `--list` | Print only the chosen fleet, in the form that `--flying` reads |
+| `--degrees` | Read and print every angle in degrees, and not in turns |
 
 It exits with 0 if it has a fleet to show, and with 2 for a bad request or file. It exits with 1 and
 the reason if no fleet fits, if two flying satellites meet, or if there's no room for the launch.
@@ -90,8 +91,8 @@ together. Meetings away from the equator, and near misses, aren't looked for.
 
 ## Flying fleets and launches
 A fleet's file has a line for each satellite, in any order, with its number, node and phase. Those
-are separated by spaces or tabs. An angle is a whole number, a decimal or a fraction, from 0 to under
-1 turn. Blank lines, and anything from `#` on, are skipped.
+are separated by spaces or tabs. An angle is a whole number, a decimal or a fraction, from 0 to
+under 1 turn. Blank lines, and anything from `#` on, are skipped.
 
 ```
 # number, node, phase
@@ -117,8 +118,15 @@ fleet  node  shortest gap  longest gap  evenness  new phases
 A launch's satellites share a node, and each goes on a track that the fleet already has, where it
 meets no other. To compare two launches, list each fleet's gaps from longest to shortest. The better
 has the shorter gap where the lists first differ. New satellites are numbered on from the highest
-number flying, in order of track and then delay. A tie goes to the lower node, and then to the launch
-whose new satellites come earlier in that order.
+number flying, in order of track and then delay. A tie goes to the lower node, and then to the
+launch whose new satellites come earlier in that order.
+
+## Degrees
+With `--degrees`, every angle in a fleet's file, in `--node` and in the output is in degrees, and
+nothing else changes. An angle is still a whole number, a decimal or a fraction, but from 0 to under
+360, so `0.5` is half a degree. It's printed as a decimal with no trailing zeros, such as `120` or
+`22.5`. If the decimal would never end, it's printed as a fraction and not rounded, so a seventh of
+a turn is `360/7`. A list in degrees reads back with `--degrees`, however long its numbers are.
 
 ## What's proved and what's tested
 The proofs start from the two laws of motion in src/motion.stet, and count time in ticks, which are
@@ -132,8 +140,8 @@ run out. These are proved, for every request:
   days, planes and tracks. Its satellites really are in that many evenly spaced planes and on that
   many tracks, none of which is empty, or has two more than another. A track's satellites are
   numbered in a row, and follow by the steps that are given.
-- **Tracks.** Each satellite is on exactly one track, and retraces that track's first satellite after
-  its delay. The first satellites of two tracks never retrace each other, whatever the delay.
+- **Tracks.** Each satellite is on exactly one track, and retraces that track's first satellite
+  after its delay. The first satellites of two tracks never retrace each other, whatever the delay.
 - **Gaps.** Each gap is the wait until a satellite retraces this one, and none does so sooner. A
   track's gaps add up to one cycle. The evenness is the fleet's shortest gap over its longest, and
   a search ranks fleets by that same figure.
@@ -147,24 +155,31 @@ run out. These are proved, for every request:
   large if it's past the limits below, and too many orbits are refused before the search begins. The
   search always ends, though its time has no proved limit. Neither it nor building a fleet can
   panic.
-- **A launch** adds the number of satellites that was asked for, all in one plane. It moves no flying
-  satellite and opens no track. No other such launch of that size into that plane is both safe and
-  better, where the others are those whose crossings fall on the same ticks.
+- **A launch** adds the number of satellites that was asked for, all in one plane. It moves no
+  flying satellite and opens no track. No other such launch of that size into that plane is both
+  safe and better, where the others are those whose crossings fall on the same ticks.
 - **The list of launches** is in ranking order, with no plane twice. A plane that was considered is
   only left out if it has no room, or the list is full of launches that rank above all of its own.
   "No room" is only the answer if none of those planes has room, and none has more than it says.
 - **The timetable** has every crossing of its orbit or cycle and no others, once each, in order of
   time and then of satellite, and with the right longitudes and headings.
 - **Fractions.** A rate is read exactly, and is only unreadable if it's malformed or its numbers
-  don't fit in 64 bits. Fractions are in lowest terms and print exactly, and turning ticks and angles
-  into fractions rounds nothing. A satellite's number and angles are read exactly from their words,
-  and are the same in the fleet and in its list. No number is used twice in a file that's accepted,
-  and new satellites are numbered on from the last.
+  don't fit in 64 bits. Fractions are in lowest terms and print exactly, and turning ticks and
+  angles into fractions rounds nothing. A satellite's number and angles are read exactly from their
+  words, and are the same in the fleet and in its list. No number is used twice in a file that's
+  accepted, and new satellites are numbered on from the last.
+- **Degrees.** An angle's text is exactly 360 times its turns, and no decimal ends in a zero. An
+  angle that's accepted, in a file or in `--node`, is read exactly, so a printed one never reads
+  back as a different angle. One step of that, dividing out a common factor, is checked on every
+  call.
 
 The proofs stop at the values that src/report.stet is given or asks for. These are only tested:
 - laying those out in tables, and counting the gaps of each length
 - the exit codes, the wording of a refusal, and the ratio and `--max-days` that it suggests
-- reading the command line, apart from the values of `--rates` and `--planes`
+- reading the command line, apart from the values of `--rates`, `--planes` and `--node`
+- that `--degrees` changes every angle and nothing else, including the fleets and their order
+- that every good angle in degrees is accepted, that reading or printing one doesn't panic, and
+  whether it's printed as a decimal or as a fraction in lowest terms
 - that the tracks are spread evenly, or staggered
 - cutting a file into lines and words, that a good file is accepted, and which line is blamed
 - that a listed fleet reads back with the same tracks, gaps and crossings
@@ -176,13 +191,13 @@ The proofs stop at the values that src/report.stet is given or asks for. These a
 src/search.tests compares both lists with a slow model, at up to 12 days and 75 satellites.
 src/splits.tests and src/launch.tests compare small launches with every other that's possible.
 test/replay.py flies the printed fleets in independent arithmetic, tries every launch for them, and
-reads their lists back.
+reads their lists back. It makes every request in degrees too, and compares the two answers.
 
 ## Size
-A million satellites in 100 to 1,000 planes take about 4 s and 450 MB, and that grows with the fleet.
-The search only visits the slowest few ratios of each cycle, however wide the range of rates. But it
-may try half of planes × days steps for each cycle and number of planes. It can usually skip most of
-those, and is slow when it can't:
+A million satellites in 100 to 1,000 planes take about 4 s and 450 MB, and that grows with the
+fleet. The search only visits the slowest few ratios of each cycle, however wide the range of rates.
+But it may try half of planes × days steps for each cycle and number of planes. It can usually skip
+most of those, and is slow when it can't:
 
 | Request | Time |
 |-|-|
@@ -192,9 +207,10 @@ those, and is slow when it can't:
 Keeping the list in order takes time that grows with the square of its length, so listing 100,000
 fleets with `--top` takes about 10 s.
 
-Checking a million flying satellites takes about 3 s and 460 MB. A launch looks at every slot, and a
-plane has one on each track for each day of the cycle. Its time grows with the planes, the slots and
-the launch's size, and its memory with one plane's slots and the launch's size:
+Checking a million flying satellites takes about 3 s and 460 MB, in turns or in degrees. A launch
+looks at every slot, and a plane has one on each track for each day of the cycle. Its time grows
+with the planes, the slots and the launch's size, and its memory with one plane's slots and the
+launch's size:
 
 | Launch | Flying | Cycle | Time | Memory |
 |-|-|-|-|-|
@@ -208,4 +224,6 @@ A request is refused, and never rounded, if it needs more than 64-bit arithmetic
 whole orbits that the highest rate makes in `--max-days`, is over a billion, or if a listed or
 rejected fleet's orbits × days × planes × tracks is over 2^59. For a flying fleet, that last limit
 is on orbits × days × the least number that makes each node × 2 × orbits and each phase × 2 × days
-whole, with `--node` among the nodes. A satellite's number, old or new, has to be under 2^63.
+whole, with `--node` among the nodes. A satellite's number, old or new, has to be under 2^63. Those
+limits are in turns, with or without `--degrees`. An angle in degrees is refused as too fine if, as
+a fraction of a turn in lowest terms, its denominator isn't under 2^63.
