@@ -129,13 +129,12 @@ nothing else changes. An angle is still a whole number, a decimal or a fraction,
 a turn is `360/7`. A list in degrees reads back with `--degrees`, however long its numbers are.
 
 ## What's proved and what's tested
-The proofs start from the two laws of motion in src/motion.stet, and count time in ticks, which are
-chosen for each fleet so that every crossing falls on one. They suppose that memory and time don't
-run out. These are proved, for every request:
+The proofs start from the two laws of motion in src/motion.stet. They count time in ticks, which are
+equal steps, short enough that each of a fleet's crossings falls on one. They suppose that memory
+and time don't run out. These are proved, for every request:
 - **Meetings.** No fleet that's shown, whether searched, flying or launched, has two satellites at
-  the same equator crossing together, and every rejected fleet does. Each is also checked as it's
-  built, and a meeting that this finds is real. A flying fleet is only called unsafe if the two
-  satellites that are named meet at that time and longitude.
+  the same equator crossing together. Every rejected fleet has two that really meet. A flying fleet
+  is only called unsafe if the two satellites that are named meet at that time and longitude.
 - **Limits.** A searched fleet has the size that was asked for, and keeps to the limits on rates,
   days, planes and tracks. Its satellites really are in that many evenly spaced planes and on that
   many tracks, none of which is empty, or has two more than another. A track's satellites are
@@ -145,19 +144,21 @@ run out. These are proved, for every request:
 - **Gaps.** Each gap is the wait until a satellite retraces this one, and none does so sooner. A
   track's gaps add up to one cycle. The evenness is the fleet's shortest gap over its longest, and
   a search ranks fleets by that same figure.
-- **The search.** Both lists are in ranking order, with one fleet for each ratio and number of
-  planes. No safe fleet of the kind that's searched is left out, unless a listed one with its ratio
-  and planes is as good, or the list is full of fleets that are. The same goes for the rejected
-  fleets. A step only counts as filling the planes unequally if some set of planes would get too
-  many or too few satellites for each to have its share.
-- **A search's refusals.** "No fleet" is only the answer if no such fleet is safe. Without
+- **The search.** The candidates and the rejected fleets are each in ranking order, with at most one
+  fleet for a ratio and number of planes. A safe fleet of the kind that's searched (see "Reading the
+  output") is only left out if a listed one with its ratio and planes is as good, or the list is
+  full of fleets that are as good. The same goes for an unsafe fleet that would have been listed. A
+  step is only ruled out as filling the planes unequally if some set of planes would get more or
+  less than its share.
+- **A search's refusals.** "No fleet" is only the answer if no fleet of that kind is safe. Without
   `--tracks`, that means that no rate in the range repeats in time. A request is only called too
   large if it's past the limits below, and too many orbits are refused before the search begins. The
-  search always ends, though its time has no proved limit. Neither it nor building a fleet can
-  panic.
+  search always ends, though its time has no proved limit. Neither it nor building one of its fleets
+  can panic.
 - **A launch** adds the number of satellites that was asked for, all in one plane. It moves no
   flying satellite and opens no track. No other such launch of that size into that plane is both
-  safe and better, where the others are those whose crossings fall on the same ticks.
+  safe and better. This and the next rule are proved among launches whose crossings fall on the
+  fleet's ticks. That there are no other launches is only tested.
 - **The list of launches** is in ranking order, with no plane twice. A plane that was considered is
   only left out if it has no room, or the list is full of launches that rank above all of its own.
   "No room" is only the answer if none of those planes has room, and none has more than it says.
@@ -165,30 +166,35 @@ run out. These are proved, for every request:
   time and then of satellite, and with the right longitudes and headings.
 - **Fractions.** A rate is read exactly, and is only unreadable if it's malformed or its numbers
   don't fit in 64 bits. Fractions are in lowest terms and print exactly, and turning ticks and
-  angles into fractions rounds nothing. A satellite's number and angles are read exactly from their
-  words, and are the same in the fleet and in its list. No number is used twice in a file that's
-  accepted, and new satellites are numbered on from the last.
+  angles into fractions rounds nothing.
+- **A flying fleet.** A satellite's number and angles are read exactly, and it's placed at just
+  those angles. No two satellites have one number, and new ones are numbered on from the highest.
+  That every satellite in the file gets into the fleet is only tested.
 - **Degrees.** An angle's text is exactly 360 times its turns, and no decimal ends in a zero. An
-  angle that's accepted, in a file or in `--node`, is read exactly, so a printed one never reads
-  back as a different angle. One step of that, dividing out a common factor, is checked on every
-  call.
+  angle that's accepted, in a file or in `--node`, is read exactly. So a printed one never reads
+  back as a different angle, so long as it's read in the unit that it was printed in. One step of
+  reading, dividing out a common factor, is checked on every call.
 
-The proofs stop at the values that src/report.stet is given or asks for. These are only tested:
-- laying those out in tables, and counting the gaps of each length
+The proofs cover the values that are worked out, and not the report that's made of them. These are
+only tested too:
+- putting each value in its place in a table or in `--list`, and counting the gaps of each length
 - the exit codes, the wording of a refusal, and the ratio and `--max-days` that it suggests
 - reading the command line, apart from the values of `--rates`, `--planes` and `--node`
+- passing the options on: that a search gets the limits that were given, a flying fleet gets its
+  rate, a launch considers every plane in use or just `--node`, and `--fleet` picks the one shown
 - that `--degrees` changes every angle and nothing else, including the fleets and their order
 - that every good angle in degrees is accepted, that reading or printing one doesn't panic, and
   whether it's printed as a decimal or as a fraction in lowest terms
 - that the tracks are spread evenly, or staggered
-- cutting a file into lines and words, that a good file is accepted, and which line is blamed
+- cutting a file into lines and words, that a good file is accepted, that a bad line or a repeated
+  number is refused and not skipped, and which line is blamed
 - that a listed fleet reads back with the same tracks, gaps and crossings
 - the order of tracks, which satellite leads each, and the numbers of a flying fleet's planes
 - the order of a launch's new satellites, and which of a plane's equally good launches is chosen
-- that a launch as large as the stated room fits, and that the ticks hold every slot of a plane
+- that a launch as large as the stated room fits
 - that checking a fleet or planning a launch doesn't panic, and when its numbers are too large.
 
-src/search.tests compares both lists with a slow model, at up to 12 days and 75 satellites.
+src/search.tests compares a search's lists with a slow model, at up to 12 days and 75 satellites.
 src/splits.tests and src/launch.tests compare small launches with every other that's possible.
 test/replay.py flies the printed fleets in independent arithmetic, tries every launch for them, and
 reads their lists back. It makes every request in degrees too, and compares the two answers.
