@@ -1,12 +1,7 @@
 # Notes
 
 ## Open questions
-The ticket on degrees leaves these open. Each says what the program does for now.
-- **How is an angle printed if its decimal never ends?** As a fraction of degrees in lowest terms,
-  since nothing may be rounded (rule 3). A seventh of a turn is `360/7`. A decimal that does end is
-  printed in full, however long it is.
-- **May a number have more than 18 digits in degrees?** Yes, since a listed angle can have more, and
-  has to read back (rule 8). An angle is refused as too fine if it couldn't be written in turns.
+None.
 
 ## Rules that must always hold
 Rules 1 to 3, 5 and 6 hold for searched fleets, flying fleets and launches alike. All of the rules
@@ -25,6 +20,9 @@ hold in turns and in degrees.
 8. A fleet that I list and read back has the same tracks, gaps and crossings.
 9. For the same request and fleet, `--degrees` doesn't change which fleets or launches I'm offered,
    or their order. Without it, every angle is in turns.
+10. I'm warned exactly when a new satellite of the chosen launch nearly meets another. The warning
+    changes neither the output nor the exit code.
+11. No satellite that I give is silently left out.
 
 ## Other rules
 - Only meetings on the equator count. A northbound and a southbound satellite at one crossing meet.
@@ -52,7 +50,10 @@ hold in turns and in degrees.
   pairs meet, the one that's named has the lowest second number, and is given at its first crossing.
 - A fleet's file may have CR LF line ends and a byte order mark, and any bytes in a comment.
 - A fleet's file doesn't say which unit it's in, so a list in degrees needs `--degrees` to read back.
+- An angle in degrees whose decimal never ends is printed as a fraction in lowest terms. It may be
+  read with any number of digits, and is only too fine if it couldn't be written in turns.
 - Planes are "1 degree apart" only if it's exactly 1, and otherwise "0.5 degrees apart" and so on.
 - If no plane has room for a launch, the room that's given is the most that any one plane has, or
   with `--node`, what that plane has.
+- A near miss's warning comes before the report, so it's given even if the report is cut short.
 - The exit code is 3 if the report couldn't be written, and 141 if its reader closed the pipe.
