@@ -295,6 +295,38 @@ test "a search's options are refused with --flying" with scenarios {
   })
 }
 
+test "a second --flying is refused, since it would hide the first file's satellites"
+    with scenarios {
+  with_tool(() => {
+    write_file("a.txt", "1 0 0\n")
+    write_file("b.txt", "2 1/2 1/2\n")
+    expect_refusal("--rates 29/2 --flying a.txt --flying b.txt", "--flying was given twice")
+  })
+}
+
+test "any option that's given twice is refused, in either spelling" with scenarios {
+  with_tool(() => {
+    write_file("fleet.txt", "1 0 0\n")
+    search = "--rates 29/2 --satellites 2 --planes 1 --max-days 2 --tracks 1 --top 3 --fleet 1"
+    for (short, long, value) in [
+      ("-r", "--rates", "14"),
+      ("-n", "--satellites", "2"),
+      ("-p", "--planes", "2"),
+      ("-d", "--max-days", "3"),
+      ("-t", "--tracks", "2"),
+      ("-f", "--fleet", "1"),
+    ] {
+      expect_refusal("{search} {long}={value}", "{long} was given twice")
+      expect_refusal("{search} {short} {value}", "{long} was given twice")
+    }
+
+    launch = "--flying fleet.txt -r 29/2 --add 1 --node 0 --top 3 --degrees --whole-cycle --list"
+    for again in ["--add 1", "--node 1/2", "--top 4", "--degrees", "--whole-cycle", "--list"] {
+      expect_refusal("{launch} {again}", "{again.cut(' ').0} was given twice")
+    }
+  })
+}
+
 const first_launch = """
   Angles are in turns, with longitudes to the east. Times are in days.
 
