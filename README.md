@@ -65,6 +65,7 @@ time     satellite  track  heading  longitude
 
 It exits with 0 if it has a fleet to show, and with 2 for a bad request or file. It exits with 1 and
 the reason if no fleet fits, if two flying satellites meet, or if there's no room for the launch.
+An option that's given twice, in either spelling, makes a bad request.
 
 ## Reading the output
 Orbits are circles with one rate and one inclination, and a day is one turn of the Earth under them.

@@ -112,8 +112,25 @@ fn only_ratio(given: Options) -> Ratio {
   Ratio { orbits: rates.low.numerator, days: rates.low.denominator }
 }
 
+fn read_options() -> Options {
+  given = cli.read<Options>("onetrack", reject_repeats: true)
+
+  // `reject_repeats` lets flags through. Each has one spelling, and no value can look like one.
+  var seen = Set<Text>()
+  for word in Env.args() {
+    if not word.starts_with("--") { continue }
+    if seen.has(word) {
+      fail cli.invalid("onetrack", "{system.unquoted_line(word)} was given twice")
+    }
+
+    seen.add(word)
+  }
+
+  given
+}
+
 fn main() -> u8 {
-  given = cli.read<Options>("onetrack") catch e { return cli.report(e) }
+  given = read_options() catch e { return cli.report(e) }
   {
     if given.flying is some(file) {
       run_flying(file.path(), given)
