@@ -268,6 +268,18 @@ test "a comment needn't be UTF-8" with scenarios {
   with_tool(() => expect fly(concat(["1 0 0 # 5", [0xb0]]), "-r 14 --list").stdout == "1 0 0\n")
 }
 
+test "a bare CR ends a line, and its comment" with scenarios {
+  with_tool(() => {
+    expect fly("1 0 0 # a\r2 1/2 1/2 # b\r", "--rates 29/2") == CommandResult {
+      exit_code: 1,
+      stderr: "onetrack: satellites 1 and 2 meet on the equator on day 0, at longitude 0\n",
+    }
+
+    write_file("fleet.txt", "# number, node, phase\r1 0 0\r\n\r2 1/4 0\n3 1/3\r4 0 1/2\r")
+    expect_refusal("--flying fleet.txt --rates 29/2", "line 5: ")
+  })
+}
+
 test "a bad file is refused" with scenarios {
   with_tool(() => {
     expect_refusal("--flying fleet.txt -r 14", "can't be read")
