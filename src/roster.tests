@@ -47,3 +47,38 @@ test "a satellite's line reads back" (number: Positive, node: (u32, u32), phase:
   unit = each(AngleUnit.all)
   expect parse(member.line(unit), unit) == [member]
 }
+
+table LineEnd | bytes: Str {
+  lf          | "\n"
+  cr_lf       | "\r\n"
+  cr          | "\r"
+}
+
+data DrawnLine { has_satellite: Bool, comment: List<u8>?, end: LineEnd }
+
+// Each satellite's number is that of its line.
+fn file_of(lines: [DrawnLine]) -> List<u8> {
+  var file = List<u8>()
+  for index, line in lines {
+    if line.has_satellite { file.extend("{index + 1} 0 0") }
+    if line.comment is some(comment) {
+      file.extend(concat(["#", comment.filter(byte => byte is not '\r' | '\n')]))
+    }
+
+    // Without this blank, the two would be one CR LF.
+    if line.end == :lf and file.ends_with("\r") { file.push(' ') }
+    file.extend(line.end.bytes)
+  }
+
+  file
+}
+
+test "every satellite is read and every line counted, however they end" (lines: List<DrawnLine>) {
+  text = file_of(lines).utf8_lossy()
+  last = lines.size + 1
+  numbers = List
+    .filled_by(last, index => index + 1)
+    .filter(number => number == last or lines[number - 1].has_satellite)
+  expect parse("{text}{last} 0 0", :turns).map(member => Int(member.number)) == numbers
+  expect parse("{text}{last} 0", :turns) fails BadLine { line: last, problem: :not_three_words }
+}
