@@ -48,7 +48,7 @@ hold in turns and in degrees.
   refused first.
 - A flying fleet in which two satellites meet ends with 1 under `--add` and `--list` too. If several
   pairs meet, the one that's named has the lowest second number, and is given at its first crossing.
-- A fleet's file may have CR LF line ends and a byte order mark, and any bytes in a comment.
+- A fleet's file may have a byte order mark, and any bytes but CR and LF in a comment.
 - A fleet's file doesn't say which unit it's in, so a list in degrees needs `--degrees` to read back.
 - An angle in degrees whose decimal never ends is printed as a fraction in lowest terms. It may be
   read with any number of digits, and is only too fine if it couldn't be written in turns.

@@ -93,7 +93,8 @@ together. Meetings away from the equator, and near misses, aren't looked for.
 ## Flying fleets and launches
 A fleet's file has a line for each satellite, in any order, with its number, node and phase. Those
 are separated by spaces or tabs. An angle is a whole number, a decimal or a fraction, from 0 to
-under 1 turn. Blank lines, and anything from `#` on, are skipped.
+under 1 turn. Blank lines, and anything from `#` on, are skipped. LF, CR LF and a bare CR each end
+one line, and its comment, even when they're mixed.
 
 ```
 # number, node, phase

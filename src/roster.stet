@@ -32,7 +32,7 @@ pub fn parse(text: Str, unit: AngleUnit) -> List<Member> {
   }
 
   var members = List<Member>(), numbers = Set<Positive>()
-  for index, line in text.lines() {
+  for index, line in with_lf_ends(text).lines() {
     invariant members.all_distinct(member => member.number)
     invariant every member in members { numbers.has(member.number) }
 
@@ -49,6 +49,9 @@ pub fn parse(text: Str, unit: AngleUnit) -> List<Member> {
   members.sort_by(member => member.number)
   members
 }
+
+// LF, CR LF and a bare CR each end one line.
+fn with_lf_ends(text: Str) -> Text { text.replace("\r\n", "\n").replace("\r", "\n") }
 
 const blanks = ascii_set(" \t")
 
