@@ -31,12 +31,20 @@ pub fn parse(text: Str, unit: AngleUnit) -> List<Member> {
     result.size > 0 and every i in 1..result.size { result[i - 1].number < result[i].number }
   }
 
+  // No line is skipped unless it's blank or a comment.
+  claim if succeeds {
+    every line in with_lf_ends(text).lines() { is_read(line, unit, result) }
+  }
+
+  unified = with_lf_ends(text)
+  lines = unified.lines()
   var members = List<Member>(), numbers = Set<Positive>()
-  for index, line in with_lf_ends(text).lines() {
+  for index, line in lines {
+    invariant every earlier in lines[..index] { is_read(earlier, unit, members) }
     invariant members.all_distinct(member => member.number)
     invariant every member in members { numbers.has(member.number) }
 
-    words = line.cut('#').0.split_in(blanks).filter(word => not word.is_empty())
+    words = words_in(line)
     if words.is_empty() { continue }
 
     member = parse_member(words, unit) catch problem { fail BadLine { line: index + 1, problem } }
@@ -55,13 +63,23 @@ fn with_lf_ends(text: Str) -> Text { text.replace("\r\n", "\n").replace("\r", "\
 
 const blanks = ascii_set(" \t")
 
+fn words_in(line: Str) -> List<Str> {
+  line.cut('#').0.split_in(blanks).filter(word => not word.is_empty())
+}
+
+spec fn is_read(line: Str, unit: AngleUnit, members: [Member]) -> Bool {
+  words_in(line).is_empty() or any member in members { is_spelled(member, words_in(line), unit) }
+}
+
+spec fn is_spelled(member: Member, words: [Str], unit: AngleUnit) -> Bool {
+  words.size == 3
+    and member.number == value_of_digits(words[0], 10)
+    and unit.spells(words[1], member.node)
+    and unit.spells(words[2], member.phase)
+}
+
 fn parse_member(words: [Str], unit: AngleUnit) -> Member {
-  claim if succeeds {
-    words.size == 3
-      and result.number == value_of_digits(words[0], 10)
-      and unit.spells(words[1], result.node)
-      and unit.spells(words[2], result.phase)
-  }
+  claim if succeeds { is_spelled(result, words, unit) }
 
   [number, node, phase] = words else fail Problem.not_three_words
   Member {
