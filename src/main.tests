@@ -128,6 +128,20 @@ test "a --max-days that would be refused isn't suggested" with scenarios {
   })
 }
 
+test "a --max-days at which the fleet would be too large isn't suggested" with scenarios {
+  with_tool(() => {
+    too_large =
+      "which is too large to work with exactly. Widen --rates, or give a fraction such as 43/3\n"
+    refusal = "onetrack: none of those rates repeats within 10 days. The simplest is"
+    expect run_command("-r 14.57109562 -n 24 -p 24")
+      == CommandResult { exit_code: 1, stderr: "{refusal} 728554781/50000000, {too_large}" }
+    expect fly("1 247.4627 325.0288\n2 10.5 130.536\n", "-r 15.501034 --degrees")
+      == CommandResult { exit_code: 1, stderr: "{refusal} 7750517/500000, {too_large}" }
+    expect run_command("-r 233/16 -n 4 -p 4")
+      == CommandResult { exit_code: 1, stderr: "{refusal} 233/16, which needs --max-days 16\n" }
+  })
+}
+
 test "bad rates are refused" with scenarios {
   with_tool(() => {
     expect_refusal("-n 6 -p 3 -r 15..14", "--rates has to give its lower end first")
