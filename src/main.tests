@@ -1,5 +1,7 @@
 // These tests run the real main on a simulated machine.
+import random
 import server/scenarios { CommandResult, run_command, start_command, write_file }
+import ./fraction
 
 fn with_tool(scene: fn()) { scenarios.run(main, autostart: false, scene) }
 
@@ -275,6 +277,70 @@ test "a flying fleet's rate has to repeat in time, as a search's does" with scen
     }
 
     expect fly("1 0 0", "-r 233/16 -d 16").exit_code == 0
+  })
+}
+
+// Nearly a billion orbits in a short cycle reach the limit on size, and are quick to search.
+fn draw_fast_rate(edit draw: random.Rng) -> (Int, Int) {
+  days = 11 + draw.below(30)
+  (1_000_000_000 / days * days - 1 - days * draw.below(1000), days)
+}
+
+fn is_advised(outcome: CommandResult, days: Int) -> Bool {
+  expect (outcome.exit_code, outcome.stdout) == (1, "")
+  is_given = outcome.stderr.ends_with("which needs --max-days {days}\n")
+  expect is_given or outcome.stderr.contains("is too large to work with exactly. Widen --rates")
+  is_given
+}
+
+test "a flying fleet is advised a --max-days just when it would be accepted" with scenarios {
+  var draw = random.new(each(0..60))
+  (orbits, days) = draw_fast_rate(edit draw)
+  file = "1 0 0\n2 1/{2 + draw.below(1000)} 1/{2 + draw.below(100_000)}\n"
+  launch = if draw.below(2) == 0 { "" } else { "--add 1 --node 1/{2 + draw.below(20)}" }
+  arguments = "-r {orbits}/{days} --list {launch}"
+  with_tool(() => {
+    followed = fly(file, "{arguments} -d {days}")
+    expect is_advised(fly(file, arguments), days) == (followed.exit_code != 2)
+  })
+}
+
+// These fleets have too many satellites to build, so this asks whether each one's units fit.
+fn is_accepted(wanted: Request) -> Bool {
+  Findings { offered, rejected } = search.find(wanted)
+  for pattern in offered + rejected {
+    _ = pattern.motion() catch _ { return false }
+  }
+
+  true
+}
+
+test "a search is advised a --max-days only if it would be accepted" with scenarios {
+  var draw = random.new(each(0..200))
+  (orbits, days) = draw_fast_rate(edit draw)
+  satellites = 100_000_000 + draw.below(900_000_000)
+  low = 1 + draw.below(8)
+  high = low + draw.below(2) * draw.below(4)
+  enough_tracks: request.Count = satellites.ceil_div(days * low / 2 - draw.below(3))
+  tracks = if draw.below(3) == 0 { some(enough_tracks) } else { none }
+  arguments = "-r {orbits}/{days} -n {satellites} -p {low}..{high}"
+    + (tracks.map(count => " -t {count}") else "")
+  with_tool(() => {
+    rate = fraction.Fraction(orbits, days)
+    followed = Request {
+      rates: request.Rates { low: rate, high: rate },
+      satellites,
+      planes: request.PlaneLimits { low, high },
+      max_days: days,
+      tracks,
+    }
+
+    if is_advised(run_command(arguments), days) {
+      expect is_accepted(followed)
+    } else {
+      // With one number of planes, no search is needed to tell.
+      expect low < high or not is_accepted(followed)
+    }
   })
 }
 
