@@ -41,7 +41,9 @@ hold in turns and in degrees.
 - At most `--top` rejected fleets are listed, with one for each ratio and number of planes. They're
   printed even when no fleet is left to offer, unless `--list` is given. A chain that comes back to a
   place that it has filled doesn't fit at all, and isn't listed.
-- If no rate repeats in time, a longer `--max-days` is only suggested if the search would accept it.
+- A longer `--max-days` is only suggested if its ratio wouldn't be refused as too large. It's still
+  suggested if something else would stop the request, such as too few tracks, a meeting, a `--fleet`
+  past the last or a new satellite's number of 2^63.
 - With `--flying`, two equal ends of `--rates`, as in `14..14`, count as one value.
 - With `--flying` and no `--add`, the fleet is the only one listed, so `--fleet 2` is refused.
 - A flying fleet's rate that doesn't repeat in time ends with 1, as a search's does. A bad file is

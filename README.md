@@ -235,3 +235,8 @@ is on orbits × days × the least number that makes each node × 2 × orbits and
 whole, with `--node` among the nodes. A satellite's number, old or new, has to be under 2^63. Those
 limits are in turns, with or without `--degrees`. An angle in degrees is refused as too fine if, as
 a fraction of a turn in lowest terms, its denominator isn't under 2^63.
+
+If no rate repeats in time, the simplest ratio's `--max-days` is only advised if it keeps within
+these limits. Otherwise that ratio is called too large, with exit code 1. Only a search could tell
+which fleets it would list, so its advice is withheld if orbits × days × the most planes allowed ×
+the most tracks that any allowed number of planes needs, or `--tracks`, is over 2^59.

@@ -51,6 +51,12 @@ pub fn fleet_of(ratio: Ratio, members: [Member], new_node: Angle? = none) -> Num
   Numbered { fleet, numbers: members.map(member => member.number) }
 }
 
+// `fleet_of` wouldn't find these numbers too large.
+pub fn fits(ratio: Ratio, members: [Member], new_node: Angle?) -> Bool {
+  _ = motion_for(ratio, members, new_node) catch TooLarge(_) { return false }
+  true
+}
+
 pub spec fn is_real(motion: Motion, members: [Member], meeting: Unsafe) -> Bool {
   any j in 0..members.size {
     any i in 0..j {

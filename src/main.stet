@@ -11,7 +11,7 @@ import ./pattern { Pattern }
 import ./ratios { Ratio }
 import ./report
 import ./request { Request, TooLarge }
-import ./roster { BadLine, NoSatellites }
+import ./roster { BadLine, Member, NoSatellites }
 import ./search { Findings, is_candidate }
 
 data NoFleet { reason: Text }
@@ -70,7 +70,7 @@ fn run_flying(file: Path, given: Options) {
   contents = io.read(file) catch cause { fail Unreadable { cause } }
   members = roster.parse(contents.utf8_lossy(), given.unit())
   new_node = given.new_node()
-  aloft = flying.fleet_of(only_ratio(given), members, new_node)
+  aloft = flying.fleet_of(only_ratio(given, members), members, new_node)
   count = given.add else {
     if given.fleet > 1 { fail NotListed { listed: 1 } }
     return print_flying(aloft, "", given)
@@ -102,11 +102,13 @@ fn print_flying(shown: Numbered, candidates: Str, given: Options) {
 }
 
 // A flying fleet's one rate has the same limits as a search's range.
-fn only_ratio(given: Options) -> Ratio {
+fn only_ratio(given: Options, members: [Member]) -> Ratio {
   Options { rates, max_days, .. } = given
   if not rates.are_countable(max_days) { fail TooLarge {} }
   if rates.low.denominator > max_days {
-    fail NoFleet { reason: report.why_no_ratio(rates, max_days) }
+    reason =
+      report.why_no_ratio(rates, max_days, ratio => flying.fits(ratio, members, given.new_node()))
+    fail NoFleet { reason }
   }
 
   Ratio { orbits: rates.low.numerator, days: rates.low.denominator }

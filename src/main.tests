@@ -139,6 +139,7 @@ test "a --max-days at which the fleet would be too large isn't suggested" with s
       == CommandResult { exit_code: 1, stderr: "{refusal} 728554781/50000000, {too_large}" }
     expect fly("1 247.4627 325.0288\n2 10.5 130.536\n", "-r 15.501034 --degrees")
       == CommandResult { exit_code: 1, stderr: "{refusal} 7750517/500000, {too_large}" }
+    expect run_command("-r 0.999999999 -n 1 -p 1").stderr.ends_with(too_large)
     expect run_command("-r 233/16 -n 4 -p 4")
       == CommandResult { exit_code: 1, stderr: "{refusal} 233/16, which needs --max-days 16\n" }
   })

@@ -10,7 +10,9 @@ import ./launch { Launch }
 import ./motion { Satellite, Units }
 import ./numbered { Numbered }
 import ./pattern { Pattern }
+import ./ratios { Ratio }
 import ./request { Count, Rates, Request }
+import ./search
 import ./timetable
 
 pub fn units(unit: AngleUnit) -> Text {
@@ -125,7 +127,7 @@ fn meeting_in(pattern: Pattern) -> Meeting {
 // but no fleet, the planner asked for too few tracks.
 pub fn why_no_fleet(wanted: Request, rejected: [Pattern]) -> Text {
   if fraction.simplest_between(wanted.rates.low, wanted.rates.high).denominator > wanted.max_days {
-    why_no_ratio(wanted.rates, wanted.max_days)
+    why_no_ratio(wanted.rates, wanted.max_days, ratio => search.surely_fits(wanted, ratio))
   } else if rejected.is_empty() {
     "the satellites don't fit on so few tracks. Allow more tracks, planes or days"
   } else {
@@ -133,10 +135,13 @@ pub fn why_no_fleet(wanted: Request, rejected: [Pattern]) -> Text {
   }
 }
 
-pub fn why_no_ratio(rates: Rates, max_days: Count) -> Text {
+// A longer cycle is only advised if the fleet `fits` in 64 bits with that ratio.
+pub fn why_no_ratio(rates: Rates, max_days: Count, fits: fn(Ratio) -> Bool) -> Text {
   simplest = fraction.simplest_between(rates.low, rates.high)
   limit = max_days.with_noun("day")
-  advice = if Count.of(simplest.denominator) is some(days) and rates.are_countable(days) {
+  advice = if Count.of(simplest.denominator) is some(days)
+      and rates.are_countable(days)
+      and fits(Ratio { orbits: simplest.numerator, days }) {
     "needs --max-days {days}"
   } else {
     "is too large to work with exactly. Widen --rates, or give a fraction such as 43/3"
