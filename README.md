@@ -88,7 +88,7 @@ by its longest, so 1 is perfect. Candidates are ranked by fewest tracks, then ev
 shortest cycle, the fewest planes and the slowest rate.
 
 A **rejected** fleet would have been listed, but two of its satellites reach one equator crossing
-together. Meetings away from the equator, and near misses, aren't looked for.
+together. Meetings away from the equator aren't looked for, and nor are near misses in a search.
 
 ## Flying fleets and launches
 A fleet's file has a line for each satellite, in any order, with its number, node and phase. Those
@@ -122,6 +122,18 @@ meets no other. To compare two launches, list each fleet's gaps from longest to 
 has the shorter gap where the lists first differ. New satellites are numbered on from the highest
 number flying, in order of track and then delay. A tie goes to the lower node, and then to the
 launch whose new satellites come earlier in that order.
+
+Two satellites **nearly meet** if their nodes differ by under 0.1 degree (1/3600 turn) and their
+phases do too, each measured the short way round, or if that's so once half a turn is added to both
+the node and the phase of one. Exactly 0.1 degree doesn't count. If a new satellite of the chosen
+launch nearly meets any other, one line goes to standard error, and nothing else changes:
+
+    onetrack: warning: satellites 2 and 3 nearly meet
+
+Of several pairs, it names the one with the lowest second number, and then the lowest first. Flying
+pairs get no warning. **Plan from the angles that you intend, and not from measured ones.** Any
+error puts a satellite on a track of its own, so a launch may be offered a place that's all but
+taken, and an error of 0.1 degree or more can escape the warning.
 
 ## Degrees
 With `--degrees`, every angle in a fleet's file, in `--node` and in the output is in degrees, and

@@ -5,6 +5,7 @@ import system
 import ./flying { Unsafe }
 import ./launch { NoRoom }
 import ./motion { Units }
+import ./near_misses { NearMiss }
 import ./numbered { Numbered }
 import ./options { Options }
 import ./pattern { Pattern }
@@ -85,7 +86,13 @@ fn run_flying(file: Path, given: Options) {
   listed = launch.candidates(aloft.fleet, nodes, count, given.top)
   chosen = listed.get(given.fleet - 1) else fail NotListed { listed: listed.size }
   candidates = report.launches(listed, count, given.unit())
-  print_flying(aloft.grown_to(chosen.fleet), "{candidates}\n", given)
+  grown = aloft.grown_to(chosen.fleet)
+  if near_misses.find(grown.fleet, members.size) is some(NearMiss { first, second }) {
+    (lower, higher) = (grown.numbers[first], grown.numbers[second])
+    Log.line("onetrack: warning: satellites {lower} and {higher} nearly meet")
+  }
+
+  print_flying(grown, "{candidates}\n", given)
 }
 
 fn print_flying(shown: Numbered, candidates: Str, given: Options) {

@@ -317,6 +317,22 @@ def check_meeting(request, satellites, rate):
         assert first_crossing(satellites[name], rate) == (time, longitude)
 
 
+def nearly_meet(a, b):
+    return any(
+        all(min((x + shift - y) % 1, (y - x - shift) % 1) < Fraction(1, 3600) for x, y in zip(a, b))
+        for shift in (0, HALF)
+    )
+
+
+def warning(satellites, added):
+    grown = satellites | added
+    for second in sorted(added):
+        for first in sorted(grown):
+            if first < second and nearly_meet(grown[first], grown[second]):
+                return f"onetrack: warning: satellites {first} and {second} nearly meet\n"
+    return ""
+
+
 def check_launch(request, satellites, rate, nodes, count):
     request = [*request, "--add", count]
     launches = sorted(filter(None, (best_launch(satellites, rate, node, count) for node in nodes)))
@@ -337,6 +353,7 @@ def check_launch(request, satellites, rate, nodes, count):
     added = {name: slot[2] for name, slot in enumerate(slots, max(satellites) + 1)}
     check_flying(sections, satellites | added, rate, whole_cycle=True)
     check_reads_back([*request, "-f", number], rate, sections)
+    assert call(*request, "-f", number).stderr == warning(satellites, added)
 
 
 draw = random.Random(1)
@@ -405,6 +422,22 @@ for _ in range(200):
     check_launch(request, satellites, rate, in_use, draw.randint(1, 4))
     node = Fraction(draw.randrange(12), 12)
     check_launch([*request, "--node", node], satellites, rate, [node], draw.randint(1, 3))
+
+# Measured fleets, whose angles are up to 0.1 degree from a design's, or from those opposite.
+for _ in range(100):
+    rate, satellites = Fraction(draw.choice(["29/2", "43/3", "57/4"])), {}
+    design = [place((0, 0), rate, Fraction(slot, 2)) for slot in range(2 * rate.denominator)]
+    for name, angles in zip(draw.sample(range(1, 100), 4), draw.sample(design, 4)):
+        shift = draw.choice([0, HALF])
+        errors = [Fraction(draw.randint(-2, 2), 7200) for _ in angles]
+        satellite = tuple((angle + shift + error) % 1 for angle, error in zip(angles, errors))
+        taken = {first_crossing(other, rate) for other in satellites.values()}
+        if first_crossing(satellite, rate) not in taken:
+            satellites[name] = satellite
+    with open("fleet.txt", "w") as file:
+        file.writelines(f"{name} {node} {phase}\n" for name, (node, phase) in satellites.items())
+    in_use = {node for node, _ in satellites.values()}
+    check_launch(["--flying", "fleet.txt", "-r", rate], satellites, rate, in_use, draw.randint(1, 3))
 
 # The finest angles, whose degrees have too many digits for 64 bits, or even for 128.
 for turn in (2**60, 2 * 5**25, 2 * 3**37, 2 * (2**59 - 1)):
