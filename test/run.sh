@@ -68,3 +68,23 @@ done
 echo '1 0 0' > fleet.txt
 expect_exit 0 "$PROGRAM" -r 14.0001 -d 10000 --flying fleet.txt --add 99
 expect_text out 'Gaps: 100 of length 100'
+
+# Has ten seconds to plan a launch for fleet.txt. The checksum is that of the report that comes from
+# weighing every gap for every plane.
+expect_launch() {
+  checksum=$1
+  shift
+  expect_exit 0 timeout 10 "$PROGRAM" --flying fleet.txt --degrees "$@"
+  test "$(cksum < out | cut -d ' ' -f 1)" = "$checksum" || { echo "$*: got $(head out)"; exit 1; }
+}
+
+# Writes 7,000 satellites, from formulas in i for the node and phase in ten-thousandths of a degree.
+write_fleet() {
+  python3 -c "
+for i in range(1, 7001):
+    print(i, *(f'{angle % 3600000}/10000' for angle in ($1, $2)))" > fleet.txt
+}
+
+# Each satellite has its own node, so there are as many planes to try as satellites.
+write_fleet '1370037 * i' '7919 * i * i'
+expect_launch 1850496469 --rates 15.1 --add 23
