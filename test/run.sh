@@ -88,3 +88,17 @@ for i in range(1, 7001):
 # Each satellite has its own node, so there are as many planes to try as satellites.
 write_fleet '1370037 * i' '7919 * i * i'
 expect_launch 1850496469 --rates 15.1 --add 23
+
+# The same goes if the file is in order of node, and each plane is better than the one before it,
+write_fleet '950 * i - i * i // 16' '7919 * i * i + i // 7'
+expect_launch 53765605 --rates 15.1 --add 60
+
+# if the satellites share a few tracks, or many,
+write_fleet '1370030 * i' '-151 * (137003 * i + 360000 * i * i) + 7 * (i % 50)'
+expect_launch 4115599446 --rates 15.1 --add 23
+write_fleet '1370030 * i' '-151 * (137003 * i + 360000 * i * i) + 7 * (i % 3500)'
+expect_launch 4062269455 --rates 15.1 --add 23
+
+# or if the planes all tie, and each one's best slot is taken from the opposite plane.
+"$PROGRAM" -r 43/3 -n 7000 -p 7000 -t 7000 --degrees --list > fleet.txt
+expect_launch 1289870020 --rates 43/3 --add 23
