@@ -8,8 +8,8 @@ import ./motion {
   other_tracks_never_retrace, retracing_reverses,
 }
 import ./openings {
-  Opening, are_openings, behind, behind_retraces, is_clear, is_free, is_on_ticks, is_opening,
-  no_two_share_a_place, plane_mates_never_meet, trailing,
+  Gap, Opening, Survey, are_gaps, are_openings, behind, behind_retraces, is_clear, is_free, is_gap,
+  is_on_ticks, is_opening, no_two_share_a_place, plane_mates_never_meet, trailing,
 }
 import ./proofs/loads { less_is_lighter, load, order_keeps_load, weight }
 import ./request { Count }
@@ -81,6 +81,7 @@ pub fn candidates(flying: Fleet, nodes: [Units], count: Count, top: Count) -> Li
     room < count and every node in nodes { holds_at_most(flying, node, room) }
   }
 
+  survey = Survey(flying)
   var listed = List<Launch>(), most_room: Natural = 0
   for done, node in nodes {
     invariant every launch in listed {
@@ -92,7 +93,7 @@ pub fn candidates(flying: Fleet, nodes: [Units], count: Count, top: Count) -> Li
         and (listed.size > 0 or holds_at_most(flying, earlier, most_room))
     }
 
-    launch = into_plane(flying, node, count) catch full {
+    launch = into_plane(survey, node, count) catch full {
       most_room = max(most_room, full.room)
       continue
     }
@@ -151,12 +152,13 @@ fn Launch.beats(self, other: Launch) -> Bool {
   if @gaps == other.gaps { @node < other.node } else { @gaps < other.gaps }
 }
 
-fn into_plane(flying: Fleet, node: Units, count: Count) -> Launch {
-  require is_on_ticks(flying, node)
-  claim if succeeds { result.node == node and is_best(flying, result, count) }
-  claim if fails NoRoom { room } { room < count and holds_at_most(flying, node, room) }
+fn into_plane(survey: Survey, node: Units, count: Count) -> Launch {
+  require is_on_ticks(survey.fleet.motion, node)
+  claim if succeeds { result.node == node and is_best(survey.fleet, result, count) }
+  claim if fails NoRoom { room } { room < count and holds_at_most(survey.fleet, node, room) }
 
-  open = openings.in_plane(flying, node)
+  flying = survey.fleet
+  open = survey.in_plane(node)
   all_stops = open.map(opening => opening.stops)
   room = splits.room(all_stops)
   prove every grown: Fleet {
@@ -219,15 +221,15 @@ fn place(flying: Fleet, node: Units, open: [Opening], picks: [List<Units>]) -> L
         and added.all_distinct(new => new)
       invariant every new in added {
         is_picked(motion, open, picks[..at], new)
-          or any j in 0..i { new == behind(motion, open[at].ahead, delays[j]) }
+          or any j in 0..i { new == behind(motion, open[at].gap.ahead, delays[j]) }
       }
 
       invariant every other in 0..at {
-        every pick in picks[other] { added.has(behind(motion, open[other].ahead, pick)) }
+        every pick in picks[other] { added.has(behind(motion, open[other].gap.ahead, pick)) }
       }
 
       proof pick_is_new(flying, node, open, picks, at, i)
-      added.push(trailing(motion, open[at].ahead, delay))
+      added.push(trailing(motion, open[at].gap.ahead, delay))
     }
   }
 

@@ -17,27 +17,39 @@ import ./splits { Stops }
 
 part proofs/openings
 
-// The gap behind a flying satellite, with its stops as delays after that satellite.
-pub data Opening { ahead: Satellite, stops: Stops }
+// The wait behind a flying satellite.
+pub data Gap { ahead: Satellite, length: Units }
 
-pub spec fn Opening.gap(self) -> Units { @stops[@stops.size - 1] }
+pub spec fn is_gap(fleet: Fleet, gap: Gap) -> Bool {
+  fleet.satellites.has(gap.ahead)
+    and gap.length <= fleet.motion.turn
+    and is_wait(fleet, gap.ahead, gap.length)
+}
+
+// There's one gap behind each satellite.
+pub spec fn are_gaps(fleet: Fleet, all: [Gap]) -> Bool {
+  (every gap in all { is_gap(fleet, gap) })
+    and all.all_distinct(gap => gap.ahead)
+    and every satellite in fleet.satellites { all.any(gap => gap.ahead == satellite) }
+}
+
+// A gap, with its stops in one plane as delays after the satellite ahead.
+pub data Opening { gap: Gap, stops: Stops }
 
 // The opening is a real gap, and its slots are just the free ones.
 pub spec fn is_opening(fleet: Fleet, node: Units, opening: Opening) -> Bool {
-  fleet.satellites.has(opening.ahead)
+  is_gap(fleet, opening.gap)
     and opening.stops[0] == 0
-    and opening.gap() <= fleet.motion.turn
-    and is_wait(fleet, opening.ahead, opening.gap())
-    and every delay in 1..opening.gap() {
-      opening.stops.has(delay) == is_free(fleet, node, opening.ahead, delay)
+    and opening.stops[opening.stops.size - 1] == opening.gap.length
+    and every delay in 1..opening.gap.length {
+      opening.stops.has(delay) == is_free(fleet, node, opening.gap.ahead, delay)
     }
 }
 
-// There's one opening behind each satellite.
+// No gap has two openings.
 pub spec fn are_openings(fleet: Fleet, node: Units, openings: [Opening]) -> Bool {
   (every opening in openings { is_opening(fleet, node, opening) })
-    and openings.all_distinct(opening => opening.ahead)
-    and every satellite in fleet.satellites { openings.any(opening => opening.ahead == satellite) }
+    and openings.all_distinct(opening => opening.gap.ahead)
 }
 
 // A satellite with this delay would be in the plane, and would meet none of the fleet.
@@ -56,62 +68,85 @@ pub spec fn behind(motion: Motion, ahead: Satellite, delay: Int) -> Satellite {
   Satellite { node: motion.node_at(ahead, time), phase: motion.phase_at(ahead, time) }
 }
 
-// The Earth takes whole ticks to turn from this node to the plane of each of the satellites.
-pub fn is_on_ticks(fleet: Fleet, node: Units) -> Bool {
-  days = fleet.motion.ratio.days
-  node < fleet.motion.turn
-    and fleet.satellites.all(satellite => (node - satellite.node) % days == 0)
+// The Earth takes whole ticks to turn to this node.
+pub fn is_on_ticks(motion: Motion, node: Units) -> Bool {
+  node < motion.turn and node % motion.ratio.days == 0
+}
+
+// What a launch needs to know of the flying fleet, whichever plane it goes into.
+pub type Survey {
+  pub readonly fleet: Fleet,
+  pub readonly gaps: List<Gap>,  // in order of track and then delay
+  taken: Places,
+}
+  claim every satellite in @fleet.satellites { is_on_ticks(@fleet.motion, satellite.node) }
+  claim are_gaps(@fleet, @gaps) and are_taken(@fleet, @taken)
+
+pub fn Survey.new(take fleet: Fleet) -> Survey {
+  require fleet.satellites.all(satellite => is_on_ticks(fleet.motion, satellite.node))
+  claim result.fleet == old fleet
+
+  Survey { gaps: gaps_in(fleet), taken: taken_places(fleet), fleet }
 }
 
 // Returns each of the fleet's gaps, in order of track and then delay.
-pub fn in_plane(fleet: Fleet, node: Units) -> List<Opening> {
-  require is_on_ticks(fleet, node)
-  claim are_openings(fleet, node, result)
+pub fn Survey.in_plane(self, node: Units) -> List<Opening> {
+  require is_on_ticks(@fleet.motion, node)
+  claim are_openings(@fleet, node, result)
 
-  taken = taken_phases(fleet, node)
-  var openings = List<Opening>()
+  @gaps.map(gap => Opening { gap, stops: stops_in(@fleet, gap.ahead, gap.length, node, @taken) })
+}
+
+fn gaps_in(fleet: Fleet) -> List<Gap> {
+  claim are_gaps(fleet, result)
+
+  var all = List<Gap>()
   spec var seen: [Int] = []
   for number, track in fleet.tracks {
-    invariant are_on_tracks(fleet, seen, number) and are_behind(fleet, openings, seen)
+    invariant are_on_tracks(fleet, seen, number) and are_behind(fleet, all, seen)
 
-    for place, gap in gaps.on_track(fleet, number) {
-      invariant are_behind(fleet, openings, seen + indexes_on(track)[..place])
-      invariant every opening in openings { is_opening(fleet, node, opening) }
+    for place, length in gaps.on_track(fleet, number) {
+      invariant are_behind(fleet, all, seen + indexes_on(track)[..place])
+      invariant every gap in all { is_gap(fleet, gap) }
 
-      ahead = fleet.satellites[track.followers[place].index]
-      openings.push(Opening { ahead, stops: stops_in(fleet, ahead, gap, node, taken) })
+      all.push(Gap { ahead: fleet.satellites[track.followers[place].index], length })
     }
 
     spec seen = seen + indexes_on(track)
   }
 
-  proof each_has_one_opening(fleet, openings, seen)
-  openings
+  proof each_has_one_gap(fleet, all, seen)
+  all
 }
+
+// Each place is a node and a phase.
+type Places = Set<(Units, Units)>
 
 // Two satellites meet if they're in one place, or if they have opposite nodes and opposite phases.
 // So a slot can be taken by a satellite of another track.
-fn taken_phases(fleet: Fleet, node: Units) -> Set<Units> {
-  claim are_taken(fleet, node, result)
+fn taken_places(fleet: Fleet) -> Places {
+  claim are_taken(fleet, result)
 
   turn = fleet.motion.turn
-  var taken = Set<Units>()
+  var taken = Places()
   for at, satellite in fleet.satellites {
-    invariant every phase: Units {
-      taken.has(phase)
-        == fleet.satellites[..at].any(flying => is_in_way(fleet.motion, flying, node, phase))
+    invariant every node: Units {
+      every phase: Units {
+        taken.has((node, phase))
+          == fleet.satellites[..at].any(flying => is_in_way(fleet.motion, flying, node, phase))
+      }
     }
 
-    if satellite.node % turn == node { taken.add(satellite.phase % turn) }
-    if (satellite.node + turn / 2) % turn == node { taken.add((satellite.phase + turn / 2) % turn) }
+    taken.add((satellite.node % turn, satellite.phase % turn))
+    taken.add(((satellite.node + turn / 2) % turn, (satellite.phase + turn / 2) % turn))
   }
 
   taken
 }
 
-fn stops_in(fleet: Fleet, ahead: Satellite, gap: Units, node: Units, taken: Set<Units>) -> Stops {
-  proved require fleet.satellites.has(ahead), 0 < gap <= fleet.motion.turn
-  proved require is_on_ticks(fleet, node), are_taken(fleet, node, taken)
+fn stops_in(fleet: Fleet, ahead: Satellite, gap: Units, node: Units, taken: Places) -> Stops {
+  proved require fleet.satellites.has(ahead), 0 < gap <= fleet.motion.turn, are_taken(fleet, taken)
+  proved require is_on_ticks(fleet.motion, node), is_on_ticks(fleet.motion, ahead.node)
   claim result[0] == 0 and result[result.size - 1] == gap
   claim has_slots_until(fleet, node, ahead, result, gap)
   claim never panics
@@ -135,9 +170,9 @@ fn stops_in(fleet: Fleet, ahead: Satellite, gap: Units, node: Units, taken: Set<
       if delay == 0 { no_delay_meets(motion, ahead, new) }
     }
 
-    prove is_free(fleet, node, ahead, delay) == not taken.has(new.phase)
+    prove is_free(fleet, node, ahead, delay) == not taken.has((node, new.phase))
     prove every other in delay + 1..delay + motion.day { not is_free(fleet, node, ahead, other) }
-    if not taken.has(new.phase) { stops.push(delay) }
+    if not taken.has((node, new.phase)) { stops.push(delay) }
     delay += motion.day
   }
 

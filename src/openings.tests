@@ -8,7 +8,8 @@ import ./roster
 fn stops_of(orbits: request.Count, days: request.Count, text: Str, sixths: Int) -> List<Text> {
   node = fraction.Fraction(sixths, 6)
   fleet = flying.fleet_of(Ratio { orbits, days }, roster.parse(text, :turns), node).fleet
-  in_plane(fleet, flying.in_units(fleet.motion, node))
+  Survey(fleet)
+    .in_plane(flying.in_units(fleet.motion, node))
     .map(opening => opening.stops.map(stop => "{fleet.motion.in_days(stop)}").join(" "))
 }
 

@@ -4,7 +4,7 @@ part of launch
 // The satellite is at one of the picks in these openings.
 spec fn is_picked(motion: Motion, open: [Opening], picks: [List<Units>], new: Satellite) -> Bool {
   any at in 0..min(open.size, picks.size) {
-    any delay in picks[at] { new == behind(motion, open[at].ahead, delay) }
+    any delay in picks[at] { new == behind(motion, open[at].gap.ahead, delay) }
   }
 }
 
@@ -21,7 +21,7 @@ spec fn are_placed(
 ) -> Bool {
   (every new in added { is_picked(motion, open, picks, new) })
     and every at in 0..min(open.size, picks.size) {
-      every delay in picks[at] { added.has(behind(motion, open[at].ahead, delay)) }
+      every delay in picks[at] { added.has(behind(motion, open[at].gap.ahead, delay)) }
     }
 }
 
@@ -40,29 +40,28 @@ proof fn picks_are_passes(
   require grown.motion == flying.motion,
     grown.satellites == flying.satellites + added,
     0 <= at < open.size
-  claim are_passes(grown, open[at].ahead, 0, open[at].gap(), picks[at])
+  claim are_passes(grown, open[at].gap.ahead, 0, open[at].gap.length, picks[at])
 
   spec (motion, opening) = (flying.motion, open[at])
-  prove every pick in picks[at] { is_passed(grown, opening.ahead, pick) } by {
-    behind_retraces(motion, opening.ahead, pick)
+  prove every pick in picks[at] { is_passed(grown, opening.gap.ahead, pick) } by {
+    behind_retraces(motion, opening.gap.ahead, pick)
   }
 
-  prove every delay in 1..opening.gap() {
+  prove every delay in 1..opening.gap.length {
     every other in 0..open.size {
       every pick in picks[other] {
-        if motion.retraces(opening.ahead, behind(motion, open[other].ahead, pick), delay) {
+        if motion.retraces(opening.gap.ahead, behind(motion, open[other].gap.ahead, pick), delay) {
           other == at and pick == delay
         }
       }
     }
   } by {
-    behind_retraces(motion, open[other].ahead, pick)
-    openings_are_apart(
+    behind_retraces(motion, open[other].gap.ahead, pick)
+    gaps_are_apart(
       flying,
-      node,
-      opening,
-      open[other],
-      behind(motion, open[other].ahead, pick),
+      opening.gap,
+      open[other].gap,
+      behind(motion, open[other].gap.ahead, pick),
       delay,
       pick,
     )
@@ -90,19 +89,23 @@ proof fn no_launch_is_better(
   claim not (longest_first(rival) < longest_first(grown))
 
   prove every at, opening in open {
-    cost_in(grown, opening, price) <= cost_in(rival, opening, price)
+    cost_in(grown, opening.gap, price) <= cost_in(rival, opening.gap, price)
   } by {
     picks_are_passes(flying, node, open, picks, added, grown, at)
-    ends_are_passed(flying, node, opening, grown)
-    cost_of_passes(grown, opening.ahead, 0, opening.gap(), picks[at], price)
+    ends_are_passed(flying, node, opening.gap, grown)
+    cost_of_passes(grown, opening.gap.ahead, 0, opening.gap.length, picks[at], price)
     cost_of_slots(flying, node, opening, rival, price)
     prove are_stops(opening.stops)
     no_picks_cost_less(opening.stops, picks[at], price, slots_taken(rival, opening))
   }
 
-  sum_le(open, opening => cost_in(grown, opening, price), opening => cost_in(rival, opening, price))
-  whole_cost(flying, node, open, grown, price)
-  whole_cost(flying, node, open, rival, price)
+  sum_le(
+    open,
+    opening => cost_in(grown, opening.gap, price),
+    opening => cost_in(rival, opening.gap, price),
+  )
+  whole_cost(flying, node, open.map(opening => opening.gap), grown, price)
+  whole_cost(flying, node, open.map(opening => opening.gap), rival, price)
   lighter_is_better(rival, grown)
 }
 
@@ -124,10 +127,12 @@ spec fn is_fit(flying: Fleet, node: Units, new: Satellite) -> Bool {
 }
 
 proof fn pick_is_fit(flying: Fleet, node: Units, opening: Opening, delay: Units) {
-  require is_opening(flying, node, opening), 0 < delay < opening.gap(), opening.stops.has(delay)
-  claim is_fit(flying, node, behind(flying.motion, opening.ahead, delay))
+  require is_opening(flying, node, opening),
+    0 < delay < opening.gap.length,
+    opening.stops.has(delay)
+  claim is_fit(flying, node, behind(flying.motion, opening.gap.ahead, delay))
 
-  behind_retraces(flying.motion, opening.ahead, delay)
+  behind_retraces(flying.motion, opening.gap.ahead, delay)
 }
 
 proof fn picks_keep_apart(
@@ -146,7 +151,9 @@ proof fn picks_keep_apart(
 
   spec motion = flying.motion
   prove every at, opening in open {
-    every delay in picks[at] { is_fit(flying, node, behind(motion, opening.ahead, delay)) }
+    every delay in picks[at] {
+      is_fit(flying, node, behind(motion, opening.gap.ahead, delay))
+    }
   } by {
     pick_is_fit(flying, node, opening, delay)
   }
@@ -176,14 +183,14 @@ proof fn pick_is_new(
     0 <= place < picks[at].size
 
   spec motion = flying.motion
-  spec new = behind(motion, open[at].ahead, picks[at][place])
+  spec new = behind(motion, open[at].gap.ahead, picks[at][place])
   claim every other in 0..at + 1 {
     every i, delay in picks[other] {
-      if new == behind(motion, open[other].ahead, delay) { other == at and i == place }
+      if new == behind(motion, open[other].gap.ahead, delay) { other == at and i == place }
     }
   } by {
-    behind_retraces(motion, open[at].ahead, picks[at][place])
-    behind_retraces(motion, open[other].ahead, delay)
-    openings_are_apart(flying, node, open[at], open[other], new, picks[at][place], delay)
+    behind_retraces(motion, open[at].gap.ahead, picks[at][place])
+    behind_retraces(motion, open[other].gap.ahead, delay)
+    gaps_are_apart(flying, open[at].gap, open[other].gap, new, picks[at][place], delay)
   }
 }

@@ -35,17 +35,18 @@ proof fn meets_if_in_way(motion: Motion, flying: Satellite, new: Satellite) {
   }
 }
 
-spec fn are_taken(fleet: Fleet, node: Units, taken: Set<Units>) -> Bool {
-  every phase: Units {
-    taken.has(phase) == fleet.satellites.any(flying => is_in_way(fleet.motion, flying, node, phase))
+spec fn are_taken(fleet: Fleet, taken: Places) -> Bool {
+  every node: Units {
+    every phase: Units {
+      taken.has((node, phase))
+        == fleet.satellites.any(flying => is_in_way(fleet.motion, flying, node, phase))
+    }
   }
 }
 
-proof fn clear_unless_taken(fleet: Fleet, taken: Set<Units>, new: Satellite) {
-  require are_taken(fleet, new.node, taken),
-    new.node < fleet.motion.turn,
-    new.phase < fleet.motion.turn
-  claim is_clear(fleet, new) == not taken.has(new.phase)
+proof fn clear_unless_taken(fleet: Fleet, taken: Places, new: Satellite) {
+  require are_taken(fleet, taken), new.node < fleet.motion.turn, new.phase < fleet.motion.turn
+  claim is_clear(fleet, new) == not taken.has((new.node, new.phase))
 
   prove every flying in fleet.satellites {
     never_meet(fleet.motion, flying, new)
@@ -109,21 +110,21 @@ pub proof fn no_two_share_a_place(fleet: Fleet, i: Int, j: Int) {
   no_delay_meets(fleet.motion, fleet.satellites[i], fleet.satellites[j])
 }
 
-spec fn are_behind(fleet: Fleet, openings: [Opening], seen: [Int]) -> Bool {
-  openings.size == seen.size and every at, index in seen {
-    0 <= index < fleet.satellites.size and openings[at].ahead == fleet.satellites[index]
+spec fn are_behind(fleet: Fleet, all: [Gap], seen: [Int]) -> Bool {
+  all.size == seen.size and every at, index in seen {
+    0 <= index < fleet.satellites.size and all[at].ahead == fleet.satellites[index]
   }
 }
 
-proof fn each_has_one_opening(fleet: Fleet, openings: [Opening], seen: [Int]) {
-  require are_on_tracks(fleet, seen, fleet.tracks.size), are_behind(fleet, openings, seen)
-  claim openings.all_distinct(opening => opening.ahead)
-  claim every satellite in fleet.satellites { openings.any(opening => opening.ahead == satellite) }
+proof fn each_has_one_gap(fleet: Fleet, all: [Gap], seen: [Int]) {
+  require are_on_tracks(fleet, seen, fleet.tracks.size), are_behind(fleet, all, seen)
+  claim all.all_distinct(gap => gap.ahead)
+  claim every satellite in fleet.satellites { all.any(gap => gap.ahead == satellite) }
 
   prove every j in 0..seen.size {
-    every i in 0..j { openings[i].ahead != openings[j].ahead }
+    every i in 0..j { all[i].ahead != all[j].ahead }
   } by {
-    if openings[i].ahead == openings[j].ahead { no_two_share_a_place(fleet, seen[i], seen[j]) }
+    if all[i].ahead == all[j].ahead { no_two_share_a_place(fleet, seen[i], seen[j]) }
   }
 }
 

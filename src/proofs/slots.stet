@@ -1,29 +1,18 @@
 // Shows that any launch only cuts the old gaps at their free slots. Every satellite is in just one
-// opening, so a fleet's cost can be added up an opening at a time.
+// gap, so a fleet's cost can be added up a gap at a time.
 part of launch
 
-spec fn is_in(motion: Motion, opening: Opening, satellite: Satellite) -> Bool {
-  is_within(motion, opening.ahead, satellite, 0, opening.gap())
+spec fn is_in(motion: Motion, gap: Gap, satellite: Satellite) -> Bool {
+  is_within(motion, gap.ahead, satellite, 0, gap.length)
 }
 
-spec fn cost_in(fleet: Fleet, opening: Opening, price: Int) -> Int {
-  cost_within(fleet, opening.ahead, 0, opening.gap(), price)
+spec fn cost_in(fleet: Fleet, gap: Gap, price: Int) -> Int {
+  cost_within(fleet, gap.ahead, 0, gap.length, price)
 }
 
-// If both openings had the satellite, one would start inside the other.
-proof fn openings_are_apart(
-  flying: Fleet,
-  node: Units,
-  a: Opening,
-  b: Opening,
-  satellite: Satellite,
-  in_a: Int,
-  in_b: Int,
-) {
-  require is_opening(flying, node, a),
-    is_opening(flying, node, b),
-    0 <= in_a < a.gap(),
-    0 <= in_b < b.gap()
+// If both gaps had the satellite, one would start inside the other.
+proof fn gaps_are_apart(flying: Fleet, a: Gap, b: Gap, satellite: Satellite, in_a: Int, in_b: Int) {
+  require is_gap(flying, a), is_gap(flying, b), 0 <= in_a < a.length, 0 <= in_b < b.length
   require flying.motion.retraces(a.ahead, satellite, in_a),
     flying.motion.retraces(b.ahead, satellite, in_b)
   claim a.ahead == b.ahead and in_a == in_b
@@ -36,116 +25,104 @@ proof fn openings_are_apart(
   }
 }
 
-proof fn is_in_one_opening(
-  flying: Fleet,
-  node: Units,
-  a: Opening,
-  b: Opening,
-  satellite: Satellite,
-) {
-  require is_opening(flying, node, a), is_opening(flying, node, b), a.ahead != b.ahead
+proof fn is_in_one_gap(flying: Fleet, a: Gap, b: Gap, satellite: Satellite) {
+  require is_gap(flying, a), is_gap(flying, b), a.ahead != b.ahead
   claim not (is_in(flying.motion, a, satellite) and is_in(flying.motion, b, satellite))
 
   spec motion = flying.motion
-  prove every in_a in 0..a.gap() {
-    every in_b in 0..b.gap() {
+  prove every in_a in 0..a.length {
+    every in_b in 0..b.length {
       not (motion.retraces(a.ahead, satellite, in_a) and motion.retraces(b.ahead, satellite, in_b))
     }
   } by {
     if motion.retraces(a.ahead, satellite, in_a) and motion.retraces(b.ahead, satellite, in_b) {
-      openings_are_apart(flying, node, a, b, satellite, in_a, in_b)
+      gaps_are_apart(flying, a, b, satellite, in_a, in_b)
     }
   }
 }
 
-// Going from one flying satellite to the next leads to the opening that has this one.
-proof fn is_in_some_opening(
+// Going from one flying satellite to the next leads to the gap that has this one.
+proof fn is_in_some_gap(
   flying: Fleet,
-  node: Units,
-  open: [Opening],
+  all: [Gap],
   ahead: Satellite,
   satellite: Satellite,
   delay: Int,
 ) {
-  require are_openings(flying, node, open), flying.satellites.has(ahead)
+  require are_gaps(flying, all), flying.satellites.has(ahead)
   require delay >= 0, flying.motion.retraces(ahead, satellite, delay)
   decreases delay
-  claim open.any(opening => is_in(flying.motion, opening, satellite))
+  claim all.any(gap => is_in(flying.motion, gap, satellite))
 
   spec motion = flying.motion
-  if open.first_where(opening => opening.ahead == ahead) is some(opening)
-      and delay >= opening.gap() {
-    if flying.satellites.first_where(next => motion.retraces(ahead, next, opening.gap()))
+  if all.first_where(gap => gap.ahead == ahead) is some(gap) and delay >= gap.length {
+    if flying.satellites.first_where(next => motion.retraces(ahead, next, gap.length))
         is some(next) {
-      followers_retrace(motion, ahead, next, opening.gap(), satellite, delay, 0)
-      is_in_some_opening(flying, node, open, next, satellite, delay - opening.gap())
+      followers_retrace(motion, ahead, next, gap.length, satellite, delay, 0)
+      is_in_some_gap(flying, all, next, satellite, delay - gap.length)
     }
   }
 }
 
-proof fn opens_no_track(flying: Fleet, node: Units, open: [Opening], satellite: Satellite) {
-  require are_openings(flying, node, open), is_on_a_track(flying, satellite)
-  claim open.any(opening => is_in(flying.motion, opening, satellite))
+proof fn opens_no_track(flying: Fleet, all: [Gap], satellite: Satellite) {
+  require are_gaps(flying, all), is_on_a_track(flying, satellite)
+  claim all.any(gap => is_in(flying.motion, gap, satellite))
 
   spec motion = flying.motion
   prove every ahead in flying.satellites {
-    if not motion.never_retraces(ahead, satellite) {
-      open.any(opening => is_in(motion, opening, satellite))
-    }
+    if not motion.never_retraces(ahead, satellite) { all.any(gap => is_in(motion, gap, satellite)) }
   } by {
     if motion.track_of(ahead) == motion.track_of(satellite) {
-      is_in_some_opening(flying, node, open, ahead, satellite, motion.delay(ahead, satellite))
+      is_in_some_gap(flying, all, ahead, satellite, motion.delay(ahead, satellite))
     } else {
       other_tracks_never_retrace(motion, ahead, satellite)
     }
   }
 }
 
-spec fn cost_in_any(fleet: Fleet, open: [Opening], price: Int) -> Int {
-  fleet.satellites.sum(
-    satellite => if open.any(opening => is_in(fleet.motion, opening, satellite)) {
-      cost(fleet, satellite, price)
-    } else {
-      0
-    }
-  )
+spec fn cost_in_any(fleet: Fleet, all: [Gap], price: Int) -> Int {
+  fleet.satellites.sum(satellite => if all.any(gap => is_in(fleet.motion, gap, satellite)) {
+    cost(fleet, satellite, price)
+  } else {
+    0
+  })
 }
 
-proof fn openings_add(flying: Fleet, node: Units, open: [Opening], grown: Fleet, price: Int) {
-  require grown.motion == flying.motion, open.all_distinct(opening => opening.ahead)
-  require every opening in open { is_opening(flying, node, opening) }
-  decreases open.size
-  claim cost_in_any(grown, open, price) == open.sum(opening => cost_in(grown, opening, price))
+proof fn gaps_add(flying: Fleet, all: [Gap], grown: Fleet, price: Int) {
+  require grown.motion == flying.motion, all.all_distinct(gap => gap.ahead)
+  require every gap in all { is_gap(flying, gap) }
+  decreases all.size
+  claim cost_in_any(grown, all, price) == all.sum(gap => cost_in(grown, gap, price))
 
-  if open.last() is some(last) {
-    spec rest = open[..open.size - 1]
-    openings_add(flying, node, rest, grown, price)
+  if all.last() is some(last) {
+    spec rest = all[..all.size - 1]
+    gaps_add(flying, rest, grown, price)
     prove every satellite in grown.satellites {
       every other in rest {
         not (is_in(grown.motion, other, satellite) and is_in(grown.motion, last, satellite))
       }
     } by {
-      is_in_one_opening(flying, node, other, last, satellite)
+      is_in_one_gap(flying, other, last, satellite)
     }
 
-    prove cost_in_any(grown, open, price)
+    prove cost_in_any(grown, all, price)
       == cost_in_any(grown, rest, price) + cost_in(grown, last, price)
   }
 }
 
-proof fn whole_cost(flying: Fleet, node: Units, open: [Opening], grown: Fleet, price: Int) {
-  require are_openings(flying, node, open), is_launch(flying, grown, node)
+proof fn whole_cost(flying: Fleet, node: Units, all: [Gap], grown: Fleet, price: Int) {
+  require are_gaps(flying, all), is_launch(flying, grown, node)
   claim load(waits(grown)) + price * grown.satellites.size
-    == open.sum(opening => cost_in(grown, opening, price))
+    == all.sum(gap => cost_in(grown, gap, price))
 
-  openings_add(flying, node, open, grown, price)
+  gaps_add(flying, all, grown, price)
   prove every at, satellite in grown.satellites {
-    open.any(opening => is_in(grown.motion, opening, satellite))
+    all.any(gap => is_in(grown.motion, gap, satellite))
   } by {
     if at < flying.satellites.size {
-      is_in_some_opening(flying, node, open, satellite, satellite, 0)
+      is_in_some_gap(flying, all, satellite, satellite, 0)
     } else {
-      opens_no_track(flying, node, open, satellite)
+      opens_no_track(flying, all, satellite)
     }
   }
 
@@ -174,10 +151,10 @@ proof fn takes_a_slot(flying: Fleet, node: Units, opening: Opening, grown: Fleet
   require is_opening(flying, node, opening),
     is_launch(flying, grown, node),
     node < flying.motion.turn
-  require 0 < delay < opening.gap(), is_passed(grown, opening.ahead, delay)
+  require 0 < delay < opening.gap.length, is_passed(grown, opening.gap.ahead, delay)
   claim opening.stops.has(delay)
 
-  spec (motion, ahead) = (flying.motion, opening.ahead)
+  spec (motion, ahead) = (flying.motion, opening.gap.ahead)
   if grown.satellites.find_where(other => motion.retraces(ahead, other, delay)) is some(at) {
     spec (new, slot) = (grown.satellites[at], behind(motion, ahead, delay))
     prove at >= flying.satellites.size
@@ -194,14 +171,16 @@ proof fn takes_a_slot(flying: Fleet, node: Units, opening: Opening, grown: Fleet
 }
 
 spec fn slots_taken(grown: Fleet, opening: Opening) -> [Units] {
-  opening.stops.filter(stop => 0 < stop < opening.gap() and is_passed(grown, opening.ahead, stop))
+  opening.stops.filter(
+    stop => 0 < stop < opening.gap.length and is_passed(grown, opening.gap.ahead, stop)
+  )
 }
 
-proof fn ends_are_passed(flying: Fleet, node: Units, opening: Opening, grown: Fleet) {
-  require is_opening(flying, node, opening), is_launch(flying, grown, node)
-  claim is_passed(grown, opening.ahead, 0) and is_passed(grown, opening.ahead, opening.gap())
+proof fn ends_are_passed(flying: Fleet, node: Units, gap: Gap, grown: Fleet) {
+  require is_gap(flying, gap), is_launch(flying, grown, node)
+  claim is_passed(grown, gap.ahead, 0) and is_passed(grown, gap.ahead, gap.length)
 
-  prove flying.motion.retraces(opening.ahead, opening.ahead, 0)
+  prove flying.motion.retraces(gap.ahead, gap.ahead, 0)
 }
 
 proof fn cost_of_slots(flying: Fleet, node: Units, opening: Opening, grown: Fleet, price: Int) {
@@ -211,18 +190,18 @@ proof fn cost_of_slots(flying: Fleet, node: Units, opening: Opening, grown: Flee
 
   spec picks = slots_taken(grown, opening)
   claim are_picks(opening.stops, 0, picks)
-  claim cost_in(grown, opening, price)
-    == load_left(0, picks, opening.gap()) + price * picks.size + price
+  claim cost_in(grown, opening.gap, price)
+    == load_left(0, picks, opening.gap.length) + price * picks.size + price
 
   prove are_stops(opening.stops)
-  prove every delay in 1..opening.gap() {
-    if is_passed(grown, opening.ahead, delay) { picks.has(delay) }
+  prove every delay in 1..opening.gap.length {
+    if is_passed(grown, opening.gap.ahead, delay) { picks.has(delay) }
   } by {
     takes_a_slot(flying, node, opening, grown, delay)
   }
 
-  ends_are_passed(flying, node, opening, grown)
-  cost_of_passes(grown, opening.ahead, 0, opening.gap(), picks, price)
+  ends_are_passed(flying, node, opening.gap, grown)
+  cost_of_passes(grown, opening.gap.ahead, 0, opening.gap.length, picks, price)
 }
 
 proof fn no_launch_is_larger(flying: Fleet, node: Units, open: [Opening], grown: Fleet) {
@@ -232,10 +211,10 @@ proof fn no_launch_is_larger(flying: Fleet, node: Units, open: [Opening], grown:
   claim grown.satellites.size
     <= flying.satellites.size + open.sum(opening => opening.stops.size - 2)
 
-  whole_cost(flying, node, open, grown, 0)
-  whole_cost(flying, node, open, grown, 1)
+  whole_cost(flying, node, open.map(opening => opening.gap), grown, 0)
+  whole_cost(flying, node, open.map(opening => opening.gap), grown, 1)
   prove every opening in open {
-    cost_in(grown, opening, 1) <= cost_in(grown, opening, 0) + (opening.stops.size - 2) + 1
+    cost_in(grown, opening.gap, 1) <= cost_in(grown, opening.gap, 0) + (opening.stops.size - 2) + 1
   } by {
     cost_of_slots(flying, node, opening, grown, 0)
     cost_of_slots(flying, node, opening, grown, 1)
@@ -245,8 +224,8 @@ proof fn no_launch_is_larger(flying: Fleet, node: Units, open: [Opening], grown:
 
   sum_le(
     open,
-    opening => cost_in(grown, opening, 1),
-    opening => cost_in(grown, opening, 0) + (opening.stops.size - 2) + 1,
+    opening => cost_in(grown, opening.gap, 1),
+    opening => cost_in(grown, opening.gap, 0) + (opening.stops.size - 2) + 1,
   )
-  pigeonhole(open, opening => opening.ahead, flying.satellites)
+  pigeonhole(open, opening => opening.gap.ahead, flying.satellites)
 }
