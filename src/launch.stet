@@ -11,17 +11,17 @@ import ./openings {
   Gap, Opening, Survey, are_gaps, are_openings, behind, behind_retraces, is_clear, is_free, is_gap,
   is_on_ticks, is_opening, no_two_share_a_place, plane_mates_never_meet, trailing,
 }
-import ./proofs/loads { less_is_lighter, load, order_keeps_load, weight }
+import ./proofs/loads { is_longest_first, less_is_lighter, load, order_keeps_load, weight }
 import ./request { Count }
 import ./splits {
-  Price, are_best_at, are_picks, are_stops, load_left, no_picks_cost_less, picks_are_no_lighter,
+  Price, are_best_at, are_picks, are_stops, load_left, merge, no_picks_cost_less,
+  picks_are_no_lighter,
 }
 
 part proofs/candidates, proofs/launch, proofs/passes, proofs/slots
 
 // The fleet has the flying satellites and then the new ones.
-pub type Launch { pub readonly node: Units, pub readonly fleet: Fleet, gaps: List<Units> }
-  claim @gaps == longest_first(@fleet)
+pub data Launch { node: Units, fleet: Fleet }
 
 // Of two fleets, the one for which this list is less is the better.
 pub spec fn longest_first(fleet: Fleet) -> [Units] {
@@ -81,37 +81,10 @@ pub fn candidates(flying: Fleet, nodes: [Units], count: Count, top: Count) -> Li
     room < count and every node in nodes { holds_at_most(flying, node, room) }
   }
 
-  survey = Survey(flying)
-  var listed = List<Launch>(), most_room: Natural = 0
-  for done, node in nodes {
-    invariant every launch in listed {
-      nodes[..done].has(launch.node) and is_best(flying, launch, count)
-    }
-
-    invariant every earlier in nodes[..done] {
-      accounts_for(listed, flying, earlier, count, top)
-        and (listed.size > 0 or holds_at_most(flying, earlier, most_room))
-    }
-
-    launch = into_plane(survey, node, count) catch full {
-      most_room = max(most_room, full.room)
-      continue
-    }
-
-    spec (before, new) = (listed, launch)
-    proof ranking_partitions(listed, launch)
-    at = listed.partition_point(other => other.beats(launch))
-    listed.insert(at, launch)
-    listed.truncate(top)
-    proof insertion_keeps_ranking(before, new, at, top, listed)
-    prove every earlier in nodes[..done + 1] {
-      accounts_for(listed, flying, earlier, count, top)
-    } by {
-      insertion_accounts_for(before, new, at, top, listed, flying, earlier, count)
-    }
-  }
-
-  if listed.is_empty() { fail NoRoom { room: most_room } }
+  // There may be as many planes as satellites, so only the listed launches' fleets are built.
+  plans = best_plans(Survey(flying), nodes, count, top)
+  listed = plans.map(plan => plan.launch(flying))
+  proof launches_follow_plans(flying, nodes, count, top, plans, listed)
   listed
 }
 
@@ -146,61 +119,115 @@ pub spec fn accounts_for(
   }
 }
 
-fn Launch.beats(self, other: Launch) -> Bool {
-  claim result == ranks_above(@fleet, @node, other.fleet, other.node)
+// A launch, with some of the flying fleet's gaps and what it makes of them. It leaves the rest
+// alone.
+type Plan { node: Units, added: List<Satellite>, old_gaps: List<Units>, new_gaps: List<Units> }
+  claim is_longest_first(@old_gaps) and is_longest_first(@new_gaps)
 
-  if @gaps == other.gaps { @node < other.node } else { @gaps < other.gaps }
+// Each plan's fleet still has the old gaps that only the other cuts, and the rest can be left out.
+fn Plan.beats(self, other: Plan) -> Bool {
+  claim result == @outranks(other)
+
+  mine = merge(@new_gaps, other.old_gaps)
+  theirs = merge(other.new_gaps, @old_gaps)
+  proof less_is_lighter(mine, theirs)
+  if mine == theirs { @node < other.node } else { mine < theirs }
 }
 
-fn into_plane(survey: Survey, node: Units, count: Count) -> Launch {
+fn Plan.launch(self, flying: Fleet) -> Launch {
+  proved require @is_safe(flying)
+  claim @gives(flying, result)
+
+  fleet = Fleet(flying.motion, flying.satellites + @added) catch Meeting(_) {
+    // This can't happen, so the check that `Fleet` makes never stops a launch.
+    prove false
+    panic("a free slot has a meeting")
+  }
+
+  Launch { node: @node, fleet }
+}
+
+fn best_plans(survey: Survey, nodes: [Units], count: Count, top: Count) -> List<Plan> {
+  proved require nodes.all_distinct(node => node)
+  spec flying = survey.fleet
+  claim if succeeds {
+    result.size > 0 and are_best_plans(result, flying, nodes, count, top)
+  }
+
+  claim if fails NoRoom { room } {
+    room < count and every node in nodes { holds_at_most(flying, node, room) }
+  }
+
+  var listed = List<Plan>(), most_room: Natural = 0
+  for done, node in nodes {
+    invariant are_best_plans(listed, flying, nodes[..done], count, top) and most_room < count
+    invariant listed.size > 0
+      or every earlier in nodes[..done] { holds_at_most(flying, earlier, most_room) }
+
+    plan = into_plane(survey, node, count) catch full {
+      most_room = max(most_room, full.room)
+      continue
+    }
+
+    spec (before, new) = (listed, plan)
+    proof ranking_partitions(listed, plan)
+    at = listed.partition_point(other => other.beats(plan))
+    listed.insert(at, plan)
+    listed.truncate(top)
+    proof insertion_keeps_ranking(before, new, at, top, listed)
+    prove every earlier in nodes[..done + 1] { covers(listed, flying, earlier, count, top) } by {
+      insertion_covers(before, new, at, top, listed, flying, earlier, count)
+    }
+  }
+
+  if listed.is_empty() { fail NoRoom { room: most_room } }
+  listed
+}
+
+fn into_plane(survey: Survey, node: Units, count: Count) -> Plan {
   require is_on_ticks(survey.fleet.motion, node)
-  claim if succeeds { result.node == node and is_best(survey.fleet, result, count) }
+  claim if succeeds { result.node == node and result.is_best(survey.fleet, count) }
   claim if fails NoRoom { room } { room < count and holds_at_most(survey.fleet, node, room) }
 
   flying = survey.fleet
   open = survey.in_plane(node)
   all_stops = open.map(opening => opening.stops)
   room = splits.room(all_stops)
-  prove every grown: Fleet {
-    if is_launch(flying, grown, node) { grown.satellites.size <= flying.satellites.size + room }
-  } by {
-    no_launch_is_larger(flying, node, open, grown)
-  }
-
   if room < count { fail NoRoom { room } }
 
   picks = splits.best_picks(all_stops, count)
   added = place(flying, node, open, picks)
-  spec new = added
   proof picks_keep_apart(flying, node, open, picks, added)
-  fleet = Fleet(flying.motion, flying.satellites + added) catch Meeting(_) {
-    // This can't happen, so the check that `Fleet` makes never stops a launch.
-    prove false
-    panic("a free slot has a meeting")
+  Plan {
+    node,
+    added,
+    old_gaps: longest_to_shortest(open.map(opening => opening.gap.length)),
+    new_gaps: longest_to_shortest(gaps_left(open, picks)),
   }
-
-  prove is_launch(flying, fleet, node)
-  prove every rival: Fleet {
-    every price: Price {
-      if is_launch(flying, rival, node)
-          and rival.satellites.size == fleet.satellites.size
-          and (every at, opening in open { are_best_at(opening.stops, picks[at], price.load) }) {
-        not (longest_first(rival) < longest_first(fleet))
-      }
-    }
-  } by {
-    no_launch_is_better(flying, node, open, picks, new, fleet, price.load, rival)
-  }
-
-  Launch(node, fleet)
 }
 
-fn Launch.new(node: Units, take fleet: Fleet) -> Launch {
-  claim result.node == node and result.fleet == fleet
+// Returns the pieces into which the picks cut these gaps.
+fn gaps_left(open: [Opening], picks: [List<Units>]) -> List<Units> {
+  proved require are_all_picks(open, picks)
 
-  shortest_first = gaps.in_fleet(fleet)
-  prove shortest_first == waits(fleet).sorted()
-  Launch { node, gaps: shortest_first.reversed(), fleet }
+  var pieces = List<Units>()
+  for at, opening in open {
+    var start: Units = 0
+    for pick in picks[at] {
+      pieces.push(pick - start)
+      start = pick
+    }
+
+    pieces.push(opening.gap.length - start)
+  }
+
+  pieces
+}
+
+fn longest_to_shortest(lengths: [Units]) -> List<Units> {
+  claim is_longest_first(result) and load(result) == load(lengths) by { order_keeps_load(lengths) }
+
+  lengths.sorted().reversed()
 }
 
 // Returns the new satellites, in order of track and then delay.

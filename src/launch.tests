@@ -61,7 +61,7 @@ fn best_by_trying(flying: Fleet, node: Units, count: Count) -> Launch? {
     )
   added = new_places(flying, best).map(place => best.satellites[place.2])
   fleet = Fleet(flying.motion, flying.satellites + added)
-  Launch { node, fleet, gaps: gaps.in_fleet(best).reversed() }
+  Launch { node, fleet }
 }
 
 test "the candidates are what trying every launch finds" {
@@ -78,6 +78,8 @@ test "the candidates are what trying every launch finds" {
     expect candidates(fleet, nodes, count, top) fails NoRoom { room }
   } else {
     expect candidates(fleet, nodes, count, top)
-      == best.sorted_by(launch => (launch.gaps, launch.node)).first_items(top)
+      == best
+        .sorted_by(launch => (gaps.in_fleet(launch.fleet).reversed(), launch.node))
+        .first_items(top)
   }
 }

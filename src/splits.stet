@@ -197,7 +197,7 @@ fn next_row(stops: Stops, row: [Split]) -> List<Split> {
 }
 
 // Joins two lists of gaps that are longest first.
-fn merge(a: [Units], b: [Units]) -> List<Units> {
+pub fn merge(a: [Units], b: [Units]) -> List<Units> {
   claim result.size == a.size + b.size and load(result) == load(a) + load(b)
   claim if is_longest_first(a) and is_longest_first(b) { is_longest_first(result) }
 
