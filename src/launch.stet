@@ -190,7 +190,7 @@ fn into_plane(survey: Survey, node: Units, count: Count) -> Plan {
   claim if fails NoRoom { room } { room < count and holds_at_most(survey.fleet, node, room) }
 
   flying = survey.fleet
-  open = survey.in_plane(node)
+  open = survey.in_plane(node, count)
   all_stops = open.map(opening => opening.stops)
   room = splits.room(all_stops)
   if room < count { fail NoRoom { room } }

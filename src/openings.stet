@@ -2,23 +2,27 @@
 //
 // The Earth turns each track under a plane once a day, so the plane has a slot on the track at one
 // delay in each day. A slot is free unless a satellite there would meet one that's flying.
+import random
 import ./crossings {
   aligned_meet, are_aligned, crosses_on_ticks, meet_at, meeting_is_aligned, never_meet,
   no_delay_meets,
 }
 import ./fleet { Fleet }
+import ./fraction { Positive }
 import ./gaps {
   are_on_tracks, indexes_on, is_wait, next_track_is_new, wait_after_is_wait, wait_is_unique,
 }
 import ./motion { Motion, Satellite, Units, retraces_by_laps }
 import ./proofs/congruence { from_equation, laps, scaled_remainder, to_equation }
 import ./proofs/divisors { cancel }
+import ./request { Count }
 import ./splits { Stops }
 
-part proofs/openings
+part proofs/cuts, proofs/openings
 
-// The wait behind a flying satellite.
-pub data Gap { ahead: Satellite, length: Units }
+// The wait behind a flying satellite. `middle` is the plane that has a slot halfway through it, as
+// the ticks that the Earth takes to turn to its node.
+pub data Gap { ahead: Satellite, length: Units, middle: Units }
 
 pub spec fn is_gap(fleet: Fleet, gap: Gap) -> Bool {
   fleet.satellites.has(gap.ahead)
@@ -77,28 +81,110 @@ pub fn is_on_ticks(motion: Motion, node: Units) -> Bool {
 pub type Survey {
   pub readonly fleet: Fleet,
   pub readonly gaps: List<Gap>,  // in order of track and then delay
+  shuffled: List<Gap>,
   taken: Places,
 }
   claim every satellite in @fleet.satellites { is_on_ticks(@fleet.motion, satellite.node) }
-  claim are_gaps(@fleet, @gaps) and are_taken(@fleet, @taken)
+  claim are_gaps(@fleet, @gaps) and are_gaps(@fleet, @shuffled) and are_taken(@fleet, @taken)
+  claim every gap in @gaps { gap.has_its_middle(@fleet.motion) }
+  claim every gap in @shuffled { @gaps.has(gap) }
 
 pub fn Survey.new(take fleet: Fleet) -> Survey {
   require fleet.satellites.all(satellite => is_on_ticks(fleet.motion, satellite.node))
   claim result.fleet == old fleet
 
-  Survey { gaps: gaps_in(fleet), taken: taken_places(fleet), fleet }
+  // In order of node, half of the gaps would each be the best so far as `best_cuts` came to them.
+  // The order only affects its speed.
+  all = gaps_in(fleet)
+  var shuffled = all, draw = random.new(0)
+  draw.shuffle(edit shuffled)
+  Survey { gaps: all, shuffled, taken: taken_places(fleet), fleet }
 }
 
-// Returns each of the fleet's gaps, in order of track and then delay.
-pub fn Survey.in_plane(self, node: Units) -> List<Opening> {
+// Returns the gaps in which a launch of this size may put a satellite, in order of track and then
+// delay. If more than `count` gaps can be cut better than another, it'd sooner use one of those.
+pub fn Survey.in_plane(self, node: Units, count: Count) -> List<Opening> {
   require is_on_ticks(@fleet.motion, node)
-  claim are_openings(@fleet, node, result)
+  claim are_openings(@fleet, node, result) and every opening in result { @gaps.has(opening.gap) }
+  claim every gap in @gaps {
+    result.any(opening => opening.gap == gap) or is_needless(@fleet, node, gap, result, count)
+  }
 
-  @gaps.map(gap => Opening { gap, stops: stops_in(@fleet, gap.ahead, gap.length, node, @taken) })
+  motion = @fleet.motion
+  plane = node / motion.ratio.days
+  best = @best_cuts(node, count + 1)
+  cutoff = best.get(count)
+  var open = List<Opening>()
+  for gap in @gaps {
+    cut = gap.best_cut(motion, plane)
+    if cutoff is some(worst) and worst.beats(cut) or not cut.is_inside() { continue }
+    open.push(Opening { gap, stops: stops_in(@fleet, gap.ahead, gap.length, node, @taken) })
+  }
+
+  open
+}
+
+// A gap with one new satellite in it, this long after the one ahead.
+data Cut { gap: Gap, delay: Int }
+
+fn Cut.is_inside(self) -> Bool { 0 < @delay < @gap.length }
+
+// It's better to cut a longer gap, or else to cut nearer the middle.
+fn Cut.beats(self, other: Cut) -> Bool {
+  if @gap.length != other.gap.length { return @gap.length > other.gap.length }
+  max(@delay, @gap.length - @delay) < max(other.delay, other.gap.length - other.delay)
+}
+
+// Returns the plane's nearest slot to the gap's middle, though it may be taken or outside the gap.
+// This is asked of every gap for every plane, so it does no division.
+fn Gap.best_cut(self, motion: Motion, plane: Units) -> Cut {
+  wait = plane - @middle + if plane < @middle { motion.day } else { 0 }
+  later = (@length + 1) / 2 + wait
+  earlier = later - motion.day
+  Cut { gap: self, delay: if later <= @length - earlier { later } else { earlier } }
+}
+
+// Of the gaps whose best cuts are free, returns those of the `most` best, best first.
+fn Survey.best_cuts(self, node: Units, most: Positive) -> List<Cut> {
+  motion = @fleet.motion
+  plane = node / motion.ratio.days
+  var best = List<Cut>()
+  for gap in @shuffled {
+    cut = gap.best_cut(motion, plane)
+    if best.size == most and not cut.beats(best[most - 1]) or not cut.is_inside() { continue }
+    if @taken.has((node, trailing(motion, gap.ahead, cut.delay).phase)) { continue }
+    best.insert(best.partition_point(other => not cut.beats(other)), cut)
+    best.truncate(most)
+  }
+
+  best
+}
+
+// The gap has no free slot, or more than `count` of the openings can be cut better.
+pub spec fn is_needless(fleet: Fleet, node: Units, gap: Gap, open: [Opening], count: Int) -> Bool {
+  (every delay in 1..gap.length { not is_free(fleet, node, gap.ahead, delay) })
+    or open.count(opening => outdoes(fleet, node, opening, gap)) > count
+}
+
+pub spec fn outdoes(fleet: Fleet, node: Units, opening: Opening, gap: Gap) -> Bool {
+  any stop in 1..opening.gap.length {
+    opening.stops.has(stop) and is_unbeaten(fleet, node, opening.gap.length, stop, gap)
+  }
+}
+
+// The gap is shorter than this length, or as long and with no free slot as near its middle as
+// `stop`.
+pub spec fn is_unbeaten(fleet: Fleet, node: Units, length: Int, stop: Int, gap: Gap) -> Bool {
+  gap.length < length
+    or gap.length == length and every delay in 1..length {
+      if is_free(fleet, node, gap.ahead, delay) {
+        max(delay, length - delay) > max(stop, length - stop)
+      }
+    }
 }
 
 fn gaps_in(fleet: Fleet) -> List<Gap> {
-  claim are_gaps(fleet, result)
+  claim are_gaps(fleet, result) and every gap in result { gap.has_its_middle(fleet.motion) }
 
   var all = List<Gap>()
   spec var seen: [Int] = []
@@ -107,9 +193,11 @@ fn gaps_in(fleet: Fleet) -> List<Gap> {
 
     for place, length in gaps.on_track(fleet, number) {
       invariant are_behind(fleet, all, seen + indexes_on(track)[..place])
-      invariant every gap in all { is_gap(fleet, gap) }
+      invariant every gap in all { is_gap(fleet, gap) and gap.has_its_middle(fleet.motion) }
 
-      all.push(Gap { ahead: fleet.satellites[track.followers[place].index], length })
+      ahead = fleet.satellites[track.followers[place].index]
+      middle = (ahead.node / fleet.motion.ratio.days + (length + 1) / 2) % fleet.motion.day
+      all.push(Gap { ahead, length, middle })
     }
 
     spec seen = seen + indexes_on(track)
