@@ -9,16 +9,19 @@ import ./motion {
 }
 import ./openings {
   Gap, Opening, Survey, are_gaps, are_openings, behind, behind_retraces, is_clear, is_free, is_gap,
-  is_on_ticks, is_opening, no_two_share_a_place, plane_mates_never_meet, trailing,
+  is_needless, is_unbeaten, outdoes, is_on_ticks, is_opening, no_two_share_a_place,
+  plane_mates_never_meet, trailing,
 }
-import ./proofs/loads { is_longest_first, less_is_lighter, load, order_keeps_load, weight }
+import ./proofs/loads {
+  is_longest_first, less_is_lighter, load, order_keeps_load, weight, weight_grows,
+}
 import ./request { Count }
 import ./splits {
   Price, are_best_at, are_picks, are_stops, load_left, merge, no_picks_cost_less,
   picks_are_no_lighter,
 }
 
-part proofs/candidates, proofs/launch, proofs/passes, proofs/slots
+part proofs/candidates, proofs/launch, proofs/needless, proofs/passes, proofs/slots
 
 // The fleet has the flying satellites and then the new ones.
 pub data Launch { node: Units, fleet: Fleet }
@@ -134,6 +137,26 @@ fn Plan.beats(self, other: Plan) -> Bool {
   if mine == theirs { @node < other.node } else { mine < theirs }
 }
 
+fn Plan.rank_in(self, listed: [Plan]) -> Size {
+  proved require are_in_order(listed)
+  claim result <= listed.size
+    and every at, other in listed { (at < result) == other.outranks(self) }
+
+  // This is `partition_point`, whose claims don't cover a test that builds lists.
+  var low: Size = 0, high: Size = listed.size
+  while low < high {
+    invariant low <= high <= listed.size
+    invariant every at, other in listed {
+      if at < low or at >= high { other.outranks(self) == (at < low) }
+    }
+
+    middle = (low + high) / 2
+    if listed[middle].beats(self) { low = middle + 1 } else { high = middle }
+  }
+
+  low
+}
+
 fn Plan.launch(self, flying: Fleet) -> Launch {
   proved require @is_safe(flying)
   claim @gives(flying, result)
@@ -170,8 +193,7 @@ fn best_plans(survey: Survey, nodes: [Units], count: Count, top: Count) -> List<
     }
 
     spec (before, new) = (listed, plan)
-    proof ranking_partitions(listed, plan)
-    at = listed.partition_point(other => other.beats(plan))
+    at = plan.rank_in(listed)
     listed.insert(at, plan)
     listed.truncate(top)
     proof insertion_keeps_ranking(before, new, at, top, listed)
@@ -193,11 +215,37 @@ fn into_plane(survey: Survey, node: Units, count: Count) -> Plan {
   open = survey.in_plane(node, count)
   all_stops = open.map(opening => opening.stops)
   room = splits.room(all_stops)
+  prove every grown: Fleet {
+    if room < count and is_launch(flying, grown, node) {
+      grown.satellites.size <= flying.satellites.size + room
+    }
+  } by {
+    no_launch_is_larger(flying, node, survey.gaps, open, count, grown)
+  }
+
   if room < count { fail NoRoom { room } }
 
   picks = splits.best_picks(all_stops, count)
   added = place(flying, node, open, picks)
   proof picks_keep_apart(flying, node, open, picks, added)
+  prove every grown: Fleet {
+    if is_launch(flying, grown, node) and grown.satellites == flying.satellites + added {
+      change_to(flying, grown) == change_for(open, picks)
+    }
+  } by {
+    picks_make_their_change(flying, node, survey.gaps, open, picks, added, count, grown)
+  }
+
+  prove every rival: Fleet {
+    every price: Price {
+      if is_launch_of(flying, rival, node, count) and are_all_best(open, picks, price.load) {
+        change_for(open, picks) <= change_to(flying, rival)
+      }
+    }
+  } by {
+    no_launch_is_better(flying, node, survey.gaps, open, picks, count, price.load, rival)
+  }
+
   Plan {
     node,
     added,
@@ -209,11 +257,17 @@ fn into_plane(survey: Survey, node: Units, count: Count) -> Plan {
 // Returns the pieces into which the picks cut these gaps.
 fn gaps_left(open: [Opening], picks: [List<Units>]) -> List<Units> {
   proved require are_all_picks(open, picks)
+  claim load(result) == load_of_pieces(open, picks)
 
   var pieces = List<Units>()
   for at, opening in open {
+    invariant load(pieces) == load_of_pieces(open[..at], picks[..at])
+
     var start: Units = 0
-    for pick in picks[at] {
+    for i, pick in picks[at] {
+      invariant load(pieces) + load_left(start, picks[at][i..], opening.gap.length)
+        == load_of_pieces(open[..at + 1], picks[..at + 1])
+
       pieces.push(pick - start)
       start = pick
     }

@@ -115,10 +115,24 @@ pub fn Survey.in_plane(self, node: Units, count: Count) -> List<Opening> {
   best = @best_cuts(node, count + 1)
   cutoff = best.get(count)
   var open = List<Opening>()
-  for gap in @gaps {
-    cut = gap.best_cut(motion, plane)
-    if cutoff is some(worst) and worst.beats(cut) or not cut.is_inside() { continue }
+  for at, gap in @gaps {
+    invariant are_openings(@fleet, node, open)
+    invariant every opening in open { @gaps[..at].has(opening.gap) }
+    invariant every earlier in @gaps[..at] {
+      open.any(opening => opening.gap == earlier)
+        or is_cut_off(earlier.best_cut(motion, plane), cutoff)
+    }
+
+    if is_cut_off(gap.best_cut(motion, plane), cutoff) { continue }
     open.push(Opening { gap, stops: stops_in(@fleet, gap.ahead, gap.length, node, @taken) })
+  }
+
+  prove every gap in @gaps {
+    if is_cut_off(gap.best_cut(motion, plane), cutoff) {
+      is_needless(@fleet, node, gap, open, count)
+    }
+  } by {
+    cut_off_is_needless(self, node, best, open, count, gap)
   }
 
   open
@@ -135,6 +149,10 @@ fn Cut.beats(self, other: Cut) -> Bool {
   max(@delay, @gap.length - @delay) < max(other.delay, other.gap.length - other.delay)
 }
 
+fn is_cut_off(cut: Cut, cutoff: Cut?) -> Bool {
+  cutoff is some(worst) and worst.beats(cut) or not cut.is_inside()
+}
+
 // Returns the plane's nearest slot to the gap's middle, though it may be taken or outside the gap.
 // This is asked of every gap for every plane, so it does no division.
 fn Gap.best_cut(self, motion: Motion, plane: Units) -> Cut {
@@ -146,13 +164,19 @@ fn Gap.best_cut(self, motion: Motion, plane: Units) -> Cut {
 
 // Of the gaps whose best cuts are free, returns those of the `most` best, best first.
 fn Survey.best_cuts(self, node: Units, most: Positive) -> List<Cut> {
+  proved require is_on_ticks(@fleet.motion, node)
+  claim result.size <= most and are_free_cuts(@fleet, node, @shuffled, result)
+
   motion = @fleet.motion
   plane = node / motion.ratio.days
   var best = List<Cut>()
-  for gap in @shuffled {
+  for at, gap in @shuffled {
+    invariant best.size <= most and are_free_cuts(@fleet, node, @shuffled[..at], best)
+
     cut = gap.best_cut(motion, plane)
     if best.size == most and not cut.beats(best[most - 1]) or not cut.is_inside() { continue }
     if @taken.has((node, trailing(motion, gap.ahead, cut.delay).phase)) { continue }
+    proof cut_is_free(self, node, gap)
     best.insert(best.partition_point(other => not cut.beats(other)), cut)
     best.truncate(most)
   }

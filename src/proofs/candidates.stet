@@ -2,7 +2,10 @@
 part of launch
 
 // How much the plan adds to the fleet's load.
-spec fn Plan.change(self) -> Int { load(@new_gaps) - load(@old_gaps) }
+spec fn Plan.change(self) -> Int {
+  opaque
+  load(@new_gaps) - load(@old_gaps)
+}
 
 spec fn Plan.outranks(self, other: Plan) -> Bool {
   (@change(), @node) < (other.change(), other.node)
@@ -68,11 +71,6 @@ spec fn covers(listed: [Plan], flying: Fleet, node: Units, count: Count, top: Co
         and (listed[top - 1].change(), listed[top - 1].node) < (change_to(flying, grown), node)
     }
   }
-}
-
-proof fn ranking_partitions(listed: [Plan], plan: Plan) {
-  require are_in_order(listed)
-  claim listed.is_partitioned(other => other.outranks(plan))
 }
 
 spec fn is_inserted(before: [Plan], plan: Plan, at: Int, top: Count, after: [Plan]) -> Bool {

@@ -25,88 +25,154 @@ spec fn are_placed(
     }
 }
 
-proof fn picks_are_passes(
+spec fn are_all_best(open: [Opening], picks: [List<Units>], price: Int) -> Bool {
+  picks.size == open.size
+    and every at, opening in open { are_best_at(opening.stops, picks[at], price) }
+}
+
+// The load of the pieces into which the picks cut these gaps.
+spec fn load_of_pieces(open: [Opening], picks: [List<Units>]) -> Int {
+  decreases open.size
+
+  if open.size == 0 or picks.size != open.size { return 0 }
+  last = open.size - 1
+  load_of_pieces(open[..last], picks[..last]) + load_left(0, picks[last], open[last].gap.length)
+}
+
+spec fn change_for(open: [Opening], picks: [List<Units>]) -> Int {
+  load_of_pieces(open, picks) - load(open.map(opening => opening.gap.length))
+}
+
+proof fn extras_add(open: [Opening], picks: [List<Units>], grown: Fleet, price: Int) {
+  require picks.size == open.size
+  require every at, opening in open {
+    extra(grown, opening.gap, price) >= extra_for(opening.gap, picks[at], price)
+  }
+
+  decreases open.size
+
+  spec least = change_for(open, picks) + price * picks.sum(delays => delays.size)
+  claim open.sum(opening => extra(grown, opening.gap, price)) >= least
+  claim if (every at, opening in open {
+    extra(grown, opening.gap, price) == extra_for(opening.gap, picks[at], price)
+  }) {
+    open.sum(opening => extra(grown, opening.gap, price)) == least
+  }
+
+  if open.size > 0 {
+    extras_add(open[..open.size - 1], picks[..open.size - 1], grown, price)
+  }
+}
+
+// A new satellite is only in the gap that it was picked in.
+proof fn only_picks_pass(
   flying: Fleet,
   node: Units,
   open: [Opening],
   picks: [List<Units>],
   added: [Satellite],
   grown: Fleet,
-  at: Int,
+  gap: Gap,
 ) {
   require are_openings(flying, node, open),
     are_all_picks(open, picks),
     are_placed(flying.motion, open, picks, added)
-  require grown.motion == flying.motion,
-    grown.satellites == flying.satellites + added,
-    0 <= at < open.size
-  claim are_passes(grown, open[at].gap.ahead, 0, open[at].gap.length, picks[at])
-
-  spec (motion, opening) = (flying.motion, open[at])
-  prove every pick in picks[at] { is_passed(grown, opening.gap.ahead, pick) } by {
-    behind_retraces(motion, opening.gap.ahead, pick)
+  require grown.motion == flying.motion, grown.satellites == flying.satellites + added
+  require is_gap(flying, gap)
+  claim every delay in 1..gap.length {
+    if is_passed(grown, gap.ahead, delay) {
+      any at in 0..open.size { open[at].gap.ahead == gap.ahead and picks[at].has(delay) }
+    }
   }
 
-  prove every delay in 1..opening.gap.length {
+  spec motion = flying.motion
+  prove every delay in 1..gap.length {
     every other in 0..open.size {
       every pick in picks[other] {
-        if motion.retraces(opening.gap.ahead, behind(motion, open[other].gap.ahead, pick), delay) {
-          other == at and pick == delay
+        if motion.retraces(gap.ahead, behind(motion, open[other].gap.ahead, pick), delay) {
+          open[other].gap.ahead == gap.ahead and pick == delay
         }
       }
     }
   } by {
+    spec new = behind(motion, open[other].gap.ahead, pick)
     behind_retraces(motion, open[other].gap.ahead, pick)
-    gaps_are_apart(
-      flying,
-      opening.gap,
-      open[other].gap,
-      behind(motion, open[other].gap.ahead, pick),
-      delay,
-      pick,
-    )
+    gaps_are_apart(flying, gap, open[other].gap, new, delay, pick)
   }
+}
+
+proof fn picks_make_their_change(
+  flying: Fleet,
+  node: Units,
+  all: [Gap],
+  open: [Opening],
+  picks: [List<Units>],
+  added: [Satellite],
+  count: Count,
+  grown: Fleet,
+) {
+  require are_enough(flying, node, all, open, count),
+    are_all_picks(open, picks),
+    are_placed(flying.motion, open, picks, added)
+  require is_launch(flying, grown, node), grown.satellites == flying.satellites + added
+  claim change_to(flying, grown) == change_for(open, picks)
+
+  prove every at, opening in open {
+    extra(grown, opening.gap, 0) == extra_for(opening.gap, picks[at], 0)
+  } by {
+    prove every pick in picks[at] { is_passed(grown, opening.gap.ahead, pick) } by {
+      behind_retraces(flying.motion, opening.gap.ahead, pick)
+    }
+
+    only_picks_pass(flying, node, open, picks, added, grown, opening.gap)
+    extra_of_passes(flying, node, opening.gap, grown, picks[at], 0)
+  }
+
+  prove every gap in all { is_open(open, gap) or extra(grown, gap, 0) == 0 } by {
+    if not is_open(open, gap) {
+      prove every opening in open { opening.gap.ahead != gap.ahead }
+      only_picks_pass(flying, node, open, picks, added, grown, gap)
+      extra_of_passes(flying, node, gap, grown, [], 0)
+    }
+  }
+
+  whole_extra(flying, node, all, grown, 0)
+  sum_over_open(all, open, gap => extra(grown, gap, 0))
+  extras_add(open, picks, grown, 0)
 }
 
 proof fn no_launch_is_better(
   flying: Fleet,
   node: Units,
+  all: [Gap],
   open: [Opening],
   picks: [List<Units>],
-  added: [Satellite],
-  grown: Fleet,
+  count: Count,
   price: Int,
   rival: Fleet,
 ) {
-  require are_openings(flying, node, open),
-    are_all_picks(open, picks),
-    are_placed(flying.motion, open, picks, added)
-  require every at, opening in open { are_best_at(opening.stops, picks[at], price) }
-  require grown.satellites == flying.satellites + added, node < flying.motion.turn
-  require is_launch(flying, grown, node),
-    is_launch(flying, rival, node),
-    rival.satellites.size == grown.satellites.size
-  claim not (longest_first(rival) < longest_first(grown))
+  require are_enough(flying, node, all, open, count), node < flying.motion.turn
+  require are_all_best(open, picks, price), picks.sum(delays => delays.size) == count
+  require is_launch_of(flying, rival, node, count)
+  claim change_for(open, picks) <= change_to(flying, rival)
 
   prove every at, opening in open {
-    cost_in(grown, opening.gap, price) <= cost_in(rival, opening.gap, price)
+    extra(rival, opening.gap, price) >= extra_for(opening.gap, picks[at], price)
   } by {
-    picks_are_passes(flying, node, open, picks, added, grown, at)
-    ends_are_passed(flying, node, opening.gap, grown)
-    cost_of_passes(grown, opening.gap.ahead, 0, opening.gap.length, picks[at], price)
-    cost_of_slots(flying, node, opening, rival, price)
+    extra_of_slots(flying, node, opening.gap, rival, price)
     prove are_stops(opening.stops)
-    no_picks_cost_less(opening.stops, picks[at], price, slots_taken(rival, opening))
+    no_picks_cost_less(opening.stops, picks[at], price, slots_taken(rival, opening.gap))
   }
 
-  sum_le(
-    open,
-    opening => cost_in(grown, opening.gap, price),
-    opening => cost_in(rival, opening.gap, price),
-  )
-  whole_cost(flying, node, open.map(opening => opening.gap), grown, price)
-  whole_cost(flying, node, open.map(opening => opening.gap), rival, price)
-  lighter_is_better(rival, grown)
+  prove every gap in all { is_open(open, gap) or extra(rival, gap, price) >= 0 } by {
+    if not is_open(open, gap) {
+      needless_gap_doesnt_pay(flying, node, open, picks, gap, rival, price)
+    }
+  }
+
+  whole_extra(flying, node, all, rival, price)
+  sum_over_open(all, open, gap => extra(rival, gap, price))
+  extras_add(open, picks, rival, price)
 }
 
 proof fn lighter_is_better(a: Fleet, b: Fleet) {

@@ -147,14 +147,12 @@ proof fn meets_alike(motion: Motion, a: Satellite, b: Satellite, other: Satellit
 }
 
 // Any safe launch can only take the free slots.
-proof fn takes_a_slot(flying: Fleet, node: Units, opening: Opening, grown: Fleet, delay: Units) {
-  require is_opening(flying, node, opening),
-    is_launch(flying, grown, node),
-    node < flying.motion.turn
-  require 0 < delay < opening.gap.length, is_passed(grown, opening.gap.ahead, delay)
-  claim opening.stops.has(delay)
+proof fn takes_a_slot(flying: Fleet, node: Units, gap: Gap, grown: Fleet, delay: Units) {
+  require is_gap(flying, gap), is_launch(flying, grown, node), node < flying.motion.turn
+  require 0 < delay < gap.length, is_passed(grown, gap.ahead, delay)
+  claim is_free(flying, node, gap.ahead, delay)
 
-  spec (motion, ahead) = (flying.motion, opening.gap.ahead)
+  spec (motion, ahead) = (flying.motion, gap.ahead)
   if grown.satellites.find_where(other => motion.retraces(ahead, other, delay)) is some(at) {
     spec (new, slot) = (grown.satellites[at], behind(motion, ahead, delay))
     prove at >= flying.satellites.size
@@ -170,11 +168,18 @@ proof fn takes_a_slot(flying: Fleet, node: Units, opening: Opening, grown: Fleet
   }
 }
 
-spec fn slots_taken(grown: Fleet, opening: Opening) -> [Units] {
-  opening.stops.filter(
-    stop => 0 < stop < opening.gap.length and is_passed(grown, opening.gap.ahead, stop)
-  )
+spec fn passes(fleet: Fleet, ahead: Satellite, start: Units, end: Units) -> [Units] {
+  opaque
+
+  decreases end - start
+  claim are_passes(fleet, ahead, start, end, result)
+
+  if start + 1 >= end { return [] }
+  later = passes(fleet, ahead, start + 1, end)
+  if is_passed(fleet, ahead, start + 1) { [start + 1] + later } else { later }
 }
+
+spec fn slots_taken(grown: Fleet, gap: Gap) -> [Units] { passes(grown, gap.ahead, 0, gap.length) }
 
 proof fn ends_are_passed(flying: Fleet, node: Units, gap: Gap, grown: Fleet) {
   require is_gap(flying, gap), is_launch(flying, grown, node)
@@ -183,49 +188,96 @@ proof fn ends_are_passed(flying: Fleet, node: Units, gap: Gap, grown: Fleet) {
   prove flying.motion.retraces(gap.ahead, gap.ahead, 0)
 }
 
-proof fn cost_of_slots(flying: Fleet, node: Units, opening: Opening, grown: Fleet, price: Int) {
-  require is_opening(flying, node, opening),
-    is_launch(flying, grown, node),
-    node < flying.motion.turn
-
-  spec picks = slots_taken(grown, opening)
-  claim are_picks(opening.stops, 0, picks)
-  claim cost_in(grown, opening.gap, price)
-    == load_left(0, picks, opening.gap.length) + price * picks.size + price
-
-  prove are_stops(opening.stops)
-  prove every delay in 1..opening.gap.length {
-    if is_passed(grown, opening.gap.ahead, delay) { picks.has(delay) }
-  } by {
-    takes_a_slot(flying, node, opening, grown, delay)
-  }
-
-  ends_are_passed(flying, node, opening.gap, grown)
-  cost_of_passes(grown, opening.gap.ahead, 0, opening.gap.length, picks, price)
+// How much more the gap costs in a grown fleet than it did.
+spec fn extra(grown: Fleet, gap: Gap, price: Int) -> Int {
+  opaque
+  cost_in(grown, gap, price) - weight(gap.length) - price
 }
 
-proof fn no_launch_is_larger(flying: Fleet, node: Units, open: [Opening], grown: Fleet) {
-  require are_openings(flying, node, open),
-    is_launch(flying, grown, node),
-    node < flying.motion.turn
-  claim grown.satellites.size
-    <= flying.satellites.size + open.sum(opening => opening.stops.size - 2)
+spec fn extra_for(gap: Gap, picks: [Units], price: Int) -> Int {
+  load_left(0, picks, gap.length) - weight(gap.length) + price * picks.size
+}
 
-  whole_cost(flying, node, open.map(opening => opening.gap), grown, 0)
-  whole_cost(flying, node, open.map(opening => opening.gap), grown, 1)
-  prove every opening in open {
-    cost_in(grown, opening.gap, 1) <= cost_in(grown, opening.gap, 0) + (opening.stops.size - 2) + 1
+proof fn extra_of_passes(
+  flying: Fleet,
+  node: Units,
+  gap: Gap,
+  grown: Fleet,
+  picks: [Units],
+  price: Int,
+) {
+  require is_gap(flying, gap), is_launch(flying, grown, node)
+  require are_passes(grown, gap.ahead, 0, gap.length, picks)
+  claim extra(grown, gap, price) == extra_for(gap, picks, price)
+
+  ends_are_passed(flying, node, gap, grown)
+  cost_of_passes(grown, gap.ahead, 0, gap.length, picks, price)
+}
+
+proof fn extra_of_slots(flying: Fleet, node: Units, gap: Gap, grown: Fleet, price: Int) {
+  require is_gap(flying, gap), is_launch(flying, grown, node), node < flying.motion.turn
+
+  spec picks = slots_taken(grown, gap)
+  claim extra(grown, gap, price) == extra_for(gap, picks, price)
+  claim every pick in picks {
+    0 < pick < gap.length and is_free(flying, node, gap.ahead, pick)
   } by {
-    cost_of_slots(flying, node, opening, grown, 0)
-    cost_of_slots(flying, node, opening, grown, 1)
-    prove are_stops(opening.stops)
-    picks_are_no_lighter(opening.stops, 0, slots_taken(grown, opening))
+    takes_a_slot(flying, node, gap, grown, pick)
   }
 
-  sum_le(
-    open,
-    opening => cost_in(grown, opening.gap, 1),
-    opening => cost_in(grown, opening.gap, 0) + (opening.stops.size - 2) + 1,
-  )
-  pigeonhole(open, opening => opening.gap.ahead, flying.satellites)
+  extra_of_passes(flying, node, gap, grown, picks, price)
+}
+
+proof fn whole_extra(flying: Fleet, node: Units, all: [Gap], grown: Fleet, price: Int) {
+  require are_gaps(flying, all), is_launch(flying, grown, node)
+  claim change_to(flying, grown) + price * (grown.satellites.size - flying.satellites.size)
+    == all.sum(gap => extra(grown, gap, price))
+
+  whole_cost(flying, node, all, grown, price)
+  whole_cost(flying, node, all, flying, price)
+  prove every gap in all {
+    extra(grown, gap, price) == cost_in(grown, gap, price) - cost_in(flying, gap, price)
+  } by {
+    extra_of_passes(flying, node, gap, flying, [], price)
+  }
+}
+
+proof fn no_launch_is_larger(
+  flying: Fleet,
+  node: Units,
+  all: [Gap],
+  open: [Opening],
+  count: Count,
+  grown: Fleet,
+) {
+  spec room = open.sum(opening => opening.stops.size - 2)
+
+  require are_enough(flying, node, all, open, count), room < count
+  require is_launch(flying, grown, node), node < flying.motion.turn
+
+  claim grown.satellites.size <= flying.satellites.size + room
+
+  whole_extra(flying, node, all, grown, 0)
+  whole_extra(flying, node, all, grown, 1)
+  prove every gap in all {
+    slots_taken(grown, gap).size == extra(grown, gap, 1) - extra(grown, gap, 0)
+      and (is_open(open, gap) or slots_taken(grown, gap).size == 0)
+  } by {
+    extra_of_slots(flying, node, gap, grown, 0)
+    extra_of_slots(flying, node, gap, grown, 1)
+    outdoers_have_room(flying, node, open, gap)
+  }
+
+  prove all.sum(gap => slots_taken(grown, gap).size)
+    == grown.satellites.size - flying.satellites.size
+  sum_over_open(all, open, gap => slots_taken(grown, gap).size)
+  prove every opening in open {
+    slots_taken(grown, opening.gap).size <= opening.stops.size - 2
+  } by {
+    extra_of_slots(flying, node, opening.gap, grown, 0)
+    prove are_stops(opening.stops)
+    picks_are_no_lighter(opening.stops, 0, slots_taken(grown, opening.gap))
+  }
+
+  sum_le(open, opening => slots_taken(grown, opening.gap).size, opening => opening.stops.size - 2)
 }
