@@ -9,7 +9,7 @@ import ./motion {
 }
 import ./openings {
   Gap, Opening, Survey, are_gaps, are_openings, behind, behind_retraces, is_clear, is_free, is_gap,
-  is_needless, is_unbeaten, outdoes, is_on_ticks, is_opening, no_two_share_a_place,
+  is_needless, is_on_ticks, is_opening, is_unbeaten, no_two_share_a_place, outdoes,
   plane_mates_never_meet, trailing,
 }
 import ./proofs/loads {
@@ -122,12 +122,12 @@ pub spec fn accounts_for(
   }
 }
 
-// A launch, with some of the flying fleet's gaps and what it makes of them. It leaves the rest
-// alone.
+// A launch without its fleet. It turns the old gaps into the new ones, and leaves the rest alone.
 type Plan { node: Units, added: List<Satellite>, old_gaps: List<Units>, new_gaps: List<Units> }
   claim is_longest_first(@old_gaps) and is_longest_first(@new_gaps)
 
-// Each plan's fleet still has the old gaps that only the other cuts, and the rest can be left out.
+// This compares the two fleets' gaps. Adding both plans' old gaps to each side changes no ranking,
+// and then each has all of the flying fleet's, which can be left out.
 fn Plan.beats(self, other: Plan) -> Bool {
   claim result == @outranks(other)
 
@@ -145,7 +145,6 @@ fn Plan.rank_in(self, listed: [Plan]) -> Size {
   // This is `partition_point`, whose claims don't cover a test that builds lists.
   var low: Size = 0, high: Size = listed.size
   while low < high {
-    invariant low <= high <= listed.size
     invariant every at, other in listed {
       if at < low or at >= high { other.outranks(self) == (at < low) }
     }
@@ -279,7 +278,7 @@ fn gaps_left(open: [Opening], picks: [List<Units>]) -> List<Units> {
 }
 
 fn longest_to_shortest(lengths: [Units]) -> List<Units> {
-  claim is_longest_first(result) and load(result) == load(lengths) by { order_keeps_load(lengths) }
+  claim is_longest_first(result) and load(result) == load(lengths)
 
   lengths.sorted().reversed()
 }
@@ -293,10 +292,6 @@ fn place(flying: Fleet, node: Units, open: [Opening], picks: [List<Units>]) -> L
   motion = flying.motion
   var added = List<Satellite>()
   for at, delays in picks {
-    invariant added.size == picks[..at].sum(earlier => earlier.size)
-      and added.all_distinct(new => new)
-    invariant are_placed(motion, open, picks[..at], added)
-
     for i, delay in delays {
       invariant added.size == picks[..at].sum(earlier => earlier.size) + i
         and added.all_distinct(new => new)

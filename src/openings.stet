@@ -93,8 +93,8 @@ pub fn Survey.new(take fleet: Fleet) -> Survey {
   require fleet.satellites.all(satellite => is_on_ticks(fleet.motion, satellite.node))
   claim result.fleet == old fleet
 
-  // In order of node, half of the gaps would each be the best so far as `best_cuts` came to them.
-  // The order only affects its speed.
+  // `best_cuts` would be slow on gaps in order of node, as half of them would be the best so far.
+  // Their order doesn't change any launch.
   all = gaps_in(fleet)
   var shuffled = all, draw = random.new(0)
   draw.shuffle(edit shuffled)
@@ -102,7 +102,8 @@ pub fn Survey.new(take fleet: Fleet) -> Survey {
 }
 
 // Returns the gaps in which a launch of this size may put a satellite, in order of track and then
-// delay. If more than `count` gaps can be cut better than another, it'd sooner use one of those.
+// delay. If more than `count` others can be cut better than a gap, one of them will be unused, so
+// that gap is left out.
 pub fn Survey.in_plane(self, node: Units, count: Count) -> List<Opening> {
   require is_on_ticks(@fleet.motion, node)
   claim are_openings(@fleet, node, result) and every opening in result { @gaps.has(opening.gap) }
@@ -118,10 +119,6 @@ pub fn Survey.in_plane(self, node: Units, count: Count) -> List<Opening> {
   for at, gap in @gaps {
     invariant are_openings(@fleet, node, open)
     invariant every opening in open { @gaps[..at].has(opening.gap) }
-    invariant every earlier in @gaps[..at] {
-      open.any(opening => opening.gap == earlier)
-        or is_cut_off(earlier.best_cut(motion, plane), cutoff)
-    }
 
     if is_cut_off(gap.best_cut(motion, plane), cutoff) { continue }
     open.push(Opening { gap, stops: stops_in(@fleet, gap.ahead, gap.length, node, @taken) })

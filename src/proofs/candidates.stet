@@ -102,6 +102,7 @@ proof fn insertion_covers(
   require node == plan.node or covers(before, flying, node, count, top)
   claim covers(after, flying, node, count, top)
 
+  // A plane that isn't listed is the new one and came last, or was last and has been pushed out.
   if not after.any(other => other.node == node) {
     if node == plan.node {
       prove at == top by {

@@ -20,13 +20,10 @@ proof fn slots_flank_middle(motion: Motion, gap: Gap, node: Units) {
   spec (days, day, half) = (motion.ratio.days, motion.day, (gap.length + 1) / 2)
   spec (plane, start) = (node / days, gap.ahead.node / days)
   prove plane < day
-  prove node - gap.ahead.node == days * (plane - start)
   scaled_remainder(plane - start, days, day)
   prove first_slot(motion, gap.ahead, node) == (plane - start).floor_mod(day)
   spec extra = if plane < gap.middle { 1 } else { 0 }
   spec later = half + plane - gap.middle + extra * day
-  from_equation(later, plane - start, (start + half) / day + extra, day)
-  from_equation(later - day, later, -1, day)
   slot_is_alone(motion, gap.ahead, node, later)
   slot_is_alone(motion, gap.ahead, node, later - day)
 }

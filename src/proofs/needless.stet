@@ -24,7 +24,6 @@ proof fn sum_over_open(all: [Gap], open: [Opening], f: fn(Gap) -> Int) {
   }
 
   if open.last() is some(last) and all.find(last.gap) is some(at) {
-    sum_without(all, at, f)
     sum_over_open(all.without(at), open[..open.size - 1], f)
   }
 }
@@ -81,8 +80,6 @@ proof fn worse_cuts_dont_pay(length: Int, stop: Int, gap: Gap, picks: [Units], p
   } else if picks.size == 1 {
     weight_grows(stop, max(picks[0], length - picks[0]))
     weight_grows(length - stop, max(picks[0], length - picks[0]))
-  } else if picks.size > 1 {
-    prove price * picks.size >= 2 * price
   }
 }
 
@@ -106,7 +103,6 @@ proof fn outdone_gap_doesnt_pay(
   if unused.stops.first_where(
     stop => 0 < stop < length and is_unbeaten(flying, node, length, stop, gap)
   ) is some(stop) {
-    prove are_stops(unused.stops)
     no_picks_cost_less(unused.stops, [], price, [stop])
     worse_cuts_dont_pay(length, stop, gap, picks, price)
   }
@@ -132,7 +128,6 @@ proof fn needless_gap_doesnt_pay(
     if picks[at].size == 0 and outdoes(flying, node, opening, gap) { extra(rival, gap, price) >= 0 }
   } by {
     if picks[at].size == 0 and outdoes(flying, node, opening, gap) {
-      prove picks[at] == []
       outdone_gap_doesnt_pay(flying, node, opening, gap, slots_taken(rival, gap), price)
     }
   }

@@ -160,11 +160,8 @@ proof fn takes_a_slot(flying: Fleet, node: Units, gap: Gap, grown: Fleet, delay:
     followers_retrace(motion, ahead, new, delay, slot, delay, 0)
     meets_alike(motion, new, slot, ahead)
     prove every i, other in flying.satellites { never_meet(motion, other, slot) } by {
-      prove never_meet(motion, grown.satellites[i], grown.satellites[at])
       meets_alike(motion, new, slot, other)
     }
-
-    prove is_free(flying, node, ahead, delay)
   }
 }
 
@@ -274,10 +271,7 @@ proof fn no_launch_is_larger(
   prove every opening in open {
     slots_taken(grown, opening.gap).size <= opening.stops.size - 2
   } by {
-    extra_of_slots(flying, node, opening.gap, grown, 0)
     prove are_stops(opening.stops)
     picks_are_no_lighter(opening.stops, 0, slots_taken(grown, opening.gap))
   }
-
-  sum_le(open, opening => slots_taken(grown, opening.gap).size, opening => opening.stops.size - 2)
 }
