@@ -183,7 +183,11 @@ and time don't run out. These are proved, for every request:
   angles into fractions rounds nothing.
 - **A flying fleet.** A satellite's number and angles are read exactly, and it's placed at just
   those angles. No two satellites have one number, and new ones are numbered on from the highest.
-  That every satellite in the file gets into the fleet is only tested.
+  If a file is accepted, each line that has words outside its comment gives a satellite. Cutting the
+  file into lines and words is only tested.
+- **Near misses.** A pair is found exactly when a new satellite nearly meets another, and it's the
+  pair that's described above. That the chosen launch is the one that's looked at, and that the
+  warning is printed with those two satellites' numbers, is only tested.
 - **Degrees.** An angle's text is exactly 360 times its turns, and no decimal ends in a zero. An
   angle that's accepted, in a file or in `--node`, is read exactly. So a printed one never reads
   back as a different angle, so long as it's read in the unit that it was printed in. One step of
@@ -192,16 +196,17 @@ and time don't run out. These are proved, for every request:
 The proofs cover the values that are worked out, and not the report that's made of them. These are
 only tested too:
 - putting each value in its place in a table or in `--list`, and counting the gaps of each length
-- the exit codes, the wording of a refusal, and the ratio and `--max-days` that it suggests
-- reading the command line, apart from the values of `--rates`, `--planes` and `--node`
+- the exit codes, the wording of a refusal, the ratio and `--max-days` that it suggests, and when
+  it withholds that advice
+- reading the command line and refusing a repeated option, apart from reading the values of
+  `--rates`, `--planes` and `--node`
 - passing the options on: that a search gets the limits that were given, a flying fleet gets its
   rate, a launch considers every plane in use or just `--node`, and `--fleet` picks the one shown
 - that `--degrees` changes every angle and nothing else, including the fleets and their order
 - that every good angle in degrees is accepted, that reading or printing one doesn't panic, and
   whether it's printed as a decimal or as a fraction in lowest terms
 - that the tracks are spread evenly, or staggered
-- cutting a file into lines and words, that a good file is accepted, that a bad line or a repeated
-  number is refused and not skipped, and which line is blamed
+- that a good file is accepted, that a repeated line is refused, and which line is blamed
 - that a listed fleet reads back with the same tracks, gaps and crossings
 - the order of tracks, which satellite leads each, and the numbers of a flying fleet's planes
 - the order of a launch's new satellites, and which of a plane's equally good launches is chosen
@@ -209,8 +214,9 @@ only tested too:
 - that checking a fleet or planning a launch doesn't panic, and when its numbers are too large.
 
 src/search.tests compares a search's lists with a slow model, at up to 12 days and 75 satellites.
-src/splits.tests and src/launch.tests compare small launches with every other that's possible.
-test/replay.py flies the printed fleets in independent arithmetic, tries every launch for them, and
+src/splits.tests and src/launch.tests compare small launches with every other that's possible, and
+src/openings.tests checks that the gaps that a plan leaves out don't change it. test/replay.py flies
+the printed fleets in independent arithmetic, tries every launch for them, checks the warnings, and
 reads their lists back. It makes every request in degrees too, and compares the two answers.
 
 ## Size
@@ -227,18 +233,24 @@ most of those, and is slow when it can't:
 Keeping the list in order takes time that grows with the square of its length, so listing 100,000
 fleets with `--top` takes about 10 s.
 
-Checking a million flying satellites takes about 3 s and 460 MB, in turns or in degrees. A launch
-looks at every slot, and a plane has one on each track for each day of the cycle. Its time grows
-with the planes, the slots and the launch's size, and its memory with one plane's slots and the
-launch's size:
+Checking a million flying satellites takes about 2 s and 490 MB, in turns or in degrees. For each
+plane, a launch glances at every gap, and then weighs the slots of about as many gaps as it has
+satellites. A plane has a slot on each track for each day of the cycle. So the time for each plane
+grows with the fleet, the cycle and the square of the launch's size. Each launch that's listed also
+takes about as much time and memory as checking the fleet.
 
 | Launch | Flying | Cycle | Time | Memory |
 |-|-|-|-|-|
-| 30 | 500 on 500 tracks, in 20 planes | 30 days | 0.05 s | 4 MB |
-| 60 | 10,000 on 10,000 tracks, in 200 planes | 30 days | 20 s | 60 MB |
-| 1,000 | 1 | 10,000 days | 35 s | 350 MB |
-| 30 | 1 | 1,000,000 days | 10 s | 1.1 GB |
-| 2 | 1 | 10,000,000 days | 4 s | 2.4 GB |
+| 60 | 10,000 on 10,000 tracks, in 200 planes | 30 days | 0.2 s | 15 MB |
+| 23 | 7,000, each in its own plane | 10 days | 0.5 s | 15 MB |
+| 150 | the same | 10 days | 4 s | 15 MB |
+| 500 | the same | 10 days | 35 s | 15 MB |
+| 23 | the same | 1,000 days | 12 s | 15 MB |
+| 23, with `--top 7000` | the same | 10 days | 7 s | 3 GB |
+| 23 | 50,000, each in its own plane | 10 days | 15 s | 50 MB |
+| 1,000 | 1 | 10,000 days | 20 s | 350 MB |
+| 30 | 1 | 1,000,000 days | 5 s | 1.1 GB |
+| 2 | 1 | 10,000,000 days | 2 s | 2.4 GB |
 
 A request is refused, and never rounded, if it needs more than 64-bit arithmetic: if a count, or the
 whole orbits that the highest rate makes in `--max-days`, is over a billion, or if a listed or
