@@ -206,7 +206,7 @@ only tested too:
 - that every good angle in degrees is accepted, that reading or printing one doesn't panic, and
   whether it's printed as a decimal or as a fraction in lowest terms
 - that the tracks are spread evenly, or staggered
-- that a good file is accepted, that a repeated line is refused, and which line is blamed
+- that a good file is accepted, that a line that's given twice is refused, and which line is blamed
 - that a listed fleet reads back with the same tracks, gaps and crossings
 - the order of tracks, which satellite leads each, and the numbers of a flying fleet's planes
 - the order of a launch's new satellites, and which of a plane's equally good launches is chosen

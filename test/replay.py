@@ -437,7 +437,8 @@ for _ in range(100):
     with open("fleet.txt", "w") as file:
         file.writelines(f"{name} {node} {phase}\n" for name, (node, phase) in satellites.items())
     in_use = {node for node, _ in satellites.values()}
-    check_launch(["--flying", "fleet.txt", "-r", rate], satellites, rate, in_use, draw.randint(1, 3))
+    request = ["--flying", "fleet.txt", "-r", rate]
+    check_launch(request, satellites, rate, in_use, draw.randint(1, 3))
 
 # The finest angles, whose degrees have too many digits for 64 bits, or even for 128.
 for turn in (2**60, 2 * 5**25, 2 * 3**37, 2 * (2**59 - 1)):
