@@ -76,6 +76,51 @@ test "--whole-cycle gives every crossing until the tracks repeat" with scenarios
   })
 }
 
+const unequal_tracks = """
+  Angles are in turns, with longitudes to the east. Times are in days.
+
+  Candidate fleets, best first
+  fleet  orbits/days  planes  tracks  node step  phase step  shortest gap  longest gap  evenness
+  1      3/2          1       2       0          1/2         1             2            1/2
+  2      3/2          2       2       0          1/2         1             2            1/2
+
+  Fleet 1: 3 satellites on 2 tracks, in 1 plane, making 3 orbits in 2 days
+  Gaps: 2 of length 1, 1 of length 2
+  track  satellite  plane  node  phase  delay  gap to next
+  1      1          1      0     0      0      1
+  1      2          1      0     1/2    1      1
+  2      3          1      0     1/4    0      2
+
+  Equator crossings in the whole cycle, until day 2
+  time   satellite  track  heading  longitude
+  0      1          1      north    0
+  0      2          1      south    1/2
+  1/6    3          2      south    1/3
+  1/3    1          1      south    1/6
+  1/3    2          1      north    2/3
+  1/2    3          2      north    1/2
+  2/3    1          1      north    1/3
+  2/3    2          1      south    5/6
+  5/6    3          2      south    2/3
+  1      1          1      south    1/2
+  1      2          1      north    0
+  7/6    3          2      north    5/6
+  4/3    1          1      north    2/3
+  4/3    2          1      south    1/6
+  3/2    3          2      south    0
+  5/3    1          1      south    5/6
+  5/3    2          1      north    1/3
+  11/6   3          2      north    1/6
+
+  """
+
+test "--tracks needn't divide the fleet equally" with scenarios {
+  with_tool(() => {
+    expect run_command("--rates 3/2 --satellites 3 --planes 1..2 --tracks 2 --whole-cycle")
+      == CommandResult { stdout: unequal_tracks }
+  })
+}
+
 test "a reader that goes away ends the tool with 141" with scenarios {
   with_tool(() => {
     process = start_command("-r 14 -n 3 -p 3")
@@ -104,6 +149,25 @@ test "if every fleet is rejected, only the rejections are printed" with scenario
     outcome = run_command("-r 15 -n 4 -p 4 -t 1")
     expect (outcome.exit_code, outcome.stdout) == (1, "{report.units(:turns)}\n{head_on}")
     expect outcome.stderr.contains("every fleet on so few tracks has two satellites that meet")
+  })
+}
+
+const only_rejected = """
+  Angles are in turns, with longitudes to the east. Times are in days.
+
+  Rejected fleets, in which two satellites meet on the equator
+  orbits/days  planes  tracks  node step  phase step  satellites  time  longitude
+  43/3         2       1       1/2        5/6         1 and 4     0     0
+
+  """
+
+test "a rejection names two satellites that are half a cycle apart" with scenarios {
+  with_tool(() => {
+    expect run_command("--rates 43/3 --satellites 6 --planes 2 --tracks 1") == CommandResult {
+      exit_code: 1,
+      stdout: only_rejected,
+      stderr: "onetrack: every fleet on so few tracks has two satellites that meet. Allow more tracks, planes or days\n",
+    }
   })
 }
 
@@ -281,6 +345,15 @@ test "a flying fleet's rate has to repeat in time, as a search's does" with scen
   })
 }
 
+test "a launch is advised a --max-days" with scenarios {
+  with_tool(() => {
+    expect fly("39084 0 0\n49260 0 1/2\n", "--rates 233/16 --add 1") == CommandResult {
+      exit_code: 1,
+      stderr: "onetrack: none of those rates repeats within 10 days. The simplest is 233/16, which needs --max-days 16\n",
+    }
+  })
+}
+
 // Nearly a billion orbits in a short cycle reach the limit on size, and are quick to search.
 fn draw_fast_rate(edit draw: random.Rng) -> (Int, Int) {
   days = 11 + draw.below(30)
@@ -373,6 +446,13 @@ test "a bad file is refused" with scenarios {
       write_file("fleet.txt", file)
       expect_refusal("--flying fleet.txt -r 14", words)
     }
+  })
+}
+
+test "a leading zero doesn't make a new satellite's number" with scenarios {
+  with_tool(() => {
+    write_file("fleet.txt", "7 0 0\n# spare\n07 0 1/2\n")
+    expect_refusal("--flying fleet.txt --rates 233/16", "line 3: an earlier line")
   })
 }
 
@@ -494,6 +574,70 @@ test "--top and --fleet choose among the launches, and a full plane has none" wi
   })
 }
 
+const whole_second_choice = """
+  Angles are in turns, with longitudes to the east. Times are in days.
+
+  Candidate launches, best first
+  fleet  node  shortest gap  longest gap  evenness  new phases
+  1      1/2   3/4           5/4          3/5       9/16
+  2      1/4   3/4           5/4          3/5       15/16
+
+  Fleet 2: 4 satellites on 2 tracks, in 3 planes, making 3 orbits in 2 days
+  Gaps: 2 of length 3/4, 2 of length 5/4
+  Evenness: 3/5
+  track  satellite  plane  node  phase  delay  gap to next
+  1      5          1      0     0      0      5/4
+  1      9          2      1/4   1/8    5/4    3/4
+  2      7          3      1/2   1/16   0      3/4
+  2      10         2      1/4   15/16  3/4    5/4
+
+  Equator crossings in the whole cycle, until day 2
+  time   satellite  track  heading  longitude
+  0      5          1      north    0
+  1/24   10         2      north    5/24
+  1/4    9          1      south    1/2
+  7/24   7          2      south    17/24
+  1/3    5          1      south    1/6
+  3/8    10         2      south    3/8
+  7/12   9          1      north    2/3
+  5/8    7          2      north    7/8
+  2/3    5          1      north    1/3
+  17/24  10         2      north    13/24
+  11/12  9          1      south    5/6
+  23/24  7          2      south    1/24
+  1      5          1      south    1/2
+  25/24  10         2      south    17/24
+  5/4    9          1      north    0
+  31/24  7          2      north    5/24
+  4/3    5          1      north    2/3
+  11/8   10         2      north    7/8
+  19/12  9          1      south    1/6
+  13/8   7          2      south    3/8
+  5/3    5          1      south    5/6
+  41/24  10         2      south    1/24
+  23/12  9          1      north    1/3
+  47/24  7          2      north    13/24
+
+  """
+
+test "--whole-cycle gives the chosen launch's timetable" with scenarios {
+  with_tool(() => {
+    file = "5 0 0\n9 1/4 1/8\n7 1/2 1/16\n"
+    expect fly(file, "--rates 3/2 --add 1 --top 2 --fleet 2 --whole-cycle")
+      == CommandResult { stdout: whole_second_choice }
+  })
+}
+
+test "--list gives the chosen launch" with scenarios {
+  with_tool(() => {
+    file = "1 0 0\n2 0.1 0.01\n3 0.2 0.02\n4 0.3 0.03\n5 0.7 0.04\n6 0.85 0.05\n"
+    expect fly(file, "--rates 43/3 --add 2 --top 3 --fleet 2 --list") == CommandResult {
+      stdout: "1 0 0\n2 1/10 1/100\n3 1/5 1/50\n4 3/10 3/100\n5 7/10 1/25\n6 17/20 1/20\n"
+        + "7 7/10 23/300\n8 7/10 289/300\n",
+    }
+  })
+}
+
 test "--node opens a new plane" with scenarios {
   with_tool(() => {
     expect fly("1 0 0\n", "--rates 43/3 --add 1 --node 1/2 --list")
@@ -589,6 +733,15 @@ test "a search is printed in degrees" with scenarios {
       == CommandResult { stdout: search_in_degrees }
     expect run_command("--rates 233/16 --max-days 16 --satellites 4 --planes 4 --list --degrees")
       == CommandResult { stdout: "1 0 0\n2 270 140.625\n3 180 281.25\n4 90 61.875\n" }
+  })
+}
+
+test "degrees whose decimal would never end are listed as fractions" with scenarios {
+  with_tool(() => {
+    expect run_command("--rates 29/2 --satellites 7 --planes 7 --degrees --list") == CommandResult {
+      stdout: "1 0 0\n2 720/7 2160/7\n3 1440/7 1800/7\n4 2160/7 1440/7\n"
+        + "5 360/7 1080/7\n6 1080/7 720/7\n7 1800/7 360/7\n",
+    }
   })
 }
 
@@ -696,6 +849,15 @@ test "--node is in degrees, whether --degrees comes before or after it" with sce
 
     expect fly("1 0 0\n", "-r 14 --add 1 --node 0.5 --list --degrees")
       == CommandResult { stdout: "1 0 0\n2 0.5 353\n" }
+  })
+}
+
+test "--node has to be under 360 degrees" with scenarios {
+  with_tool(() => {
+    expect fly("1 0 0\n", "--rates 29/2 --add 1 --node 360 --degrees") == CommandResult {
+      exit_code: 2,
+      stderr: "onetrack: --node must be from 0 to under 360 degrees, such as 22.5, and not too fine to work with exactly (see --help)\n",
+    }
   })
 }
 
