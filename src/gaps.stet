@@ -48,7 +48,7 @@ pub fn on_track(fleet: Fleet, number: Size) -> List<Units> {
   spec track = fleet.tracks[number]
   claim result.size == track.followers.size and result.sum() == fleet.motion.turn
   claim every i in 0..result.size {
-    is_gap(fleet.motion, fleet.satellites, track, i, result[i])
+    next_retraces(fleet.motion, fleet.satellites, track, i, result[i])
       and is_wait(fleet, fleet.satellites[track.followers[i].index], result[i])
   } by {
     gap_is_wait(fleet, number, i)
@@ -68,7 +68,7 @@ pub fn on_track(fleet: Fleet, number: Size) -> List<Units> {
 }
 
 // The follower after this one retraces it after `gap`.
-pub spec fn is_gap(
+pub spec fn next_retraces(
   motion: Motion,
   satellites: [Satellite],
   track: Track,

@@ -121,7 +121,7 @@ pub fn Survey.in_plane(self, node: Units, count: Count) -> List<Opening> {
     invariant every opening in open { @gaps[..at].has(opening.gap) }
 
     if is_cut_off(gap.best_cut(motion, plane), cutoff) { continue }
-    open.push(Opening { gap, stops: stops_in(@fleet, gap.ahead, gap.length, node, @taken) })
+    open.push(@opening(gap, node))
   }
 
   prove every gap in @gaps {
@@ -253,40 +253,40 @@ fn taken_places(fleet: Fleet) -> Places {
   taken
 }
 
-fn stops_in(fleet: Fleet, ahead: Satellite, gap: Units, node: Units, taken: Places) -> Stops {
-  proved require fleet.satellites.has(ahead), 0 < gap <= fleet.motion.turn, are_taken(fleet, taken)
-  proved require is_on_ticks(fleet.motion, node), is_on_ticks(fleet.motion, ahead.node)
-  claim result[0] == 0 and result[result.size - 1] == gap
-  claim has_slots_until(fleet, node, ahead, result, gap)
+// Returns the gap with all of its free slots in this plane.
+pub fn Survey.opening(self, gap: Gap, node: Units) -> Opening {
+  proved require @gaps.has(gap), is_on_ticks(@fleet.motion, node)
+  claim result.gap == gap and is_opening(@fleet, node, result)
   claim never panics
 
-  motion = fleet.motion
+  motion = @fleet.motion
+  Gap { ahead, length, .. } = gap
   var stops: List<Units> = [0]
   var delay = (node - ahead.node).floor_mod(motion.turn) / motion.ratio.days
   proof one_slot_a_day(motion, ahead, node, 0)
   proof slot_is_alone(motion, ahead, node, delay)
-  while delay < gap {
+  while delay < length {
     invariant stops.size > 0
       and stops[0] == 0
       and every i in 1..stops.size { stops[i - 1] < stops[i] }
-    invariant every stop in stops { stop < gap and (stop == 0 or stop < delay) }
-    invariant has_slots_until(fleet, node, ahead, stops, min(delay, gap))
+    invariant every stop in stops { stop < length and (stop == 0 or stop < delay) }
+    invariant has_slots_until(@fleet, node, ahead, stops, min(delay, length))
 
     new = trailing(motion, ahead, delay)
     proof slot_is_alone(motion, ahead, node, delay)
-    proof clear_unless_taken(fleet, taken, new)
-    prove delay > 0 or not is_clear(fleet, new) by {
+    proof clear_unless_taken(@fleet, @taken, new)
+    prove delay > 0 or not is_clear(@fleet, new) by {
       if delay == 0 { no_delay_meets(motion, ahead, new) }
     }
 
-    prove is_free(fleet, node, ahead, delay) == not taken.has((node, new.phase))
-    prove every other in delay + 1..delay + motion.day { not is_free(fleet, node, ahead, other) }
-    if not taken.has((node, new.phase)) { stops.push(delay) }
+    prove is_free(@fleet, node, ahead, delay) == not @taken.has((node, new.phase))
+    prove every other in delay + 1..delay + motion.day { not is_free(@fleet, node, ahead, other) }
+    if not @taken.has((node, new.phase)) { stops.push(delay) }
     delay += motion.day
   }
 
-  stops.push(gap)
-  stops
+  stops.push(length)
+  Opening { gap, stops }
 }
 
 // Returns the satellite that retraces `ahead` after a delay. It leads by the rest of the cycle.

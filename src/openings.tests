@@ -6,10 +6,7 @@ import ./flying
 import ./roster
 
 fn all_openings(survey: Survey, node: Units) -> List<Opening> {
-  survey.gaps.map(gap => Opening {
-    gap,
-    stops: stops_in(survey.fleet, gap.ahead, gap.length, node, survey.taken),
-  })
+  survey.gaps.map(gap => survey.opening(gap, node))
 }
 
 // Returns each gap's stops in days, for the plane of a node that's given in sixths of a turn.

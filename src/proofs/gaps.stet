@@ -73,7 +73,7 @@ proof fn gap_is_wait(fleet: Fleet, number: Int, place: Int) {
 
   spec track = fleet.tracks[number]
   spec gap = gap_after(fleet.motion, track, place)
-  claim is_gap(fleet.motion, fleet.satellites, track, place, gap)
+  claim next_retraces(fleet.motion, fleet.satellites, track, place, gap)
   claim is_wait(fleet, fleet.satellites[track.followers[place].index], gap)
 
   spec motion = fleet.motion
