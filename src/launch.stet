@@ -1,5 +1,6 @@
 // Plans one launch, whose satellites all share a plane.
 import ./crossings { Meeting, all_keep_apart, crosses_on_ticks, meet_at, never_meet }
+import ./cuts { Sieve, is_needless, is_unbeaten, outdoes }
 import ./fleet { Fleet }
 import ./fraction { Natural }
 import ./gaps { is_passed, wait_after, wait_is_unique, waits }
@@ -9,8 +10,7 @@ import ./motion {
 }
 import ./openings {
   Gap, Opening, Survey, are_gaps, are_openings, behind, behind_retraces, is_clear, is_free, is_gap,
-  is_needless, is_on_ticks, is_opening, is_unbeaten, no_two_share_a_place, outdoes,
-  plane_mates_never_meet, trailing,
+  is_on_ticks, is_opening, no_two_share_a_place, plane_mates_never_meet, trailing,
 }
 import ./proofs/loads {
   is_longest_first, less_is_lighter, load, order_keeps_load, weight, weight_grows,
@@ -85,7 +85,7 @@ pub fn candidates(flying: Fleet, nodes: [Units], count: Count, top: Count) -> Li
   }
 
   // There may be as many planes as satellites, so only the listed launches' fleets are built.
-  plans = best_plans(Survey(flying), nodes, count, top)
+  plans = best_plans(Sieve(Survey(flying)), nodes, count, top)
   listed = plans.map(plan => plan.launch(flying))
   proof launches_follow_plans(flying, nodes, count, top, plans, listed)
   listed
@@ -169,9 +169,9 @@ fn Plan.launch(self, flying: Fleet) -> Launch {
   Launch { node: @node, fleet }
 }
 
-fn best_plans(survey: Survey, nodes: [Units], count: Count, top: Count) -> List<Plan> {
+fn best_plans(sieve: Sieve, nodes: [Units], count: Count, top: Count) -> List<Plan> {
   proved require nodes.all_distinct(node => node)
-  spec flying = survey.fleet
+  spec flying = sieve.survey.fleet
   claim if succeeds {
     result.size > 0 and are_best_plans(result, flying, nodes, count, top)
   }
@@ -186,7 +186,7 @@ fn best_plans(survey: Survey, nodes: [Units], count: Count, top: Count) -> List<
     invariant listed.size > 0
       or every earlier in nodes[..done] { holds_at_most(flying, earlier, most_room) }
 
-    plan = into_plane(survey, node, count) catch full {
+    plan = into_plane(sieve, node, count) catch full {
       most_room = max(most_room, full.room)
       continue
     }
@@ -205,13 +205,18 @@ fn best_plans(survey: Survey, nodes: [Units], count: Count, top: Count) -> List<
   listed
 }
 
-fn into_plane(survey: Survey, node: Units, count: Count) -> Plan {
-  require is_on_ticks(survey.fleet.motion, node)
-  claim if succeeds { result.node == node and result.is_best(survey.fleet, count) }
-  claim if fails NoRoom { room } { room < count and holds_at_most(survey.fleet, node, room) }
+fn into_plane(sieve: Sieve, node: Units, count: Count) -> Plan {
+  require is_on_ticks(sieve.survey.fleet.motion, node)
+  claim if succeeds {
+    result.node == node and result.is_best(sieve.survey.fleet, count)
+  }
 
-  flying = survey.fleet
-  open = survey.in_plane(node, count)
+  claim if fails NoRoom { room } {
+    room < count and holds_at_most(sieve.survey.fleet, node, room)
+  }
+
+  flying = sieve.survey.fleet
+  open = sieve.in_plane(node, count)
   all_stops = open.map(opening => opening.stops)
   room = splits.room(all_stops)
   prove every grown: Fleet {
@@ -219,7 +224,7 @@ fn into_plane(survey: Survey, node: Units, count: Count) -> Plan {
       grown.satellites.size <= flying.satellites.size + room
     }
   } by {
-    no_launch_is_larger(flying, node, survey.gaps, open, count, grown)
+    no_launch_is_larger(flying, node, sieve.survey.gaps, open, count, grown)
   }
 
   if room < count { fail NoRoom { room } }
@@ -232,7 +237,7 @@ fn into_plane(survey: Survey, node: Units, count: Count) -> Plan {
       change_to(flying, grown) == change_for(open, picks)
     }
   } by {
-    picks_make_their_change(flying, node, survey.gaps, open, picks, added, count, grown)
+    picks_make_their_change(flying, node, sieve.survey.gaps, open, picks, added, count, grown)
   }
 
   prove every rival: Fleet {
@@ -242,7 +247,7 @@ fn into_plane(survey: Survey, node: Units, count: Count) -> Plan {
       }
     }
   } by {
-    no_launch_is_better(flying, node, survey.gaps, open, picks, count, price.load, rival)
+    no_launch_is_better(flying, node, sieve.survey.gaps, open, picks, count, price.load, rival)
   }
 
   Plan {

@@ -56,7 +56,7 @@ proof fn clear_unless_taken(fleet: Fleet, taken: Places, new: Satellite) {
   }
 }
 
-spec fn first_slot(motion: Motion, ahead: Satellite, node: Int) -> Int {
+pub spec fn first_slot(motion: Motion, ahead: Satellite, node: Int) -> Int {
   (node - ahead.node).floor_mod(motion.turn) / motion.ratio.days
 }
 
@@ -80,7 +80,7 @@ proof fn one_slot_a_day(motion: Motion, ahead: Satellite, node: Units, delay: In
   }
 }
 
-proof fn slot_is_alone(motion: Motion, ahead: Satellite, node: Units, delay: Int) {
+pub proof fn slot_is_alone(motion: Motion, ahead: Satellite, node: Units, delay: Int) {
   require node < motion.turn, (node - ahead.node) % motion.ratio.days == 0
   require delay.floor_mod(motion.day) == first_slot(motion, ahead, node)
   claim every other in delay - motion.day + 1..delay + motion.day {
