@@ -54,7 +54,7 @@ fn run_search(wanted: Request, given: Options) {
 
   chosen = offered.get(given.fleet - 1) else fail NotListed { listed: offered.size }
   candidates = if given.list { "" } else { report.candidates(offered, unit) }
-  shown = numbered.from_one(report.safe_fleet(chosen))
+  shown = numbered.from_one(chosen.safe_fleet())
   if given.list {
     return io.with_stdout(add => report.write_list(shown, unit, add))
   }

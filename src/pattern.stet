@@ -119,6 +119,25 @@ pub fn Pattern.fleet(self) -> Fleet {
   fleet
 }
 
+// Builds the fleet of a pattern that the search has offered.
+pub fn Pattern.safe_fleet(self) -> Fleet {
+  proved require @keeps_apart()
+  claim succeeds == @fits_in_64_bits()
+  claim never panics
+
+  @fleet() catch Meeting(_) { panic("the search offered a fleet whose satellites meet") }
+}
+
+// Finds two satellites that meet, in a pattern that the search has rejected.
+pub fn Pattern.meeting(self) -> Meeting {
+  proved require not @keeps_apart()
+  claim succeeds == @fits_in_64_bits()
+  claim never panics
+
+  _ = @fleet() catch Meeting(meeting) { return meeting }
+  panic("the search rejected a fleet that's safe")
+}
+
 // Returns the plane of one of the fleet's satellites. Planes are counted from 0, going east.
 pub fn Pattern.plane_of(self, motion: Motion, satellite: Satellite) -> Natural {
   satellite.node / (motion.turn / @planes)

@@ -1,7 +1,7 @@
 // Writes out fleets. Track counts, delays and gaps are measured on the fleet itself.
 import unicode
 import ./angles { AngleUnit }
-import ./crossings { Crossing, Meeting }
+import ./crossings { Crossing }
 import ./fleet { Fleet }
 import ./flying { Unsafe }
 import ./fraction { Fraction, Natural }
@@ -19,15 +19,6 @@ pub fn units(unit: AngleUnit) -> Text {
   "Angles are in {unit.name}, with longitudes to the east. Times are in days.\n"
 }
 
-// Builds a fleet that the search has offered.
-pub fn safe_fleet(pattern: Pattern) -> Fleet {
-  proved require pattern.keeps_apart()
-  claim succeeds == pattern.fits_in_64_bits()
-  claim never panics
-
-  pattern.fleet() catch Meeting(_) { panic("the search offered a fleet whose satellites meet") }
-}
-
 pub spec fn all_fit(patterns: [Pattern]) -> Bool {
   every pattern in patterns { pattern.fits_in_64_bits() }
 }
@@ -43,7 +34,7 @@ pub fn candidates(patterns: [Pattern], unit: AngleUnit) -> Text {
     ],
   ]
   for index, pattern in patterns {
-    fleet = safe_fleet(pattern)
+    fleet = pattern.safe_fleet()
     motion = fleet.motion
     offsets = pattern.offsets(motion)
     extremes = gaps.extremes_in(fleet)
@@ -98,7 +89,7 @@ pub fn rejections(patterns: [Pattern], unit: AngleUnit) -> Text {
   for pattern in patterns {
     motion = pattern.motion()
     offsets = pattern.offsets(motion)
-    meeting = meeting_in(pattern)
+    meeting = pattern.meeting()
     rows.push([
       "{pattern.ratio}",
       "{pattern.planes}",
@@ -112,15 +103,6 @@ pub fn rejections(patterns: [Pattern], unit: AngleUnit) -> Text {
   }
 
   "Rejected fleets, in which two satellites meet on the equator\n" + unicode.format_table(rows, [])
-}
-
-fn meeting_in(pattern: Pattern) -> Meeting {
-  proved require not pattern.keeps_apart()
-  claim succeeds == pattern.fits_in_64_bits()
-  claim never panics
-
-  _ = pattern.fleet() catch Meeting(meeting) { return meeting }
-  panic("the search rejected a fleet that's safe")
 }
 
 // Given enough tracks, every ratio has a safe fleet in any number of planes. So if there's a ratio
