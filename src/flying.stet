@@ -51,12 +51,6 @@ pub fn fleet_of(ratio: Ratio, members: [Member], new_node: Angle? = none) -> Num
   Numbered { fleet, numbers: members.map(member => member.number) }
 }
 
-// `fleet_of` wouldn't find these numbers too large.
-pub fn fits(ratio: Ratio, members: [Member], new_node: Angle?) -> Bool {
-  _ = motion_for(ratio, members, new_node) catch TooLarge(_) { return false }
-  true
-}
-
 pub spec fn is_real(motion: Motion, members: [Member], meeting: Unsafe) -> Bool {
   any j in 0..members.size {
     any i in 0..j {
@@ -89,7 +83,7 @@ fn place(motion: Motion, member: Member) -> Satellite {
 
 // Returns the coarsest motion in which the Earth turns to each node in whole ticks, and an orbit
 // reaches each phase in whole ticks. So any fleet that was listed is coarse enough to read back.
-fn motion_for(ratio: Ratio, members: [Member], new_node: Angle?) -> Motion {
+pub fn motion_for(ratio: Ratio, members: [Member], new_node: Angle?) -> Motion {
   var detail: Positive = 1
   if new_node is some(node) { detail = refine(detail, 2 * ratio.orbits, node) }
   for member in members {

@@ -2,6 +2,7 @@
 import cli
 import io
 import system
+import ./advice
 import ./flying { Unsafe }
 import ./launch { NoRoom }
 import ./motion { Units }
@@ -112,10 +113,8 @@ fn print_flying(shown: Numbered, candidates: Str, given: Options) {
 fn only_ratio(given: Options, members: [Member]) -> Ratio {
   Options { rates, max_days, .. } = given
   if not rates.are_countable(max_days) { fail TooLarge {} }
-  if rates.low.denominator > max_days {
-    reason =
-      report.why_no_ratio(rates, max_days, ratio => flying.fits(ratio, members, given.new_node()))
-    fail NoFleet { reason }
+  if advice.for_flying(rates, max_days, members, given.new_node()) is some(advised) {
+    fail NoFleet { reason: report.why_no_ratio(advised) }
   }
 
   Ratio { orbits: rates.low.numerator, days: rates.low.denominator }

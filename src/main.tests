@@ -1,6 +1,7 @@
 // These tests run the real main on a simulated machine.
 import random
 import server/scenarios { CommandResult, run_command, start_command, write_file }
+import ./advice { is_accepted }
 import ./fraction
 
 fn with_tool(scene: fn()) { scenarios.run(main, autostart: false, scene) }
@@ -377,16 +378,6 @@ test "a flying fleet is advised a --max-days just when it would be accepted" wit
     followed = fly(file, "{arguments} -d {days}")
     expect is_advised(fly(file, arguments), days) == (followed.exit_code != 2)
   })
-}
-
-// These fleets have too many satellites to build, so this asks whether each one's units fit.
-fn is_accepted(wanted: Request) -> Bool {
-  Findings { offered, rejected } = search.find(wanted)
-  for pattern in offered + rejected {
-    _ = pattern.motion() catch _ { return false }
-  }
-
-  true
 }
 
 test "a search is advised a --max-days only if it would be accepted" with scenarios {

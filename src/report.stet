@@ -1,5 +1,6 @@
 // Writes out fleets. Track counts, delays and gaps are measured on the fleet itself.
 import unicode
+import ./advice { Advice }
 import ./angles { AngleUnit }
 import ./crossings { Crossing }
 import ./fleet { Fleet }
@@ -10,9 +11,7 @@ import ./launch { Launch }
 import ./motion { Satellite, Units }
 import ./numbered { Numbered }
 import ./pattern { Pattern }
-import ./ratios { Ratio }
-import ./request { Count, Rates, Request }
-import ./search
+import ./request { Count, Request }
 import ./timetable
 
 pub fn units(unit: AngleUnit) -> Text {
@@ -108,8 +107,8 @@ pub fn rejections(patterns: [Pattern], unit: AngleUnit) -> Text {
 // Given enough tracks, every ratio has a safe fleet in any number of planes. So if there's a ratio
 // but no fleet, the planner asked for too few tracks.
 pub fn why_no_fleet(wanted: Request, rejected: [Pattern]) -> Text {
-  if fraction.simplest_between(wanted.rates.low, wanted.rates.high).denominator > wanted.max_days {
-    why_no_ratio(wanted.rates, wanted.max_days, ratio => search.surely_fits(wanted, ratio))
+  if advice.for_search(wanted) is some(given) {
+    why_no_ratio(given)
   } else if rejected.is_empty() {
     "the satellites don't fit on so few tracks. Allow more tracks, planes or days"
   } else {
@@ -117,19 +116,15 @@ pub fn why_no_fleet(wanted: Request, rejected: [Pattern]) -> Text {
   }
 }
 
-// A longer cycle is only advised if the fleet `fits` in 64 bits with that ratio.
-pub fn why_no_ratio(rates: Rates, max_days: Count, fits: fn(Ratio) -> Bool) -> Text {
-  simplest = fraction.simplest_between(rates.low, rates.high)
-  limit = max_days.with_noun("day")
-  advice = if Count.of(simplest.denominator) is some(days)
-      and rates.are_countable(days)
-      and fits(Ratio { orbits: simplest.numerator, days }) {
+pub fn why_no_ratio(given: Advice) -> Text {
+  limit = given.max_days.with_noun("day")
+  remedy = if given.advised_days is some(days) {
     "needs --max-days {days}"
   } else {
     "is too large to work with exactly. Widen --rates, or give a fraction such as 43/3"
   }
 
-  "none of those rates repeats within {limit}. The simplest is {simplest}, which {advice}"
+  "none of those rates repeats within {limit}. The simplest is {given.simplest}, which {remedy}"
 }
 
 pub fn why_unsafe(meeting: Unsafe, unit: AngleUnit) -> Text {

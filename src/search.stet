@@ -1,7 +1,6 @@
 // Finds the best pattern for each repeat ratio and number of planes, and ranks them.
 import ./fraction { Positive }
 import ./gaps { Extremes }
-import ./motion { Motion }
 import ./pattern { Pattern, longest_chain }
 import ./proofs/divisors { parity_of_product }
 import ./ratios { Family, Ratio, meets_halfway }
@@ -80,20 +79,6 @@ pub fn find(wanted: Request) -> Findings {
   proof offered_are_complete(offered, findings.offered)
   proof rejected_are_complete(offered, rejected, findings.rejected)
   findings
-}
-
-// No fleet that a search could list for this ratio is too large to work with. Only the search can
-// tell which it does list, so this takes the most planes together with the most tracks.
-pub fn surely_fits(wanted: Request, ratio: Ratio) -> Bool {
-  most_planes = min(wanted.planes.high, wanted.satellites)
-
-  // More planes need no more tracks, except that an even number may only have half the room.
-  most_tracks = [wanted.planes.low, min(wanted.planes.low + 1, most_planes)]
-      .map(planes => shape_for(wanted, ratio.days, planes, meets_halfway(ratio)).tracks)
-      .max()
-    else never
-  _ = Motion(ratio, most_planes * most_tracks) catch TooLarge(_) { return false }
-  true
 }
 
 // Solves one number of planes, for ratios that have the same best step.
@@ -218,7 +203,7 @@ pub spec fn keeps_limits(pattern: Pattern, wanted: Request) -> Bool {
     and (wanted.tracks is none or wanted.tracks == pattern.tracks)
 }
 
-fn shape_for(wanted: Request, days: Count, planes: Count, avoids_halfway: Bool) -> Shape {
+pub fn shape_for(wanted: Request, days: Count, planes: Count, avoids_halfway: Bool) -> Shape {
   tracks = wanted.tracks else steps.fewest_tracks(days, planes, wanted.satellites, avoids_halfway)
   Shape { days, planes, satellites: wanted.satellites, tracks, avoids_halfway }
 }
