@@ -1,5 +1,5 @@
 import random
-import ./report
+import ./refusals
 import ./request { PlaneLimits }
 import ./search { Findings }
 
@@ -21,7 +21,7 @@ test "one satellite is advised a longer cycle just when that keeps to the limits
   rates = Rates { low: rate, high: rate }
   wanted = Request { rates, satellites: 1, planes: PlaneLimits { low: 1, high: 1 }, tracks: none }
 
-  suggestion = report.why_no_fleet(wanted, []).cut_text("--max-days ").1
+  suggestion = refusals.why_no_ratio(try for_search(wanted)).cut_text("--max-days ").1
   if Count.of(rate.denominator) is some(days)
       and rates.are_countable(days)
       and rate.numerator * days <= 1 << 59 {

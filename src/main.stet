@@ -3,24 +3,29 @@ import cli
 import io
 import system
 import ./advice
-import ./flying { Unsafe }
-import ./launch { NoRoom }
+import ./flying
+import ./launch
 import ./motion { Units }
 import ./near_misses { NearMiss }
 import ./numbered { Numbered }
 import ./options { Options }
 import ./pattern { Pattern }
 import ./ratios { Ratio }
+import ./refusals { NoFleet, NotListed, Unreadable }
 import ./report
 import ./request { Request, TooLarge }
-import ./roster { BadLine, Member, NoSatellites }
+import ./roster { Member }
 import ./search { Findings, is_candidate }
 
-data NoFleet { reason: Text }
-data NotListed { listed: Size }
-data Unreadable { cause: io.Error }
-
 // Whatever could refuse the request comes before the first line is printed.
+fn run(given: Options) {
+  if given.flying is some(file) {
+    run_flying(file.path(), given)
+  } else {
+    run_search(given.request(), given)
+  }
+}
+
 fn run_search(wanted: Request, given: Options) {
   // Each kind of refusal only happens when it has to.
   claim if fails NoFleet(_) {
@@ -50,7 +55,7 @@ fn run_search(wanted: Request, given: Options) {
       io.with_stdout(add => add("{report.units(unit)}{rejections}"))
     }
 
-    fail NoFleet { reason: report.why_no_fleet(wanted, rejected) }
+    fail why_no_fleet(wanted, rejected)
   }
 
   chosen = offered.get(given.fleet - 1) else fail NotListed { listed: offered.size }
@@ -67,7 +72,13 @@ fn run_search(wanted: Request, given: Options) {
   })
 }
 
-// Here too, every refusal comes before the first line is printed.
+// Given enough tracks, every ratio has a safe fleet in any number of planes. So if there's a ratio
+// but no fleet, the planner asked for too few tracks.
+fn why_no_fleet(wanted: Request, rejected: [Pattern]) -> NoFleet {
+  if advice.for_search(wanted) is some(advised) { return :no_ratio(advised) }
+  if rejected.is_empty() { :too_few_tracks } else { :all_meet }
+}
+
 fn run_flying(file: Path, given: Options) {
   contents = io.read(file) catch cause { fail Unreadable { cause } }
   members = roster.parse(contents.utf8_lossy(), given.unit())
@@ -114,7 +125,7 @@ fn only_ratio(given: Options, members: [Member]) -> Ratio {
   Options { rates, max_days, .. } = given
   if not rates.are_countable(max_days) { fail TooLarge {} }
   if advice.for_flying(rates, max_days, members, given.new_node()) is some(advised) {
-    fail NoFleet { reason: report.why_no_ratio(advised) }
+    fail NoFleet.no_ratio(advised)
   }
 
   Ratio { orbits: rates.low.numerator, days: rates.low.denominator }
@@ -139,29 +150,6 @@ fn read_options() -> Options {
 
 fn main() -> u8 {
   given = read_options() catch e { return cli.report(e) }
-  {
-    if given.flying is some(file) {
-      run_flying(file.path(), given)
-    } else {
-      run_search(given.request(), given)
-    }
-  } catch failure {
-    return match failure {
-      NoFleet(e) => io.report(1, "onetrack: {system.unquoted_line(e.reason)}")
-      Unsafe(e) =>
-        io.report(1, "onetrack: {system.unquoted_line(report.why_unsafe(e, given.unit()))}")
-      NoRoom(e) => io.report(1, "onetrack: one launch has room for at most {e.room}")
-      Unreadable(e) => io.report(2, "onetrack: the fleet can't be read: {e.cause}")
-      BadLine(e) => io.report(
-        2,
-        "onetrack: line {e.line}: {system.unquoted_line(e.problem.message(given.unit()))}",
-      )
-      NoSatellites(_) => io.report(2, "onetrack: the fleet's file has no satellite")
-      NotListed(e) => io.report(2, "onetrack: --fleet is past the last fleet, which is {e.listed}")
-      TooLarge(_) => io.report(2, "onetrack: these numbers are too large to work with exactly")
-      io.Error(e) => io.report(3, "onetrack: the output is incomplete: {e}")
-    }
-  }
-
-  0
+  refusal = refusals.of(given.unit(), () => run(given)) else return 0
+  io.report(refusal.exit_code, "onetrack: {refusal.message}")
 }

@@ -1,17 +1,16 @@
 // Writes out fleets. Track counts, delays and gaps are measured on the fleet itself.
 import unicode
-import ./advice { Advice }
 import ./angles { AngleUnit }
 import ./crossings { Crossing }
 import ./fleet { Fleet }
-import ./flying { Unsafe }
+import ./flying
 import ./fraction { Fraction, Natural }
 import ./gaps
 import ./launch { Launch }
 import ./motion { Satellite, Units }
 import ./numbered { Numbered }
 import ./pattern { Pattern }
-import ./request { Count, Request }
+import ./request { Count }
 import ./timetable
 
 pub fn units(unit: AngleUnit) -> Text {
@@ -102,35 +101,6 @@ pub fn rejections(patterns: [Pattern], unit: AngleUnit) -> Text {
   }
 
   "Rejected fleets, in which two satellites meet on the equator\n" + unicode.format_table(rows, [])
-}
-
-// Given enough tracks, every ratio has a safe fleet in any number of planes. So if there's a ratio
-// but no fleet, the planner asked for too few tracks.
-pub fn why_no_fleet(wanted: Request, rejected: [Pattern]) -> Text {
-  if advice.for_search(wanted) is some(given) {
-    why_no_ratio(given)
-  } else if rejected.is_empty() {
-    "the satellites don't fit on so few tracks. Allow more tracks, planes or days"
-  } else {
-    "every fleet on so few tracks has two satellites that meet. Allow more tracks, planes or days"
-  }
-}
-
-pub fn why_no_ratio(given: Advice) -> Text {
-  limit = given.max_days.with_noun("day")
-  remedy = if given.advised_days is some(days) {
-    "needs --max-days {days}"
-  } else {
-    "is too large to work with exactly. Widen --rates, or give a fraction such as 43/3"
-  }
-
-  "none of those rates repeats within {limit}. The simplest is {given.simplest}, which {remedy}"
-}
-
-pub fn why_unsafe(meeting: Unsafe, unit: AngleUnit) -> Text {
-  Unsafe { first, second, day, longitude } = meeting
-  place = unit.format(longitude)
-  "satellites {first} and {second} meet on the equator on day {day}, at longitude {place}"
 }
 
 // Describes a fleet that the search has offered.

@@ -11,16 +11,6 @@ pub fn Member.line(self, unit: AngleUnit) -> Text {
 
 pub type Problem = not_three_words | bad_number | bad_node | bad_phase | repeated_number
 
-pub fn Problem.message(self, unit: AngleUnit) -> Text {
-  match self {
-    :not_three_words => "expected a satellite's number, node and phase"
-    :bad_number => "the satellite's number must be whole and above 0, with up to 18 digits"
-    :bad_node => "the node must be {unit.form()}"
-    :bad_phase => "the phase must be {unit.form()}"
-    :repeated_number => "an earlier line has the same satellite's number"
-  }
-}
-
 // Lines are counted from 1.
 pub data BadLine { line: Positive, problem: Problem }
 pub data NoSatellites {}
