@@ -3,24 +3,26 @@ import cli
 import io
 import system
 import ./advice
+import ./fleet { Fleet }
 import ./flying
 import ./launch
 import ./motion { Units }
-import ./near_misses { NearMiss }
+import ./near_misses
 import ./numbered { Numbered }
 import ./options { Options }
 import ./pattern { Pattern }
 import ./ratios { Ratio }
 import ./refusals { NoFleet, NotListed, Unreadable }
-import ./report
-import ./request { Request, TooLarge }
+import ./report { Origin }
+import ./request { Count, Request, TooLarge }
 import ./roster { Member }
 import ./search { Findings, is_candidate }
 
 // Whatever could refuse the request comes before the first line is printed.
 fn run(given: Options) {
   if given.flying is some(file) {
-    run_flying(file.path(), given)
+    aloft = read_fleet(file.path(), given)
+    if given.add is some(count) { run_launch(aloft, count, given) } else { run_check(aloft, given) }
   } else {
     run_search(given.request(), given)
   }
@@ -44,32 +46,18 @@ fn run_search(wanted: Request, given: Options) {
 
   unit = given.unit()
   Findings { offered, rejected } = search.find(wanted)
-  rejections = if given.list or rejected.is_empty() {
-    ""
-  } else {
-    "\n{report.rejections(rejected, unit)}"
-  }
 
+  // A table builds each of its fleets, which is slow and may be refused. --list has no need to.
+  var tables = List<Text>()
+  if not given.list and not rejected.is_empty() { tables.push(report.rejections(rejected, unit)) }
   if offered.is_empty() {
-    if not rejections.is_empty() {
-      io.with_stdout(add => add("{report.units(unit)}{rejections}"))
-    }
-
+    if not tables.is_empty() { io.with_stdout(add => add(report.preface(tables, unit))) }
     fail why_no_fleet(wanted, rejected)
   }
 
   chosen = offered.get(given.fleet - 1) else fail NotListed { listed: offered.size }
-  candidates = if given.list { "" } else { report.candidates(offered, unit) }
-  shown = numbered.from_one(chosen.safe_fleet())
-  if given.list {
-    return io.with_stdout(add => report.write_list(shown, unit, add))
-  }
-
-  io.with_stdout(add => {
-    add("{report.units(unit)}\n{candidates}{rejections}\n")
-    add("{report.details(given.fleet, chosen, shown, unit)}\n")
-    report.write_timetable(shown, given.whole_cycle, report.roomy_widths(shown), unit, add)
-  })
+  if not given.list { tables.insert(0, report.candidates(offered, unit)) }
+  show(numbered.from_one(chosen.safe_fleet()), :searched(chosen), tables, given)
 }
 
 // Given enough tracks, every ratio has a safe fleet in any number of planes. So if there's a ratio
@@ -79,45 +67,43 @@ fn why_no_fleet(wanted: Request, rejected: [Pattern]) -> NoFleet {
   if rejected.is_empty() { :too_few_tracks } else { :all_meet }
 }
 
-fn run_flying(file: Path, given: Options) {
-  contents = io.read(file) catch cause { fail Unreadable { cause } }
-  members = roster.parse(contents.utf8_lossy(), given.unit())
-  new_node = given.new_node()
-  aloft = flying.fleet_of(only_ratio(given, members), members, new_node)
-  count = given.add else {
-    if given.fleet > 1 { fail NotListed { listed: 1 } }
-    return print_flying(aloft, "", given)
-  }
-
-  nodes: List<Units> = if new_node is some(angle) {
-    [flying.in_units(aloft.fleet.motion, angle)]
-  } else {
-    flying.planes(aloft.fleet)
-  }
-
-  listed = launch.candidates(aloft.fleet, nodes, count, given.top)
-  chosen = listed.get(given.fleet - 1) else fail NotListed { listed: listed.size }
-  candidates = report.launches(listed, count, given.unit())
-  grown = aloft.grown_to(chosen.fleet)
-  if near_misses.find(grown.fleet, members.size) is some(NearMiss { first, second }) {
-    (lower, higher) = (grown.numbers[first], grown.numbers[second])
-    Log.line("onetrack: warning: satellites {lower} and {higher} nearly meet")
-  }
-
-  print_flying(grown, "{candidates}\n", given)
+fn run_check(aloft: Numbered, given: Options) {
+  if given.fleet > 1 { fail NotListed { listed: 1 } }
+  show(aloft, :flying, [], given)
 }
 
-fn print_flying(shown: Numbered, candidates: Str, given: Options) {
-  unit = given.unit()
-  if given.list {
-    return io.with_stdout(add => report.write_list(shown, unit, add))
+fn run_launch(aloft: Numbered, count: Count, given: Options) {
+  listed = launch.candidates(aloft.fleet, nodes_to_try(aloft.fleet, given), count, given.top)
+  chosen = listed.get(given.fleet - 1) else fail NotListed { listed: listed.size }
+  table = report.launches(listed, count, given.unit())
+  grown = aloft.grown_to(chosen.fleet)
+  if near_misses.find(grown.fleet, aloft.numbers.size) is some(miss) {
+    Log.line("onetrack: {report.warning(grown, miss)}")
   }
 
-  widths = report.exact_widths(shown, given.whole_cycle)
+  show(grown, :flying, [table], given)
+}
+
+// A launch goes into the plane that --node gives, or else into one that's in use.
+fn nodes_to_try(fleet: Fleet, given: Options) -> List<Units> {
+  angle = given.new_node() else return flying.planes(fleet)
+  [flying.in_units(fleet.motion, angle)]
+}
+
+// Prints the chosen fleet as a list, or else in full after the tables that it was chosen from.
+fn show(shown: Numbered, origin: Origin, tables: [Text], given: Options) {
+  unit = given.unit()
   io.with_stdout(add => {
-    add("{report.units(unit)}\n{candidates}{report.flying_details(given.fleet, shown, unit)}\n")
-    report.write_timetable(shown, given.whole_cycle, widths, unit, add)
+    if given.list { return report.write_list(shown, unit, add) }
+    add("{report.preface(tables, unit)}\n{report.details(given.fleet, shown, origin, unit)}\n")
+    report.write_timetable(shown, origin, given.whole_cycle, unit, add)
   })
+}
+
+fn read_fleet(file: Path, given: Options) -> Numbered {
+  contents = io.read(file) catch cause { fail Unreadable { cause } }
+  members = roster.parse(contents.utf8_lossy(), given.unit())
+  flying.fleet_of(only_ratio(given, members), members, given.new_node())
 }
 
 // A flying fleet's one rate has the same limits as a search's range.

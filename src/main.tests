@@ -130,6 +130,8 @@ test "a reader that goes away ends the tool with 141" with scenarios {
   })
 }
 
+const in_turns = "Angles are in turns, with longitudes to the east. Times are in days."
+
 const head_on = """
   Rejected fleets, in which two satellites meet on the equator
   orbits/days  planes  tracks  node step  phase step  satellites  time  longitude
@@ -148,7 +150,7 @@ test "a fleet whose satellites meet is rejected, and a safe one is offered" with
 test "if every fleet is rejected, only the rejections are printed" with scenarios {
   with_tool(() => {
     outcome = run_command("-r 15 -n 4 -p 4 -t 1")
-    expect (outcome.exit_code, outcome.stdout) == (1, "{report.units(:turns)}\n{head_on}")
+    expect (outcome.exit_code, outcome.stdout) == (1, "{in_turns}\n\n{head_on}")
     expect outcome.stderr.contains("every fleet on so few tracks has two satellites that meet")
   })
 }

@@ -7,14 +7,20 @@ import ./flying
 import ./fraction { Fraction, Natural }
 import ./gaps
 import ./launch { Launch }
-import ./motion { Satellite, Units }
+import ./motion { Motion, Satellite, Units }
+import ./near_misses { NearMiss }
 import ./numbered { Numbered }
 import ./pattern { Pattern }
 import ./request { Count }
 import ./timetable
 
-pub fn units(unit: AngleUnit) -> Text {
+// Where a fleet came from. One that has had a launch is flying too.
+pub type Origin = searched(Pattern) | flying
+
+// Returns the line that gives the units, and then the tables.
+pub fn preface(tables: [Text], unit: AngleUnit) -> Text {
   "Angles are in {unit.name}, with longitudes to the east. Times are in days.\n"
+    + tables.map(table => "\n{table}").join("")
 }
 
 pub spec fn all_fit(patterns: [Pattern]) -> Bool {
@@ -103,8 +109,20 @@ pub fn rejections(patterns: [Pattern], unit: AngleUnit) -> Text {
   "Rejected fleets, in which two satellites meet on the equator\n" + unicode.format_table(rows, [])
 }
 
-// Describes a fleet that the search has offered.
-pub fn details(number: Int, pattern: Pattern, shown: Numbered, unit: AngleUnit) -> Text {
+pub fn warning(shown: Numbered, miss: NearMiss) -> LogLine {
+  "warning: satellites {shown.numbers[miss.first]} and {shown.numbers[miss.second]} nearly meet"
+}
+
+// Describes the fleet that has this number in the list.
+pub fn details(number: Int, shown: Numbered, origin: Origin, unit: AngleUnit) -> Text {
+  match origin {
+    :searched(pattern) => searched_details(number, pattern, shown, unit)
+    :flying => flying_details(number, shown, unit)
+  }
+}
+
+// The planes are evenly spaced, and the evenness is already in the table of candidates.
+fn searched_details(number: Int, pattern: Pattern, shown: Numbered, unit: AngleUnit) -> Text {
   planes = if pattern.planes == 1 {
     "1 plane"
   } else {
@@ -115,8 +133,8 @@ pub fn details(number: Int, pattern: Pattern, shown: Numbered, unit: AngleUnit) 
     + satellite_table(shown, unit, satellite => pattern.plane_of(shown.fleet.motion, satellite))
 }
 
-// Describes a fleet whose planes may be anywhere.
-pub fn flying_details(number: Int, shown: Numbered, unit: AngleUnit) -> Text {
+// The planes may be anywhere.
+fn flying_details(number: Int, shown: Numbered, unit: AngleUnit) -> Text {
   nodes = flying.planes(shown.fleet)
   heading(number, shown.fleet, nodes.size.with_noun("plane"))
     + "Evenness: {gaps.extremes_in(shown.fleet).evenness()}\n"
@@ -178,13 +196,14 @@ pub fn write_list<E>(shown: Numbered, unit: AngleUnit, add: fn([u8]) fails E) fa
 // Passes on the timetable a line at a time, since a whole cycle may be too long to hold.
 pub fn write_timetable<E>(
   shown: Numbered,
+  origin: Origin,
   whole_cycle: Bool,
-  widths: Widths,
   unit: AngleUnit,
   add: fn([u8]) fails E,
 ) fails E {
   Numbered { fleet, numbers } = shown
   motion = fleet.motion
+  widths = Widths(shown, time_width(fleet, origin, whole_cycle))
   period = if whole_cycle { "whole cycle" } else { "first orbit" }
   end = timetable.end(motion, whole_cycle)
   add("Equator crossings in the {period}, until day {motion.in_days(end)}\n")
@@ -207,21 +226,30 @@ pub fn write_timetable<E>(
 }
 
 // The widths of the timetable's columns, each of which fits its heading and its longest cell.
-pub data Widths { time: Size, satellite: Size, track: Size }
+data Widths { time: Size, satellite: Size, track: Size }
 
-// These may leave room to spare, but don't need the timetable to be worked out.
-pub fn roomy_widths(shown: Numbered) -> Widths {
-  // No time is longer than a cycle's ticks over a day's.
-  Widths(shown, "{shown.fleet.motion.turn}/{shown.fleet.motion.day}".size)
+// The two origins lay out their times differently, and each keeps its layout, since planners may
+// compare reports or cut them by column.
+fn time_width(fleet: Fleet, origin: Origin, whole_cycle: Bool) -> Size {
+  match origin {
+    :searched(_) => roomy_time_width(fleet.motion)
+    :flying => exact_time_width(fleet, whole_cycle)
+  }
 }
 
-pub fn exact_widths(shown: Numbered, whole_cycle: Bool) -> Widths {
-  var longest_time: Size = 0
-  timetable.for_each(shown.fleet, whole_cycle, entry => {
-    longest_time = max(longest_time, "{shown.fleet.motion.in_days(entry.crossing.time)}".size)
+// No time is longer than a cycle's ticks over a day's. This may leave room to spare, but it doesn't
+// need the timetable to be worked out twice.
+fn roomy_time_width(motion: Motion) -> Size { "{motion.turn}/{motion.day}".size }
+
+// This goes through the timetable first. A flying fleet's ticks are fine enough for all of its
+// angles together, so the roomy width can be far more than any one time needs.
+fn exact_time_width(fleet: Fleet, whole_cycle: Bool) -> Size {
+  var longest: Size = 0
+  timetable.for_each(fleet, whole_cycle, entry => {
+    longest = max(longest, "{fleet.motion.in_days(entry.crossing.time)}".size)
   })
 
-  Widths(shown, longest_time)
+  longest
 }
 
 fn Widths.new(shown: Numbered, longest_time: Size) -> Widths {
