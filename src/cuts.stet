@@ -14,7 +14,7 @@ import ./openings {
 import ./proofs/congruence { scaled_remainder }
 import ./request { Count }
 
-part proofs/cuts
+part proofs/launch/cuts
 
 // A survey, with what it takes to find each gap's best cut in any plane.
 pub type Sieve { pub readonly survey: Survey, middles: List<Middle>, shuffled: List<Middle> }

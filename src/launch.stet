@@ -12,7 +12,7 @@ import ./openings {
   Gap, Opening, Survey, are_gaps, are_openings, behind, behind_retraces, is_clear, is_free, is_gap,
   is_on_ticks, is_opening, no_two_share_a_place, plane_mates_never_meet, trailing,
 }
-import ./proofs/loads {
+import ./proofs/launch/loads {
   is_longest_first, less_is_lighter, load, order_keeps_load, weight, weight_grows,
 }
 import ./request { Count }
@@ -21,7 +21,13 @@ import ./splits {
   picks_are_no_lighter,
 }
 
-part proofs/candidates, proofs/launch, proofs/needless, proofs/passes, proofs/slots
+part proofs/launch/candidates
+part proofs/launch/picks
+part proofs/launch/needless
+part proofs/launch/extras
+part proofs/launch/slots
+part proofs/launch/fleet_costs
+part proofs/launch/stretch_costs
 
 // The fleet has the flying satellites and then the new ones.
 pub data Launch { node: Units, fleet: Fleet }

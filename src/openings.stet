@@ -15,7 +15,7 @@ import ./proofs/congruence { from_equation, laps, scaled_remainder, to_equation 
 import ./proofs/divisors { cancel }
 import ./splits { Stops }
 
-part proofs/openings
+part proofs/launch/openings
 
 // The wait behind a flying satellite.
 pub data Gap { ahead: Satellite, length: Units }

@@ -18,11 +18,15 @@ import ./proofs/divisors {
   bezout_gives_gcd, bezout_pair, cancel, divides_other_factor, parity_of_product,
   reduced_is_coprime,
 }
-import ./proofs/waits { Chain, longer_has_smaller_gaps }
+import ./proofs/search/chain_model { Chain, longer_has_smaller_gaps }
 import ./ratios { Ratio, meets_halfway }
 import ./request { Count, TooLarge }
 
-part proofs/chains, proofs/meetings, proofs/planes, proofs/spacing, proofs/tracks
+part proofs/search/chains
+part proofs/search/meetings
+part proofs/search/planes
+part proofs/search/spacing
+part proofs/search/tracks
 
 pub data Pattern { ratio: Ratio, satellites: Count, planes: Count, tracks: Count, step: Positive }
   where planes <= satellites,

@@ -7,7 +7,7 @@ import ./ratios { Family, Ratio, meets_halfway }
 import ./request { Count, Request, TooLarge, max_count }
 import ./steps { Choice, Shape }
 
-part proofs/ranking, proofs/rivals, proofs/search
+part proofs/search/ranking, proofs/search/rivals, proofs/search/search
 
 // Both lists are best first. The rejected patterns would have been offered, but two of their
 // satellites meet.

@@ -1,10 +1,10 @@
 // Splits gaps with new satellites, as evenly as the free slots in them allow.
 import ./motion { Units }
-import ./proofs/loads {
+import ./proofs/launch/loads {
   is_longest_first, less_is_lighter, load, longer_outweighs, overlap_is_lighter, weight,
 }
 
-part proofs/splits
+part proofs/launch/splits
 
 // The times at which a gap starts, at which it has a free slot, and at which it ends.
 pub type Stops = List<Units> where it.size >= 2 and every i in 1..it.size { it[i - 1] < it[i] }

@@ -4,10 +4,10 @@ import ./gaps { Extremes }
 import ./pattern { fills_planes, longest_chain, meets_no_sooner }
 import ./proofs/congruence { laps, to_equation }
 import ./proofs/divisors { gcd_commutes, gcd_of_complement }
-import ./proofs/waits { Chain, alone_waits_a_cycle, mirror_has_same_gaps }
+import ./proofs/search/chain_model { Chain, alone_waits_a_cycle, mirror_has_same_gaps }
 import ./request { Count }
 
-part proofs/steps, proofs/three_gaps
+part proofs/search/steps, proofs/search/three_gaps
 
 // All that the choice of a step depends on. With `avoids_halfway`, no two satellites of a chain may
 // be half a cycle apart.

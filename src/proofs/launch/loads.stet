@@ -2,7 +2,7 @@
 //
 // A gap weighs more than any list of shorter ones. So of two lists, the one with the shorter gap
 // where they first differ has the lighter load, and a list's load can be added up in any order.
-import ../motion { Units }
+import ../../motion { Units }
 
 // No list is this long.
 pub const outnumbers = 1 << 60

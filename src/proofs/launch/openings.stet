@@ -1,3 +1,4 @@
+// Shows that a plane has one slot a day on each track, and which of them are free.
 part of openings
 
 pub proof fn behind_retraces(motion: Motion, ahead: Satellite, delay: Int) {

@@ -1,3 +1,4 @@
+// Shows that each split is the best for its gap, and that a gap gains no more with each satellite.
 part of splits
 
 // There are slots for this many picks after this stop.

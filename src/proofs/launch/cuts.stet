@@ -1,4 +1,4 @@
-// Shows that no slot of a gap is better than its best cut.
+// Shows that no slot of a gap is better than its best cut, so a gap that's cut off is needless.
 part of cuts
 
 spec fn best_cut_of(motion: Motion, gap: Gap, node: Units) -> Cut {

@@ -1,6 +1,6 @@
 // Defines the gaps that a chain leaves in a cycle of slots, by looking at every slot in turn.
-import ../fraction { Positive }
-import ./congruence { from_equation }
+import ../../fraction { Positive }
+import ../congruence { from_equation }
 
 // Its satellites are at places 0..length, and each is `step` slots after the last.
 pub spec data Chain { slots: Positive, step: Positive, length: Positive }
