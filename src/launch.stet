@@ -1,4 +1,6 @@
 // Plans one launch, whose satellites all share a plane.
+//
+// proofs/README.md outlines the proof, and explains its terms, such as load, price and change.
 import ./crossings { Meeting, all_keep_apart, crosses_on_ticks, meet_at, never_meet }
 import ./cuts { Sieve, is_needless, is_unbeaten, outdoes }
 import ./fleet { Fleet }
@@ -21,6 +23,7 @@ import ./splits {
   picks_are_no_lighter,
 }
 
+part proofs/launch/into_plane
 part proofs/launch/candidates
 part proofs/launch/picks
 part proofs/launch/needless
@@ -48,20 +51,21 @@ pub spec fn is_launch(flying: Fleet, grown: Fleet, node: Units) -> Bool {
     }
 }
 
+pub spec fn is_launch_of(flying: Fleet, grown: Fleet, node: Units, count: Int) -> Bool {
+  is_launch(flying, grown, node) and grown.satellites.size == flying.satellites.size + count
+}
+
 pub spec fn is_on_a_track(flying: Fleet, new: Satellite) -> Bool {
   any ahead in flying.satellites { not flying.motion.never_retraces(ahead, new) }
 }
 
 // The launch has this size, and no other of that size into its plane is better.
 pub spec fn is_best(flying: Fleet, launch: Launch, count: Count) -> Bool {
-  is_launch(flying, launch.fleet, launch.node)
-    and launch.fleet.satellites.size == flying.satellites.size + count
-    and every rival: Fleet {
-      if is_launch(flying, rival, launch.node)
-          and rival.satellites.size == flying.satellites.size + count {
-        not (longest_first(rival) < longest_first(launch.fleet))
-      }
+  is_launch_of(flying, launch.fleet, launch.node, count) and every rival: Fleet {
+    if is_launch_of(flying, rival, launch.node, count) {
+      not (longest_first(rival) < longest_first(launch.fleet))
     }
+  }
 }
 
 // No launch into the plane has more satellites than this.
@@ -122,7 +126,7 @@ pub spec fn accounts_for(
   top: Count,
 ) -> Bool {
   listed.any(launch => launch.node == node) or every grown: Fleet {
-    if is_launch(flying, grown, node) and grown.satellites.size == flying.satellites.size + count {
+    if is_launch_of(flying, grown, node, count) {
       listed.size == top and ranks_above(listed[top - 1].fleet, listed[top - 1].node, grown, node)
     }
   }
@@ -221,47 +225,24 @@ fn into_plane(sieve: Sieve, node: Units, count: Count) -> Plan {
     room < count and holds_at_most(sieve.survey.fleet, node, room)
   }
 
-  flying = sieve.survey.fleet
   open = sieve.in_plane(node, count)
   all_stops = open.map(opening => opening.stops)
   room = splits.room(all_stops)
-  prove every grown: Fleet {
-    if room < count and is_launch(flying, grown, node) {
-      grown.satellites.size <= flying.satellites.size + room
-    }
-  } by {
-    no_launch_is_larger(flying, node, sieve.survey.gaps, open, count, grown)
+  if room < count {
+    proof plane_is_full(sieve.survey, node, open, count)
+    fail NoRoom { room }
   }
-
-  if room < count { fail NoRoom { room } }
 
   picks = splits.best_picks(all_stops, count)
-  added = place(flying, node, open, picks)
-  proof picks_keep_apart(flying, node, open, picks, added)
-  prove every grown: Fleet {
-    if is_launch(flying, grown, node) and grown.satellites == flying.satellites + added {
-      change_to(flying, grown) == change_for(open, picks)
-    }
-  } by {
-    picks_make_their_change(flying, node, sieve.survey.gaps, open, picks, added, count, grown)
-  }
-
-  prove every rival: Fleet {
-    every price: Price {
-      if is_launch_of(flying, rival, node, count) and are_all_best(open, picks, price.load) {
-        change_for(open, picks) <= change_to(flying, rival)
-      }
-    }
-  } by {
-    no_launch_is_better(flying, node, sieve.survey.gaps, open, picks, count, price.load, rival)
-  }
-
-  Plan {
+  plan = Plan {
     node,
-    added,
+    added: place(sieve.survey.fleet, node, open, picks),
     old_gaps: longest_to_shortest(open.map(opening => opening.gap.length)),
     new_gaps: longest_to_shortest(gaps_left(open, picks)),
   }
+
+  proof plan_is_best(sieve.survey, open, picks, count, plan)
+  plan
 }
 
 // Returns the pieces into which the picks cut these gaps.

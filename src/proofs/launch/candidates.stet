@@ -22,10 +22,6 @@ spec fn Plan.gives(self, flying: Fleet, launch: Launch) -> Bool {
     and launch.fleet.satellites == flying.satellites + @added
 }
 
-spec fn is_launch_of(flying: Fleet, grown: Fleet, node: Units, count: Int) -> Bool {
-  is_launch(flying, grown, node) and grown.satellites.size == flying.satellites.size + count
-}
-
 // The plan has the change that its own fleet makes, and no other launch into its plane has less.
 spec fn Plan.is_best(self, flying: Fleet, count: Count) -> Bool {
   @added.size == count and @is_safe(flying) and every grown: Fleet {

@@ -54,40 +54,3 @@ proof fn whole_extra(flying: Fleet, node: Units, all: [Gap], grown: Fleet, price
     extra_of_passes(flying, node, gap, flying, [], price)
   }
 }
-
-proof fn no_launch_is_larger(
-  flying: Fleet,
-  node: Units,
-  all: [Gap],
-  open: [Opening],
-  count: Count,
-  grown: Fleet,
-) {
-  spec room = open.sum(opening => opening.stops.size - 2)
-
-  require are_enough(flying, node, all, open, count), room < count
-  require is_launch(flying, grown, node), node < flying.motion.turn
-
-  claim grown.satellites.size <= flying.satellites.size + room
-
-  whole_extra(flying, node, all, grown, 0)
-  whole_extra(flying, node, all, grown, 1)
-  prove every gap in all {
-    slots_taken(grown, gap).size == extra(grown, gap, 1) - extra(grown, gap, 0)
-      and (is_open(open, gap) or slots_taken(grown, gap).size == 0)
-  } by {
-    extra_of_slots(flying, node, gap, grown, 0)
-    extra_of_slots(flying, node, gap, grown, 1)
-    outdoers_have_room(flying, node, open, gap)
-  }
-
-  prove all.sum(gap => slots_taken(grown, gap).size)
-    == grown.satellites.size - flying.satellites.size
-  sum_over_open(all, open, gap => slots_taken(grown, gap).size)
-  prove every opening in open {
-    slots_taken(grown, opening.gap).size <= opening.stops.size - 2
-  } by {
-    prove are_stops(opening.stops)
-    picks_are_no_lighter(opening.stops, 0, slots_taken(grown, opening.gap))
-  }
-}

@@ -1,4 +1,4 @@
-// Shows that the satellites at the best picks are safe, and that no other launch is better.
+// Shows that the satellites at the best picks are safe, and make the change that was worked out.
 part of launch
 
 // The satellite is at one of the picks in these openings.
@@ -139,40 +139,6 @@ proof fn picks_make_their_change(
   whole_extra(flying, node, all, grown, 0)
   sum_over_open(all, open, gap => extra(grown, gap, 0))
   extras_add(open, picks, grown, 0)
-}
-
-proof fn no_launch_is_better(
-  flying: Fleet,
-  node: Units,
-  all: [Gap],
-  open: [Opening],
-  picks: [List<Units>],
-  count: Count,
-  price: Int,
-  rival: Fleet,
-) {
-  require are_enough(flying, node, all, open, count), node < flying.motion.turn
-  require are_all_best(open, picks, price), picks.sum(delays => delays.size) == count
-  require is_launch_of(flying, rival, node, count)
-  claim change_for(open, picks) <= change_to(flying, rival)
-
-  prove every at, opening in open {
-    extra(rival, opening.gap, price) >= extra_for(opening.gap, picks[at], price)
-  } by {
-    extra_of_slots(flying, node, opening.gap, rival, price)
-    prove are_stops(opening.stops)
-    no_picks_cost_less(opening.stops, picks[at], price, slots_taken(rival, opening.gap))
-  }
-
-  prove every gap in all { is_open(open, gap) or extra(rival, gap, price) >= 0 } by {
-    if not is_open(open, gap) {
-      needless_gap_doesnt_pay(flying, node, open, picks, gap, rival, price)
-    }
-  }
-
-  whole_extra(flying, node, all, rival, price)
-  sum_over_open(all, open, gap => extra(rival, gap, price))
-  extras_add(open, picks, rival, price)
 }
 
 proof fn lighter_is_better(a: Fleet, b: Fleet) {
