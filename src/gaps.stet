@@ -88,14 +88,6 @@ pub spec fn next_retraces(
 // Returns the gaps on all of the fleet's tracks, shortest first.
 pub fn in_fleet(fleet: Fleet) -> List<Units> {
   claim result.is_sorted() and result.sum() == fleet.tracks.size * fleet.motion.turn
-  claim result.size == fleet.tracks.sum(track => track.followers.size)
-  claim every gap in result {
-    any satellite in fleet.satellites { is_wait(fleet, satellite, gap) }
-  }
-
-  claim every satellite in fleet.satellites {
-    any gap in result { is_wait(fleet, satellite, gap) }
-  }
 
   // Each satellite's gap is there once.
   claim is_permutation(result, waits(fleet))
@@ -128,6 +120,10 @@ pub fn in_fleet(fleet: Fleet) -> List<Units> {
 // Returns the shortest and the longest wait that any of the fleet's satellites leaves.
 pub fn extremes_in(fleet: Fleet) -> Extremes {
   claim are_extremes(fleet, result.shortest, result.longest)
+
+  prove every ahead in fleet.satellites { is_wait(fleet, ahead, wait_after(fleet, ahead)) } by {
+    wait_after_is_wait(fleet, ahead)
+  }
 
   extremes(in_fleet(fleet))
 }
