@@ -3,11 +3,12 @@
 // The advice is the cycle of the simplest ratio in the range. It's withheld if following it might
 // get the request refused as too large, for its orbits or for the size of its fleet's units.
 import ./angles { Angle }
+import ./bounds { Count, TooLarge }
 import ./flying
 import ./fraction { Fraction }
 import ./motion { Motion }
 import ./ratios { Ratio, meets_halfway }
-import ./request { Count, Rates, Request, TooLarge }
+import ./request { Rates, Request }
 import ./roster { Member }
 import ./search
 

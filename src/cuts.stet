@@ -4,6 +4,7 @@
 // the launch has satellites, one of those will be left unused, so this one is never needed.
 // Skipping it changes no launch.
 import random
+import ./bounds { Count }
 import ./fleet { Fleet }
 import ./fraction { Positive }
 import ./motion { Motion, Units }
@@ -12,7 +13,6 @@ import ./openings {
   trailing,
 }
 import ./proofs/congruence { scaled_remainder }
-import ./request { Count }
 
 part proofs/launch/cuts
 

@@ -1,12 +1,12 @@
 // Turns the angles in a fleet's file into whole units, without rounding them.
 import ./angles { Angle }
+import ./bounds { TooLarge }
 import ./crossings { Meeting, longitude_at, meet_at }
 import ./fleet { Fleet }
 import ./fraction { Fraction, Positive }
 import ./motion { Motion, Satellite, Units }
 import ./numbered { Numbered, is_at }
 import ./ratios { Ratio }
-import ./request { TooLarge }
 import ./roster { Member }
 
 // Two satellites, by their numbers, and the day and longitude of their first shared crossing.

@@ -1,4 +1,6 @@
-fn from_file(orbits: request.Count, days: request.Count, text: Str) -> Numbered {
+import ./bounds { Count }
+
+fn from_file(orbits: Count, days: Count, text: Str) -> Numbered {
   fleet_of(Ratio { orbits, days }, roster.parse(text, :turns))
 }
 

@@ -1,6 +1,7 @@
 // Plans one launch, whose satellites all share a plane.
 //
 // proofs/README.md outlines the proof, and explains its terms, such as load, price and change.
+import ./bounds { Count }
 import ./crossings { Meeting, all_keep_apart, crosses_on_ticks, meet_at, never_meet }
 import ./cuts { Sieve, is_needless, is_unbeaten, outdoes }
 import ./fleet { Fleet }
@@ -17,7 +18,6 @@ import ./openings {
 import ./proofs/launch/loads {
   is_longest_first, less_is_lighter, load, order_keeps_load, weight, weight_grows,
 }
-import ./request { Count }
 import ./splits {
   Price, are_best_at, are_picks, are_stops, load_left, merge, no_picks_cost_less,
   picks_are_no_lighter,

@@ -3,6 +3,7 @@ import cli
 import io
 import system
 import ./advice
+import ./bounds { Count, TooLarge }
 import ./fleet { Fleet }
 import ./flying
 import ./launch
@@ -14,7 +15,7 @@ import ./pattern { Pattern }
 import ./ratios { Ratio }
 import ./refusals { NoFleet, NotListed, Unreadable }
 import ./report { Origin }
-import ./request { Count, Request, TooLarge }
+import ./request { Request }
 import ./roster { Member }
 import ./search { Findings, is_candidate }
 

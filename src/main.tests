@@ -388,7 +388,7 @@ test "a search is advised a --max-days only if it would be accepted" with scenar
   satellites = 100_000_000 + draw.below(900_000_000)
   low = 1 + draw.below(8)
   high = low + draw.below(2) * draw.below(4)
-  enough_tracks: request.Count = satellites.ceil_div(days * low / 2 - draw.below(3))
+  enough_tracks: Count = satellites.ceil_div(days * low / 2 - draw.below(3))
   tracks = if draw.below(3) == 0 { some(enough_tracks) } else { none }
   arguments = "-r {orbits}/{days} -n {satellites} -p {low}..{high}"
     + (tracks.map(count => " -t {count}") else "")

@@ -3,11 +3,11 @@
 // Orbits are circles with one rate and one inclination, and the Earth turns once a day. To keep
 // everything whole, a cycle is cut into `turn` ticks, and a full circle into `turn` units of angle.
 // In each tick a satellite then advances by `ratio.orbits` units, and the Earth by `ratio.days`.
+import ./bounds { TooLarge }
+import ./fraction { Fraction, Natural, Positive }
 import ./proofs/congruence { from_equation, laps, to_equation }
 import ./proofs/divisors { divides_gcd }
-import ./fraction { Fraction, Natural, Positive }
 import ./ratios { Ratio }
-import ./request { TooLarge }
 
 part proofs/motion
 

@@ -1,4 +1,4 @@
-import ./request { Count }
+import ./bounds { Count }
 
 test "a satellite a quarter turn to the east retraces the track a quarter day later" {
   motion = Motion(Ratio { orbits: 15, days: 1 }, 2)

@@ -1,8 +1,8 @@
 // A fleet with the numbers by which the planner knows its satellites.
+import ./bounds { TooLarge }
 import ./fleet { Fleet }
 import ./fraction { Natural, Positive }
 import ./motion { Motion, Satellite }
-import ./request { TooLarge }
 import ./roster { Member }
 
 // The satellites are in order of number.

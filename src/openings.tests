@@ -1,7 +1,7 @@
-import ./ratios { Ratio }
-import ./request
-import ./fraction
+import ./bounds { Count }
 import ./flying
+import ./fraction
+import ./ratios { Ratio }
 import ./roster
 
 pub fn all_openings(survey: Survey, node: Units) -> List<Opening> {
@@ -9,7 +9,7 @@ pub fn all_openings(survey: Survey, node: Units) -> List<Opening> {
 }
 
 // Returns each gap's stops in days, for the plane of a node that's given in sixths of a turn.
-fn stops_of(orbits: request.Count, days: request.Count, text: Str, sixths: Int) -> List<Text> {
+fn stops_of(orbits: Count, days: Count, text: Str, sixths: Int) -> List<Text> {
   node = fraction.Fraction(sixths, 6)
   fleet = flying.fleet_of(Ratio { orbits, days }, roster.parse(text, :turns), node).fleet
   all_openings(Survey(fleet), flying.in_units(fleet.motion, node))

@@ -1,7 +1,8 @@
 // The command line.
 import cli
 import ./angles { Angle, AngleUnit }
-import ./request { Count, PlaneLimits, Rates, Request }
+import ./bounds { Count }
+import ./request { PlaneLimits, Rates, Request }
 
 // Spaces a fleet of satellites so that they retrace shared ground tracks, or checks one that flies.
 pub data Options {

@@ -6,6 +6,7 @@
 // solutions of
 //   orbits * node_step + days * phase_step = 0    (mod 1 turn)
 // which is the condition for sharing a track.
+import ./bounds { Count, TooLarge }
 import ./crossings {
   Meeting, aligned_meet, all_keep_apart, are_aligned, crosses_on_ticks, meet_at, meeting_is_aligned,
 }
@@ -20,7 +21,6 @@ import ./proofs/divisors {
 }
 import ./proofs/search/chain_model { Chain, longer_has_smaller_gaps }
 import ./ratios { Ratio, meets_halfway }
-import ./request { Count, TooLarge }
 
 part proofs/search/chains
 part proofs/search/meetings

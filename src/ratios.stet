@@ -1,6 +1,7 @@
 // Finds the repeat ratios in a range of orbit rates.
+import ./bounds { Count }
 import ./fraction { Positive }
-import ./request { Count, Rates }
+import ./request { Rates }
 
 // A satellite circles `orbits` times in `days` days, and only then does its ground track repeat.
 // That period is a cycle.

@@ -1,5 +1,5 @@
+import ./bounds { max_count }
 import ./fraction { Fraction }
-import ./request { max_count }
 
 fn listed(low: Fraction, high: Fraction, days: Count) -> Text {
   var found = List<Ratio>()

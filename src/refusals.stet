@@ -3,9 +3,9 @@ import io
 import system
 import ./advice { Advice }
 import ./angles { AngleUnit }
+import ./bounds { TooLarge }
 import ./flying { Unsafe }
 import ./launch { NoRoom }
-import ./request { TooLarge }
 import ./roster { BadLine, NoSatellites, Problem }
 
 pub type NoFleet = no_ratio(Advice) | too_few_tracks | all_meet

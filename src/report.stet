@@ -1,6 +1,7 @@
 // Writes out fleets. Track counts, delays and gaps are measured on the fleet itself.
 import unicode
 import ./angles { AngleUnit }
+import ./bounds { Count }
 import ./crossings { Crossing }
 import ./fleet { Fleet }
 import ./flying
@@ -11,7 +12,6 @@ import ./motion { Motion, Satellite, Units }
 import ./near_misses { NearMiss }
 import ./numbered { Numbered }
 import ./pattern { Pattern }
-import ./request { Count }
 import ./timetable
 
 // Where a fleet came from. One that has had a launch is flying too.

@@ -1,12 +1,6 @@
 // What the planner asks a search for, and how its ranges are written on the command line.
+import ./bounds { Count, max_count }
 import ./fraction { Fraction, is_readable }
-
-// A number of orbits, days, planes, tracks or satellites. The limit lets any two be multiplied.
-pub const max_count = 1_000_000_000
-pub type Count = Int where 1 <= it <= max_count
-
-// The request needs numbers that exact arithmetic in 64 bits can't hold.
-pub data TooLarge {}
 
 pub data Request {
   rates: Rates,

@@ -1,10 +1,11 @@
 // Finds the best pattern for each repeat ratio and number of planes, and ranks them.
+import ./bounds { Count, TooLarge, max_count }
 import ./fraction { Positive }
 import ./gaps { Extremes }
 import ./pattern { Pattern, longest_chain }
 import ./proofs/divisors { parity_of_product }
 import ./ratios { Family, Ratio, meets_halfway }
-import ./request { Count, Request, TooLarge, max_count }
+import ./request { Request }
 import ./steps { Choice, Shape }
 
 part proofs/search/ranking, proofs/search/rivals, proofs/search/search

@@ -1,8 +1,9 @@
 import random
+import ./bounds { max_count }
 import ./crossings { Meeting }
 import ./fraction { Fraction }
 import ./model
-import ./request { PlaneLimits, Rates, max_count }
+import ./request { PlaneLimits, Rates }
 
 fn from_14_to_15(satellites: Count, planes: PlaneLimits, tracks: Count?, top: Count) -> Request {
   rates = Rates { low: Fraction(14, 1), high: Fraction(15, 1) }

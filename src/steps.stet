@@ -1,11 +1,11 @@
 // Chooses the step that spaces a pattern's chains most evenly, without placing any satellites.
+import ./bounds { Count }
 import ./fraction { Positive }
 import ./gaps { Extremes }
 import ./pattern { fills_planes, longest_chain, meets_no_sooner }
 import ./proofs/congruence { laps, to_equation }
 import ./proofs/divisors { gcd_commutes, gcd_of_complement }
 import ./proofs/search/chain_model { Chain, alone_waits_a_cycle, mirror_has_same_gaps }
-import ./request { Count }
 
 part proofs/search/steps, proofs/search/three_gaps
 
