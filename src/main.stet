@@ -1,7 +1,6 @@
-// The command. Only this module reads arguments or files, or prints.
+// The command. Only this module reads a fleet's file or prints a report.
 import cli
 import io
-import system
 import ./advice
 import ./bounds { Count, TooLarge }
 import ./fleet { Fleet }
@@ -118,25 +117,8 @@ fn only_ratio(given: Options, members: [Member]) -> Ratio {
   Ratio { orbits: rates.low.numerator, days: rates.low.denominator }
 }
 
-fn read_options() -> Options {
-  given = cli.read<Options>("onetrack", reject_repeats: true)
-
-  // `reject_repeats` lets flags through. Each has one spelling, and no value can look like one.
-  var seen = Set<Text>()
-  for word in Env.args() {
-    if not word.starts_with("--") { continue }
-    if seen.has(word) {
-      fail cli.invalid("onetrack", "{system.unquoted_line(word)} was given twice")
-    }
-
-    seen.add(word)
-  }
-
-  given
-}
-
 fn main() -> u8 {
-  given = read_options() catch e { return cli.report(e) }
+  given = options.read() catch e { return cli.report(e) }
   refusal = refusals.of(given.unit(), () => run(given)) else return 0
   io.report(refusal.exit_code, "onetrack: {refusal.message}")
 }

@@ -1,5 +1,6 @@
 // The command line.
 import cli
+import system
 import ./angles { Angle, AngleUnit }
 import ./bounds { Count }
 import ./request { PlaneLimits, Rates, Request }
@@ -46,6 +47,26 @@ pub Options is cli.Cli {
   fleet as "-f --fleet N"
 }
 
+pub fn read() -> Options {
+  given = cli.read<Options>("onetrack", reject_repeats: true) catch e {
+    node_unit = AngleUnit.from_name("{e}") else fail e
+    fail cli.invalid("onetrack", "--node must be {system.unquoted_line(node_unit.form())}")
+  }
+
+  // `reject_repeats` lets flags through. Each has one spelling, and no value can look like one.
+  var seen = Set<Text>()
+  for word in Env.args() {
+    if not word.starts_with("--") { continue }
+    if seen.has(word) {
+      fail cli.invalid("onetrack", "{system.unquoted_line(word)} was given twice")
+    }
+
+    seen.add(word)
+  }
+
+  given
+}
+
 pub fn Options.request(self) -> Request {
   require @flying is none
 
@@ -59,15 +80,16 @@ pub fn Options.request(self) -> Request {
   }
 }
 
-// --node is kept as text, since --degrees may come after it.
+// These two are a record of their own so that a bad --node is refused in its turn, as any other bad
+// value is. A rule on Options would only be checked after all of its fields. --node is kept as
+// text, since its unit depends on --degrees.
 data AngleOptions {
   node: Text?,  // launch into this plane, which may be new, and not the best of those in use
   degrees: Bool = false,  // read and print every angle in degrees, and not in turns
 }
-  where degrees or is_none_or_angle(node, :turns),
-    "--node must be from 0 to under 1 turn, such as 0.25 or 1/3, with up to 18 digits in a number",
-    not degrees or is_none_or_angle(node, :degrees),
-    "--node must be from 0 to under 360 degrees, such as 22.5, and not too fine to work with exactly"
+  // A rule's message can't be built from parts, so these just name the unit for `read` to word it.
+  where degrees or is_none_or_angle(node, :turns), "turns",
+    not degrees or is_none_or_angle(node, :degrees), "degrees"
 
 AngleOptions is cli.Cli { node as "--node ANGLE" }
 
