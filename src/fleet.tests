@@ -1,15 +1,7 @@
-import ./ratios { Ratio }
-
-// With 14 orbits a day and a detail of 3, a turn is 84 units, and so is a day.
-fn fleet_of(places: [(Units, Units)]) -> Fleet {
-  Fleet(
-    Motion(Ratio { orbits: 14, days: 1 }, 3),
-    places.map(((node, phase)) => Satellite { node, phase }),
-  )
-}
+import ./samples { fleet_at }
 
 test "satellites are grouped by track, in the order that they pass" {
-  expect fleet_of([(0, 0), (0, 28), (56, 56), (14, 56), (42, 28)]).tracks == [
+  expect fleet_at([(0, 0), (0, 28), (56, 56), (14, 56), (42, 28)]).tracks == [
     Track {
       leader: 0,
       followers: [
@@ -26,11 +18,11 @@ test "satellites are grouped by track, in the order that they pass" {
 }
 
 test "tracks that only share their equator crossings are distinct" {
-  expect fleet_of([(0, 0), (0, 42)]).tracks.size == 2
+  expect fleet_at([(0, 0), (0, 42)]).tracks.size == 2
 }
 
 test "a fleet with a meeting is rejected" {
-  expect fleet_of([(0, 0), (14, 56), (42, 42)]) fails Meeting {
+  expect fleet_at([(0, 0), (14, 56), (42, 42)]) fails Meeting {
     first: 0,
     second: 2,
     time: 0,

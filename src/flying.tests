@@ -1,8 +1,4 @@
-import ./bounds { Count }
-
-fn from_file(orbits: Count, days: Count, text: Str) -> Numbered {
-  fleet_of(Ratio { orbits, days }, roster.parse(text, :turns))
-}
+import ./samples { from_file }
 
 test "angles are kept exactly" {
   text = "12 0 0\n27 0 1/5\n31 1/7 123456/1000001\n"

@@ -1,23 +1,6 @@
 import random
 import ./ratios { Ratio }
-
-// A few satellites in up to four planes. They're on a coarse grid, so that they often share a track
-// or take each other's slots.
-fn draw_fleet(edit draw: random.Rng) -> Fleet {
-  (orbits, days) = [(14, 1), (15, 1), (29, 2), (43, 3), (44, 3), (57, 4)][draw.below(6)]
-  motion = motion.Motion(Ratio { orbits, days }, 2)
-  var fleet = Fleet(motion, [Satellite { node: 0, phase: 0 }])
-  for _ in 0..draw.below(6) {
-    satellite = Satellite {
-      node: motion.turn / 4 * draw.below(4),
-      phase: motion.turn / (2 * days) * draw.below(2 * days),
-    }
-
-    fleet = Fleet(motion, fleet.satellites + [satellite]) catch _ { continue }
-  }
-
-  fleet
-}
+import ./samples { draw_fleet }
 
 // Tries every phase in the plane, and every safe way to add to each launch that it has so far.
 fn all_launches(flying: Fleet, node: Units) -> List<Fleet> {
@@ -66,8 +49,10 @@ fn best_by_trying(flying: Fleet, node: Units, count: Count) -> Launch? {
 
 test "the candidates are what trying every launch finds" {
   var draw = random.new(each(0..150))
-  fleet = draw_fleet(edit draw)
-  nodes: List<Units> = [2, 0, 3, 1].map(quarter => fleet.motion.turn / 4 * quarter)
+  (orbits, days) = [(14, 1), (15, 1), (29, 2), (43, 3), (44, 3), (57, 4)][draw.below(6)]
+  motion = Motion(Ratio { orbits, days }, 2)
+  fleet = draw_fleet(edit draw, motion, planes: 4, phases: 2 * days, most: 6)
+  nodes: List<Units> = [2, 0, 3, 1].map(quarter => motion.turn / 4 * quarter)
   count: Count = 1 + draw.below(5)
   top: Count = 1 + draw.below(5)
 

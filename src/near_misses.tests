@@ -1,10 +1,8 @@
-import ./flying
-import ./ratios { Ratio }
-import ./roster
+import ./samples { from_file }
 
 // Returns the numbers of the pair that's named, for a fleet in degrees.
 fn named(text: Str, flying_count: Size) -> (Int, Int)? {
-  fleet = flying.fleet_of(Ratio { orbits: 29, days: 2 }, roster.parse(text, :degrees)).fleet
+  fleet = from_file(29, 2, text, :degrees).fleet
   find(fleet, flying_count).map(miss => (miss.first + 1, miss.second + 1))
 }
 

@@ -1,8 +1,7 @@
 import ./bounds { Count }
 import ./flying
 import ./fraction
-import ./ratios { Ratio }
-import ./roster
+import ./samples { from_file }
 
 pub fn all_openings(survey: Survey, node: Units) -> List<Opening> {
   survey.gaps.map(gap => survey.opening(gap, node))
@@ -11,7 +10,7 @@ pub fn all_openings(survey: Survey, node: Units) -> List<Opening> {
 // Returns each gap's stops in days, for the plane of a node that's given in sixths of a turn.
 fn stops_of(orbits: Count, days: Count, text: Str, sixths: Int) -> List<Text> {
   node = fraction.Fraction(sixths, 6)
-  fleet = flying.fleet_of(Ratio { orbits, days }, roster.parse(text, :turns), node).fleet
+  fleet = from_file(orbits, days, text, new_node: node).fleet
   all_openings(Survey(fleet), flying.in_units(fleet.motion, node))
     .map(opening => opening.stops.map(stop => "{fleet.motion.in_days(stop)}").join(" "))
 }
