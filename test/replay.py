@@ -1,7 +1,7 @@
 #!/usr/bin/env python3
 """Checks the built program's output by flying each printed fleet, in Python's own fractions.
 
-This is written from the rules in NOTES.md, and uses none of the program's congruences or ticks.
+This is written from README.md and NOTES.md, and uses none of the program's congruences or ticks.
 """
 import os
 import random
@@ -86,6 +86,13 @@ def run(*arguments):
     by_name = {lines[0].split()[0]: lines for lines in sections}
     check_columns(by_name)
     return done.returncode, by_name
+
+
+def request_to_fly(satellites, rate):
+    """Writes the fleet's file, and returns the request that checks it."""
+    with open("fleet.txt", "w") as file:
+        file.writelines(f"{name} {node} {phase}\n" for name, (node, phase) in satellites.items())
+    return ["--flying", "fleet.txt", "-r", rate]
 
 
 def cells(lines):
@@ -333,7 +340,7 @@ def warning(satellites, added):
     return ""
 
 
-def check_launch(request, satellites, rate, nodes, count):
+def check_launch(draw, request, satellites, rate, nodes, count):
     request = [*request, "--add", count]
     launches = sorted(filter(None, (best_launch(satellites, rate, node, count) for node in nodes)))
     if not launches:
@@ -356,8 +363,7 @@ def check_launch(request, satellites, rate, nodes, count):
     assert call(*request, "-f", number).stderr == warning(satellites, added)
 
 
-draw = random.Random(1)
-for _ in range(150):
+def check_drawn_search(draw):
     low = Fraction(draw.randint(1, 48), 3)
     high = low + Fraction(draw.randint(0, 4), 4)
     size, days = draw.randint(1, 24), draw.randint(3, 6)
@@ -377,7 +383,7 @@ for _ in range(150):
     assert code == (1 if tracks < fewest else 0)
     if code == 1:
         assert "Candidate" not in sections
-        continue
+        return
     check_fleet(sections, size, 1, whole_cycle=False)
 
     candidates = cells(sections["Candidate"][2:])
@@ -393,8 +399,9 @@ for _ in range(150):
     check_fleet(sections, size, number, whole_cycle=True)
     check_reads_back([*request, "-f", number], candidates[number - 1][1], sections)
 
-# Flying fleets. Most satellites are on the track of an earlier one, or on the track opposite it.
-for _ in range(200):
+
+def draw_flying_fleet(draw):
+    """Most satellites are on the track of an earlier one, or on the track opposite it."""
     rate, grid = Fraction(draw.randint(1, 40), draw.randint(1, 7)), draw.choice([2, 4, 6])
     satellites = {}
     for name in draw.sample(range(1, 100), draw.randint(1, 7)):
@@ -407,24 +414,27 @@ for _ in range(200):
         taken = {first_crossing(satellite, rate) for satellite in satellites.values()}
         if first_crossing((node, phase), rate) not in taken or draw.random() < 0.1:
             satellites[name] = node, phase
-    with open("fleet.txt", "w") as file:
-        file.writelines(f"{name} {node} {phase}\n" for name, (node, phase) in satellites.items())
+    return satellites, rate
 
-    request = ["--flying", "fleet.txt", "-r", rate]
+
+def check_drawn_flying_fleet(draw):
+    satellites, rate = draw_flying_fleet(draw)
+    request = request_to_fly(satellites, rate)
     firsts = {first_crossing(satellite, rate) for satellite in satellites.values()}
     if len(firsts) < len(satellites):
         check_meeting(request, satellites, rate)
-        continue
+        return
     code, sections = run(*request)
     assert code == 0
     check_flying(sections, satellites, rate, whole_cycle=False)
     in_use = {node for node, _ in satellites.values()}
-    check_launch(request, satellites, rate, in_use, draw.randint(1, 4))
+    check_launch(draw, request, satellites, rate, in_use, draw.randint(1, 4))
     node = Fraction(draw.randrange(12), 12)
-    check_launch([*request, "--node", node], satellites, rate, [node], draw.randint(1, 3))
+    check_launch(draw, [*request, "--node", node], satellites, rate, [node], draw.randint(1, 3))
 
-# Measured fleets, whose angles are up to 0.1 degree from a design's, or from those opposite.
-for _ in range(100):
+
+def check_drawn_measured_fleet(draw):
+    """Its angles are up to 0.1 degree from a design's, or from those opposite."""
     rate, satellites = Fraction(draw.choice(["29/2", "43/3", "57/4"])), {}
     design = [place((0, 0), rate, Fraction(slot, 2)) for slot in range(2 * rate.denominator)]
     for name, angles in zip(draw.sample(range(1, 100), 4), draw.sample(design, 4)):
@@ -434,23 +444,40 @@ for _ in range(100):
         taken = {first_crossing(other, rate) for other in satellites.values()}
         if first_crossing(satellite, rate) not in taken:
             satellites[name] = satellite
-    with open("fleet.txt", "w") as file:
-        file.writelines(f"{name} {node} {phase}\n" for name, (node, phase) in satellites.items())
     in_use = {node for node, _ in satellites.values()}
-    request = ["--flying", "fleet.txt", "-r", rate]
-    check_launch(request, satellites, rate, in_use, draw.randint(1, 3))
+    request = request_to_fly(satellites, rate)
+    check_launch(draw, request, satellites, rate, in_use, draw.randint(1, 3))
 
-# The finest angles, whose degrees have too many digits for 64 bits, or even for 128.
-for turn in (2**60, 2 * 5**25, 2 * 3**37, 2 * (2**59 - 1)):
-    phases = [Fraction(parts, turn) for parts in (1, draw.randrange(turn), turn - 1)]
-    with open("fleet.txt", "w") as file:
-        file.writelines(f"{name} 0 {phase}\n" for name, phase in enumerate(phases, 1))
-    request = ["--flying", "fleet.txt", "-r", 1, "--add", 1, "--node", Fraction(turn - 3, turn)]
-    code, sections = run(*request, "--whole-cycle")
-    assert code == 0
-    check_reads_back(request, 1, sections)
 
-# Numbers of every width, for `run` to check the columns.
-for digits in range(6):
-    for rate in (14, "233/16", 10**7):
-        assert run("-r", rate, "-n", 10**digits, "-p", 1, "-d", 16, "-t", 10**digits)[0] == 0
+def check_finest_angles(draw):
+    """Their degrees have too many digits for 64 bits, or even for 128."""
+    for turn in (2**60, 2 * 5**25, 2 * 3**37, 2 * (2**59 - 1)):
+        phases = [Fraction(parts, turn) for parts in (1, draw.randrange(turn), turn - 1)]
+        satellites = {name: (0, phase) for name, phase in enumerate(phases, 1)}
+        request = [*request_to_fly(satellites, 1), "--add", 1, "--node", Fraction(turn - 3, turn)]
+        code, sections = run(*request, "--whole-cycle")
+        assert code == 0
+        check_reads_back(request, 1, sections)
+
+
+def check_numbers_of_every_width():
+    """`run` checks the columns."""
+    for size in (10**digits for digits in range(6)):
+        for rate in (14, "233/16", 10**7):
+            assert run("-r", rate, "-n", size, "-p", 1, "-d", 16, "-t", size)[0] == 0
+
+
+def main():
+    draw = random.Random(1)
+    for _ in range(150):
+        check_drawn_search(draw)
+    for _ in range(200):
+        check_drawn_flying_fleet(draw)
+    for _ in range(100):
+        check_drawn_measured_fleet(draw)
+    check_finest_angles(draw)
+    check_numbers_of_every_width()
+
+
+if __name__ == "__main__":
+    main()
