@@ -6,9 +6,14 @@ import ./fraction
 
 fn with_tool(scene: fn()) { scenarios.run(main, autostart: false, scene) }
 
-// Expects the command line to be refused, with a message that has these words.
-fn expect_refusal(arguments: Str, words: Str) {
-  outcome = run_command(arguments)
+// Runs the command on a flying fleet whose file holds this text.
+fn fly(file: [u8], arguments: Str) -> CommandResult {
+  write_file("fleet.txt", file)
+  run_command("--flying fleet.txt {arguments}")
+}
+
+// Expects the request or its file to be refused as bad, with a message that has these words.
+fn expect_refusal(outcome: CommandResult, words: Str) {
   expect (outcome.exit_code, outcome.stdout) == (2, "")
   expect outcome.stderr.contains(words)
 }
@@ -57,7 +62,10 @@ test "--fleet shows another of the listed fleets" with scenarios {
   with_tool(() => {
     expect run_command("-r 14..14.5 -n 3 -p 2 -d 2 -f 2").stdout
       .contains("Fleet 2: 3 satellites on 2 tracks")
-    expect_refusal("-r 14..14.5 -n 3 -p 2 -d 2 -f 3", "past the last fleet, which is 2")
+    expect_refusal(
+      run_command("-r 14..14.5 -n 3 -p 2 -d 2 -f 3"),
+      "past the last fleet, which is 2",
+    )
   })
 }
 
@@ -214,27 +222,27 @@ test "a --max-days at which the fleet would be too large isn't suggested" with s
 
 test "bad rates are refused" with scenarios {
   with_tool(() => {
-    expect_refusal("-n 6 -p 3 -r 15..14", "--rates has to give its lower end first")
-    expect_refusal("-n 6 -p 3 -r 0..1", "--rates has to be above 0")
-    expect_refusal("-n 6 -p 3 -r 14..", "must be a rate or a range")
-    expect_refusal("-n 6 -p 3 -r 14...5", "must be a rate or a range")
-    expect_refusal("-n 6 -p 3 -r 1/0", "must be a rate or a range")
-    expect_refusal("-n 6 -p 3 -r 14 -d 0", "--max-days")
-    expect_refusal("-n 6 -p 3 -r 9000000000000000000", "too large")
+    expect_refusal(run_command("-n 6 -p 3 -r 15..14"), "--rates has to give its lower end first")
+    expect_refusal(run_command("-n 6 -p 3 -r 0..1"), "--rates has to be above 0")
+    expect_refusal(run_command("-n 6 -p 3 -r 14.."), "must be a rate or a range")
+    expect_refusal(run_command("-n 6 -p 3 -r 14...5"), "must be a rate or a range")
+    expect_refusal(run_command("-n 6 -p 3 -r 1/0"), "must be a rate or a range")
+    expect_refusal(run_command("-n 6 -p 3 -r 14 -d 0"), "--max-days")
+    expect_refusal(run_command("-n 6 -p 3 -r 9000000000000000000"), "too large")
   })
 }
 
 test "the highest rate may make a billion whole orbits, and no more" with scenarios {
   with_tool(() => {
     expect run_command("-r 1000000000..1000000000.9 -n 1 -p 1 -d 1").exit_code == 0
-    expect_refusal("-r 1000000000..1000000001 -n 1 -p 1 -d 1", "too large")
+    expect_refusal(run_command("-r 1000000000..1000000001 -n 1 -p 1 -d 1"), "too large")
     expect run_command("-r 100000000 -n 1 -p 1").exit_code == 0
-    expect_refusal("-r 100000000.1 -n 1 -p 1", "too large")
+    expect_refusal(run_command("-r 100000000.1 -n 1 -p 1"), "too large")
   })
 }
 
 test "too many days are refused without searching them" with scenarios {
-  with_tool(() => expect_refusal("-r 14..15 -n 3 -p 3 -d 100000000", "too large"))
+  with_tool(() => expect_refusal(run_command("-r 14..15 -n 3 -p 3 -d 100000000"), "too large"))
 }
 
 test "a long --max-days is quick, though its range has billions of ratios" with scenarios {
@@ -253,13 +261,13 @@ test "tracks that can't be filled equally don't slow the search" with scenarios 
 
 test "bad counts are refused" with scenarios {
   with_tool(() => {
-    expect_refusal("-r 14 -p 1", "--satellites is needed")
-    expect_refusal("-r 14 -n 0 -p 1", "--satellites")
-    expect_refusal("-r 14 -n 6 -p 0..2", "must be a count or a range")
-    expect_refusal("-r 14 -n 6 -p 1..1000000001", "must be a count or a range")
-    expect_refusal("-r 14 -n 6 -p 3..2", "--planes has to give its lower end first")
-    expect_refusal("-r 14 -n 6 -p 7..9", "more planes than there are satellites")
-    expect_refusal("-r 14 -n 6 -p 2 -t 7", "more tracks than there are satellites")
+    expect_refusal(run_command("-r 14 -p 1"), "--satellites is needed")
+    expect_refusal(run_command("-r 14 -n 0 -p 1"), "--satellites")
+    expect_refusal(run_command("-r 14 -n 6 -p 0..2"), "must be a count or a range")
+    expect_refusal(run_command("-r 14 -n 6 -p 1..1000000001"), "must be a count or a range")
+    expect_refusal(run_command("-r 14 -n 6 -p 3..2"), "--planes has to give its lower end first")
+    expect_refusal(run_command("-r 14 -n 6 -p 7..9"), "more planes than there are satellites")
+    expect_refusal(run_command("-r 14 -n 6 -p 2 -t 7"), "more tracks than there are satellites")
   })
 }
 
@@ -276,12 +284,6 @@ test "--list prints nothing if every fleet is rejected" with scenarios {
     expect (outcome.exit_code, outcome.stdout) == (1, "")
     expect outcome.stderr.contains("every fleet on so few tracks has two satellites that meet")
   })
-}
-
-// Runs the command on a flying fleet whose file holds this text.
-fn fly(file: [u8], arguments: Str) -> CommandResult {
-  write_file("fleet.txt", file)
-  run_command("--flying fleet.txt {arguments}")
 }
 
 const checked_fleet = """
@@ -422,42 +424,40 @@ test "a bare CR ends a line, and its comment" with scenarios {
       stderr: "onetrack: satellites 1 and 2 meet on the equator on day 0, at longitude 0\n",
     }
 
-    write_file("fleet.txt", "# number, node, phase\r1 0 0\r\n\r2 1/4 0\n3 1/3\r4 0 1/2\r")
-    expect_refusal("--flying fleet.txt --rates 29/2", "line 5: ")
+    file = "# number, node, phase\r1 0 0\r\n\r2 1/4 0\n3 1/3\r4 0 1/2\r"
+    expect_refusal(fly(file, "--rates 29/2"), "line 5: ")
   })
 }
 
 test "a bad file is refused" with scenarios {
   with_tool(() => {
-    expect_refusal("--flying fleet.txt -r 14", "can't be read")
+    expect_refusal(run_command("--flying missing.txt -r 14"), "can't be read")
     for (file, words) in [
       ("# nothing yet\n", "no satellite"),
       ("1 0 0\n\n2 0 1\n", "line 3: the phase must be"),
       ("1 0 0\n\n1 0 1/2\n", "line 3: an earlier line"),
       ("1 1/1000000007 1/1000000009\n", "too large"),
     ] {
-      write_file("fleet.txt", file)
-      expect_refusal("--flying fleet.txt -r 14", words)
+      expect_refusal(fly(file, "-r 14"), words)
     }
   })
 }
 
 test "a leading zero doesn't make a new satellite's number" with scenarios {
   with_tool(() => {
-    write_file("fleet.txt", "7 0 0\n# spare\n07 0 1/2\n")
-    expect_refusal("--flying fleet.txt --rates 233/16", "line 3: an earlier line")
+    expect_refusal(fly("7 0 0\n# spare\n07 0 1/2\n", "--rates 233/16"), "line 3: an earlier line")
   })
 }
 
 test "a search's options are refused with --flying" with scenarios {
   with_tool(() => {
-    write_file("fleet.txt", "1 0 0")
-    expect_refusal("--flying fleet.txt -r 14 -n 1", "--satellites can't be given")
-    expect_refusal("--flying fleet.txt -r 14 -p 1", "--planes can't be given")
-    expect_refusal("--flying fleet.txt -r 14 -t 1", "--tracks can't be given")
-    expect_refusal("--flying fleet.txt -r 14..15", "one value")
-    expect_refusal("--flying fleet.txt -r 14 -f 2", "past the last fleet, which is 1")
-    expect_refusal("-r 14 -n 1", "--planes is needed")
+    file = "1 0 0"
+    expect_refusal(fly(file, "-r 14 -n 1"), "--satellites can't be given")
+    expect_refusal(fly(file, "-r 14 -p 1"), "--planes can't be given")
+    expect_refusal(fly(file, "-r 14 -t 1"), "--tracks can't be given")
+    expect_refusal(fly(file, "-r 14..15"), "one value")
+    expect_refusal(fly(file, "-r 14 -f 2"), "past the last fleet, which is 1")
+    expect_refusal(run_command("-r 14 -n 1"), "--planes is needed")
   })
 }
 
@@ -466,13 +466,15 @@ test "a second --flying is refused, since it would hide the first file's satelli
   with_tool(() => {
     write_file("a.txt", "1 0 0\n")
     write_file("b.txt", "2 1/2 1/2\n")
-    expect_refusal("--rates 29/2 --flying a.txt --flying b.txt", "--flying was given twice")
+    expect_refusal(
+      run_command("--rates 29/2 --flying a.txt --flying b.txt"),
+      "--flying was given twice",
+    )
   })
 }
 
 test "any option that's given twice is refused, in either spelling" with scenarios {
   with_tool(() => {
-    write_file("fleet.txt", "1 0 0\n")
     search = "--rates 29/2 --satellites 2 --planes 1 --max-days 2 --tracks 1 --top 3 --fleet 1"
     for (short, long, value) in [
       ("-r", "--rates", "14"),
@@ -482,13 +484,13 @@ test "any option that's given twice is refused, in either spelling" with scenari
       ("-t", "--tracks", "2"),
       ("-f", "--fleet", "1"),
     ] {
-      expect_refusal("{search} {long}={value}", "{long} was given twice")
-      expect_refusal("{search} {short} {value}", "{long} was given twice")
+      expect_refusal(run_command("{search} {long}={value}"), "{long} was given twice")
+      expect_refusal(run_command("{search} {short} {value}"), "{long} was given twice")
     }
 
-    launch = "--flying fleet.txt -r 29/2 --add 1 --node 0 --top 3 --degrees --whole-cycle --list"
+    launch = "-r 29/2 --add 1 --node 0 --top 3 --degrees --whole-cycle --list"
     for again in ["--add 1", "--node 1/2", "--top 4", "--degrees", "--whole-cycle", "--list"] {
-      expect_refusal("{launch} {again}", "{again.cut(' ').0} was given twice")
+      expect_refusal(fly("1 0 0\n", "{launch} {again}"), "{again.cut(' ').0} was given twice")
     }
   })
 }
@@ -562,8 +564,8 @@ test "--top and --fleet choose among the launches, and a full plane has none" wi
   with_tool(() => {
     file = "1 0 0\n4 0 1/2\n2 1/3 1/6\n6 2/3 5/6\n"
     expect fly(file, "--rates 29/2 --add 1 --fleet 2") == CommandResult { stdout: second_choice }
-    expect_refusal("--flying fleet.txt -r 29/2 --add 1 -f 3", "past the last fleet, which is 2")
-    expect_refusal("--flying fleet.txt -r 29/2 --add 1 -f 2 --top 1", "which is 1")
+    expect_refusal(fly(file, "-r 29/2 --add 1 -f 3"), "past the last fleet, which is 2")
+    expect_refusal(fly(file, "-r 29/2 --add 1 -f 2 --top 1"), "which is 1")
   })
 }
 
@@ -672,16 +674,15 @@ test "no launch is planned for a fleet that has a meeting" with scenarios {
 
 test "a bad launch is refused" with scenarios {
   with_tool(() => {
-    write_file("fleet.txt", "9223372036854775806 0 0")
-    expect_refusal("-r 14 -n 1 -p 1 --add 1", "--add needs --flying")
-    expect_refusal("--flying fleet.txt -r 14 --node 0", "--node needs --add")
-    expect_refusal("--flying fleet.txt -r 14 --add 0", "--add")
-    expect_refusal("--flying fleet.txt -r 14 --add 1 --node 1", "--node must be from 0 to under 1")
-    expect_refusal("-r 14 --node 22.5 --top 0", "--node must be from 0 to under 1")
-    expect_refusal("--flying fleet.txt -r 14 --add 1 --node 1/999999999999999989", "too large")
-    expect_refusal("--flying fleet.txt -r 43/3 --add 2", "too large")
-    expect run_command("--flying fleet.txt -r 43/3 --add 1 --list").stdout
-      .ends_with("\n9223372036854775807 0 2/3\n")
+    file = "9223372036854775806 0 0"
+    expect_refusal(run_command("-r 14 -n 1 -p 1 --add 1"), "--add needs --flying")
+    expect_refusal(fly(file, "-r 14 --node 0"), "--node needs --add")
+    expect_refusal(fly(file, "-r 14 --add 0"), "--add")
+    expect_refusal(fly(file, "-r 14 --add 1 --node 1"), "--node must be from 0 to under 1")
+    expect_refusal(run_command("-r 14 --node 22.5 --top 0"), "--node must be from 0 to under 1")
+    expect_refusal(fly(file, "-r 14 --add 1 --node 1/999999999999999989"), "too large")
+    expect_refusal(fly(file, "-r 43/3 --add 2"), "too large")
+    expect fly(file, "-r 43/3 --add 1 --list").stdout.ends_with("\n9223372036854775807 0 2/3\n")
   })
 }
 
@@ -867,12 +868,12 @@ test "a bad angle is refused with its range in degrees" with scenarios {
   with_tool(() => {
     range = "must be from 0 to under 360 degrees"
     for angle in ["360", "720/2", "360.5", "-1", "1/0", "90°", "0.000000000000000001"] {
-      write_file("fleet.txt", "1 0 359.5\n2 {angle} 0\n")
-      expect_refusal("--flying fleet.txt --degrees --rates 15", "line 2: the node {range}")
-      write_file("fleet.txt", "1 0 {angle}\n")
-      expect_refusal("--flying fleet.txt --degrees --rates 15", "line 1: the phase {range}")
-      write_file("fleet.txt", "1 0 0\n")
-      expect_refusal("--flying fleet.txt --degrees -r 15 --add 1 --node {angle}", "--node {range}")
+      expect_refusal(
+        fly("1 0 359.5\n2 {angle} 0\n", "--degrees --rates 15"),
+        "line 2: the node {range}",
+      )
+      expect_refusal(fly("1 0 {angle}\n", "--degrees --rates 15"), "line 1: the phase {range}")
+      expect_refusal(fly("1 0 0\n", "--degrees -r 15 --add 1 --node {angle}"), "--node {range}")
     }
   })
 }
