@@ -34,7 +34,6 @@ fleets and launches alike.
 - At most `--top` rejected fleets are listed. They're printed even when no fleet is left to offer,
   unless `--list` is given. A chain that comes back to a place that it has filled doesn't fit at
   all, and isn't listed.
-- A search shows no sign of progress.
 
 ### Flying fleets and launches
 - A fleet's file may have a byte order mark, and any bytes but CR and LF in a comment.
@@ -45,8 +44,6 @@ fleets and launches alike.
   meet, the one that's named has the lowest second number, and is given at its first crossing.
 - If no plane has room for a launch, the room that's given is the most that any one plane has, or
   with `--node`, what that plane has.
-- A satellite that's alone on its track has one gap, of a whole cycle.
-- A fleet's file doesn't say which unit it's in, so a list in degrees needs `--degrees` to read back.
 
 ### Reports and refusals
 - A `--max-days` whose ratio isn't too large is advised even if something else would then stop the

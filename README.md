@@ -1,9 +1,29 @@
 # Satellites on One Track
 
-`onetrack` spaces a fleet of satellites so that they retrace shared ground tracks, and reports
-exactly how evenly they follow one another. It can also check a fleet that's already flying, and
-plan its next launch. To search, give it a range of orbit rates, a fleet size and limits on the
-number of planes:
+`onetrack` is a command for people who plan fleets of satellites. It spaces a fleet so that its
+satellites pass over the same ground one after another, and reports exactly how evenly they do so.
+It can also check a fleet that's already flying, and plan its next launch. Before you rely on an
+answer, read [its limits](#limits) and [what's proved](#whats-proved-and-whats-tested).
+
+## The words that it uses
+Orbits are circles with one **rate**, in orbits a day, and one inclination. A day is one turn of the
+Earth under them. Angles are exact fractions of a turn, and times are exact fractions of a day.
+
+- A satellite's **node** is the longitude at which its orbit rises through the equator at time 0.
+  Satellites with the same node are in the same **plane**.
+- Its **phase** is how far round its orbit it has flown past that point at time 0.
+- Its **track** is the path that it draws over the ground. At a rate, or **ratio**, of 29/2, it
+  makes 29 orbits in 2 days, and then its track repeats. Those 2 days are a **cycle**.
+- Two satellites share a track if one retraces the other after a fixed wait. A satellite's **delay**
+  is how long after its track's first satellite it passes the same places.
+- A **gap** is the wait from one satellite to the next on the same track.
+- A fleet's **evenness** is its shortest gap divided by its longest, so 1 is perfect.
+- Two satellites **meet** if they reach the same crossing of the equator together, and a fleet is
+  **safe** if none do.
+
+## Searching for a fleet
+Build the program in the project's folder, where all of these examples are run. Then give it a range
+of rates, the size of the fleet and the least and most planes to use:
 
     stet build -o out/onetrack
     out/onetrack --rates 14..15 --satellites 6 --planes 2..3 --max-days 3 --top 3
@@ -47,68 +67,48 @@ time     satellite  track  heading  longitude
 5/87     5          1      south    45/58
 ```
 
-| Option | Meaning |
-|-|-|
-| `-r`, `--rates LOW..HIGH` | Orbits a day, as whole numbers, decimals or fractions. Both ends count, and one value will do |
-| `-n`, `--satellites N` | The size of the fleet |
-| `-p`, `--planes LOW..HIGH` | The least and the most planes, or one number |
-| `-d`, `--max-days DAYS` | The longest repeat cycle to try (10) |
-| `-t`, `--tracks N` | Use exactly this many tracks, and not the fewest possible |
-| `--top N` | How many fleets to list (10) |
-| `-f`, `--fleet N` | Which listed fleet to show in full (1) |
-| `--whole-cycle` | Give the timetable for a whole repeat cycle, and not just one orbit |
-| `--flying FILE` | Read a fleet in place of searching. It takes one rate, and no `-n`, `-p` or `-t` |
-| `--add N` | Plan one launch of N more satellites for that fleet |
-| `--node ANGLE` | Launch into this plane, which may be new, and not the best of those in use |
-| `--list` | Print only the chosen fleet, in the form that `--flying` reads |
-| `--degrees` | Read and print every angle in degrees, and not in turns |
-
-It exits with 0 if it has a fleet to show, and with 2 for a bad request or file. It exits with 1 and
-the reason if no fleet fits, if two flying satellites meet, or if there's no room for the launch.
-An option that's given twice, in either spelling, makes a bad request.
-
-## Reading the output
-Orbits are circles with one rate and one inclination, and a day is one turn of the Earth under them.
-At time 0, a satellite's **node** is the longitude at which its plane rises through the equator, and
-its **phase** is how far it has flown past that point. With R orbits in D days, two satellites share
-a track exactly when their differences satisfy `R × node + D × phase ≡ 0 (mod 1 turn)`.
+The report lists the best fleets, and then shows the first in full, with its timetable of crossings.
+Candidates are ranked by fewest tracks, then evenness, then the shortest cycle, the fewest planes
+and the slowest rate. A **rejected** fleet would have been listed, but two of its satellites meet.
 
 A search's planes are evenly spaced. The satellites of a track form a chain, in which each is one
-**node step** and one **phase step** from the one numbered before it. For each ratio and number of
-planes, the candidate has the fewest tracks, and the most even of the steps that solve the
-congruence and fill the planes equally. If a step skips planes, the planes fall into sets, and the
-chains are dealt to those in turn, longest first. Fleets that are dealt another way, that aren't
-chains with one step, or whose planes are unevenly spaced, aren't searched, and some of those are
-more even. If the tracks don't divide the fleet equally, such chains never have an evenness above
-1/2.
+**node step** and one **phase step** from the one numbered before it. With R orbits in D days, two
+satellites share a track exactly when their differences satisfy
+`R × node + D × phase ≡ 0 (mod 1 turn)`. For each rate and number of planes, the candidate has the
+fewest tracks, and the most even of the steps that solve that congruence and fill the planes
+equally. If a step skips planes, the planes fall into sets, and the chains are dealt to those in
+turn, longest first.
 
-A **delay** is the time after its track's first satellite at which a satellite passes the same
-places, and a **gap** is the wait for the next one. **Evenness** is the fleet's shortest gap divided
-by its longest, so 1 is perfect. Candidates are ranked by fewest tracks, then evenness, then the
-shortest cycle, the fewest planes and the slowest rate.
+## Checking a flying fleet
+Write the fleet in a file, and give that with its one rate:
 
-A **rejected** fleet would have been listed, but two of its satellites reach one equator crossing
-together. Meetings away from the equator aren't looked for, and nor are near misses in a search.
-
-## Flying fleets and launches
-A fleet's file has a line for each satellite, in any order, with its number, node and phase. Those
-are separated by spaces or tabs. An angle is a whole number, a decimal or a fraction, from 0 to
-under 1 turn. Blank lines, and anything from `#` on, are skipped. LF, CR LF and a bare CR each end
-one line, and its comment, even when they're mixed.
-
-```
+```sh
+cat > fleet.txt <<END
 # number, node, phase
 1  0    0
 4  0    0.5
 2  1/3  1/6
 6  2/3  5/6
+END
+out/onetrack --flying fleet.txt --rates 29/2
 ```
 
-`onetrack --flying fleet.txt --rates 29/2` shows that fleet and its timetable. The satellites keep
-their numbers. A track's first satellite is its lowest-numbered, and tracks are numbered in that
-order. Planes are numbered eastward from longitude 0, and may be anywhere.
+That shows the fleet and its timetable. The satellites keep their numbers. A track's first satellite
+is its lowest-numbered, and tracks are numbered in that order. Planes are numbered eastward from
+longitude 0, and may be anywhere.
 
-With `--add 1`, it lists the best launch into each plane that has room, and shows the chosen one:
+The file has a line for each satellite, in any order, with its number, node and phase. Those
+are separated by spaces or tabs. An angle is a whole number, a decimal or a fraction, from 0 to
+under 1 turn. Blank lines, and anything from `#` on, are skipped. LF, CR LF and a bare CR each end
+one line, and its comment, even when they're mixed.
+
+## Planning a launch
+Say how many satellites to add to that fleet:
+
+    out/onetrack --flying fleet.txt --rates 29/2 --add 1
+
+The report lists the best launch into each plane that has room, as below, and then shows the fleet
+with the chosen launch.
 
 ```
 Candidate launches, best first
@@ -126,14 +126,21 @@ launch whose new satellites come earlier in that order.
 Two satellites **nearly meet** if their nodes differ by under 0.1 degree (1/3600 turn) and their
 phases do too, each measured the short way round, or if that's so once half a turn is added to both
 the node and the phase of one. Exactly 0.1 degree doesn't count. If a new satellite of the chosen
-launch nearly meets any other, one line goes to standard error, and nothing else changes:
+launch nearly meets any other, one line goes to standard error, and nothing else changes. Of
+several pairs, it names the one with the lowest second number, and then the lowest first. Flying
+pairs get no warning.
 
-    onetrack: warning: satellites 2 and 3 nearly meet
+```sh
+printf '1 0 0\n2 0 0.5001\n' > near.txt
+out/onetrack --flying near.txt --rates 29/2 --add 1 --list
+```
 
-Of several pairs, it names the one with the lowest second number, and then the lowest first. Flying
-pairs get no warning. **Plan from the angles that you intend, and not from measured ones.** Any
-error puts a satellite on a track of its own, so a launch may be offered a place that's all but
-taken, and an error of 0.1 degree or more can escape the warning.
+```
+onetrack: warning: satellites 2 and 3 nearly meet
+1 0 0
+2 0 5001/10000
+3 0 1/2
+```
 
 ## Degrees
 With `--degrees`, every angle in a fleet's file, in `--node` and in the output is in degrees, and
@@ -142,7 +149,108 @@ nothing else changes. An angle is still a whole number, a decimal or a fraction,
 `22.5`. If the decimal would never end, it's printed as a fraction and not rounded, so a seventh of
 a turn is `360/7`. A list in degrees reads back with `--degrees`, however long its numbers are.
 
+## Options and exit codes
+| Option | Meaning |
+|-|-|
+| `-r`, `--rates LOW..HIGH` | Orbits a day, as whole numbers, decimals or fractions. Both ends count, and one value will do |
+| `-n`, `--satellites N` | The size of the fleet |
+| `-p`, `--planes LOW..HIGH` | The least and the most planes, or one number |
+| `-d`, `--max-days DAYS` | The longest repeat cycle to try (10 by default) |
+| `-t`, `--tracks N` | Use exactly this many tracks, and not the fewest possible |
+| `--top N` | How many fleets to list (10 by default) |
+| `-f`, `--fleet N` | Which listed fleet to show in full (1 by default) |
+| `--whole-cycle` | Give the timetable for a whole repeat cycle, and not just one orbit |
+| `--flying FILE` | Read a fleet in place of searching. It takes one rate, and no `-n`, `-p` or `-t` |
+| `--add N` | Plan one launch of N more satellites for that fleet |
+| `--node ANGLE` | Launch into this plane, which may be new, and not the best of those in use |
+| `--list` | Print only the chosen fleet, in the form that `--flying` reads |
+| `--degrees` | Read and print every angle in degrees, and not in turns |
+
+The program exits with 0 if it has a fleet to show, and with 2 for a bad request or file. It exits
+with 1 and the reason if no fleet fits, if two flying satellites meet, or if there's no room for the
+launch. An option that's given twice, in either spelling, makes a bad request.
+
+## Limits
+### What it can miss
+- **Only meetings on the equator count.** Meetings anywhere else aren't looked for, and nor are near
+  misses in a search.
+- **A search only tries one kind of fleet.** Fleets that aren't chains with one step, whose chains
+  are dealt another way, or whose planes are unevenly spaced, aren't searched, and some of those are
+  more even. If the tracks don't divide the fleet equally, such chains never have an evenness above
+  1/2.
+- **Plan from the angles that you intend, and not from measured ones.** Any error puts a satellite
+  on a track of its own, so a launch may be offered a place that's all but taken, and an error of
+  0.1 degree or more can escape the warning.
+- **Satellites that are each alone on a track have an evenness of 1,** however close together they
+  are, since each has one gap of a whole cycle. Measured or rounded angles can make any fleet look
+  like that, so check the number of tracks too.
+- **A file doesn't record its unit.** One in turns is accepted under `--degrees`, as a different
+  fleet, and that can hide a meeting. Read a file in the unit that it was written in.
+- **A file that's cut short in a number can't be detected.** If `2 180 180` is cut to `2 180 18`,
+  that's read as a satellite in another place.
+
+### How large the numbers can be
+A request is refused, and never rounded, if it needs more than 64-bit arithmetic: if a count, or the
+whole orbits that the highest rate makes in `--max-days`, is over a billion, or if a listed or
+rejected fleet's orbits × days × planes × tracks is over 2^59. For a flying fleet, that last limit
+is on orbits × days × the least number that makes each node × 2 × orbits and each phase × 2 × days
+whole, with `--node` among the nodes. A satellite's number, old or new, has to be under 2^63. Those
+limits are in turns, with or without `--degrees`. An angle in degrees is refused as too fine if, as
+a fraction of a turn in lowest terms, its denominator isn't under 2^63.
+
+If no rate repeats in time, the simplest ratio's `--max-days` is only advised if it keeps within
+these limits. Otherwise that ratio is called too large, with exit code 1. Only a search could tell
+which fleets it would list, so its advice is withheld if orbits × days × the most planes allowed ×
+the most tracks that any allowed number of planes needs, or `--tracks`, is over 2^59.
+
+### Time and memory
+A million satellites in 100 to 1,000 planes take about 4 s and 450 MB, and that grows with the
+fleet. The search only visits the slowest few ratios of each cycle, however wide the range of rates.
+But it may try half of planes × days steps for each cycle and number of planes. It can usually skip
+most of those, and is slow when it can't. It has no time limit, and shows no sign of progress.
+
+| Request | Time |
+|-|-|
+| `-r 14..16 -n 359 -p 267..359 -d 100 -t 99` | 14 s |
+| `-r 11.2..11.3 -n 16365 -p 1..16365` | over 100 s |
+
+Keeping the list in order takes time that grows with the square of its length, so listing 100,000
+fleets with `--top` takes about 10 s.
+
+Checking a million flying satellites takes about 2 s and 490 MB, in turns or in degrees. A plane
+has a slot for a new satellite on each track for each day of the cycle. For each plane, a launch
+glances at every gap, and then weighs the slots of about as many gaps as it has satellites. So the
+time for each plane grows with the fleet, the cycle and the square of the launch's size. Each launch
+that's listed also takes about as much time and memory as checking the fleet.
+
+| Launch | Flying | Cycle | Time | Memory |
+|-|-|-|-|-|
+| 60 | 10,000 on 10,000 tracks, in 200 planes | 30 days | 0.2 s | 15 MB |
+| 23 | 7,000, each in its own plane | 10 days | 0.5 s | 15 MB |
+| 150 | the same | 10 days | 4 s | 15 MB |
+| 500 | the same | 10 days | 35 s | 15 MB |
+| 23 | the same | 1,000 days | 12 s | 15 MB |
+| 23, with `--top 7000` | the same | 10 days | 7 s | 3 GB |
+| 23 | 50,000, each in its own plane | 10 days | 15 s | 50 MB |
+| 1,000 | 1 | 10,000 days | 20 s | 350 MB |
+| 30 | 1 | 1,000,000 days | 5 s | 1.1 GB |
+| 2 | 1 | 10,000,000 days | 2 s | 2.4 GB |
+
 ## What's proved and what's tested
+A proof covers every request, and a test only covers those that were tried. For the ideal orbits
+above, and so long as memory and time don't run out, these are proved:
+- No fleet that you're shown has two satellites that meet on the equator.
+- Its tracks, gaps, evenness and timetable are right, and no angle or time is rounded.
+- A search keeps to your limits, and its first fleet is the best safe one of the kind that it tries.
+- A launch moves no flying satellite and opens no track. No other such launch of that size into its
+  plane is both safe and better, among those whose crossings fall on the program's steps of time.
+  That there are no others is only tested.
+
+The proofs cover the values that are worked out. Passing on your options, cutting a file into lines
+and words, printing each value in its place, and the messages and exit codes are only tested. The
+rest of this section gives the whole account, with every caveat.
+
+### Proved, in full
 The proofs start from the two laws of motion in src/motion.stet. They count time in ticks, which are
 equal steps, short enough that each of a fleet's crossings falls on one. They suppose that memory
 and time don't run out. These are proved, for every request:
@@ -159,14 +267,14 @@ and time don't run out. These are proved, for every request:
   track's gaps add up to one cycle. The evenness is the fleet's shortest gap over its longest, and
   a search ranks fleets by that same figure.
 - **The search.** The candidates and the rejected fleets are each in ranking order, with at most one
-  fleet for a ratio and number of planes. A safe fleet of the kind that's searched (see "Reading the
-  output") is only left out if a listed one with its ratio and planes is as good, or the list is
-  full of fleets that are as good. The same goes for an unsafe fleet that would have been listed. A
-  step is only ruled out as filling the planes unequally if some set of planes would get more or
+  fleet for a ratio and number of planes. A safe fleet of the kind that's searched (see "Searching
+  for a fleet") is only left out if a listed one with its ratio and planes is as good, or the list
+  is full of fleets that are as good. The same goes for an unsafe fleet that would have been listed.
+  A step is only ruled out as filling the planes unequally if some set of planes would get more or
   less than its share.
 - **A search's refusals.** "No fleet" is only the answer if no fleet of that kind is safe. Without
   `--tracks`, that means that no rate in the range repeats in time. A request is only called too
-  large if it's past the limits below, and too many orbits are refused before the search begins. The
+  large if it's past the limits above, and too many orbits are refused before the search begins. The
   search always ends, though its time has no proved limit. Neither it nor building one of its fleets
   can panic.
 - **A launch** adds the number of satellites that was asked for, all in one plane. It moves no
@@ -193,6 +301,7 @@ and time don't run out. These are proved, for every request:
   back as a different angle, so long as it's read in the unit that it was printed in. One step of
   reading, dividing out a common factor, is checked on every call.
 
+### Only tested
 The proofs cover the values that are worked out, and not the report that's made of them. These are
 only tested too:
 - putting each value in its place in a table or in `--list`, and counting the gaps of each length
@@ -215,52 +324,10 @@ only tested too:
 
 src/search.tests compares a search's lists with a slow model, at up to 12 days and 75 satellites.
 src/splits.tests and src/launch.tests compare small launches with every other that's possible, and
-src/openings.tests checks that the gaps that a plan leaves out don't change it. test/replay.py flies
+src/cuts.tests checks that the gaps that a plan leaves out don't change it. test/replay.py flies
 the printed fleets in independent arithmetic, tries every launch for them, checks the warnings, and
 reads their lists back. It makes every request in degrees too, and compares the two answers.
 
-## Size
-A million satellites in 100 to 1,000 planes take about 4 s and 450 MB, and that grows with the
-fleet. The search only visits the slowest few ratios of each cycle, however wide the range of rates.
-But it may try half of planes × days steps for each cycle and number of planes. It can usually skip
-most of those, and is slow when it can't:
-
-| Request | Time |
-|-|-|
-| `-r 14..16 -n 359 -p 267..359 -d 100 -t 99` | 14 s |
-| `-r 11.2..11.3 -n 16365 -p 1..16365` | over 100 s |
-
-Keeping the list in order takes time that grows with the square of its length, so listing 100,000
-fleets with `--top` takes about 10 s.
-
-Checking a million flying satellites takes about 2 s and 490 MB, in turns or in degrees. For each
-plane, a launch glances at every gap, and then weighs the slots of about as many gaps as it has
-satellites. A plane has a slot on each track for each day of the cycle. So the time for each plane
-grows with the fleet, the cycle and the square of the launch's size. Each launch that's listed also
-takes about as much time and memory as checking the fleet.
-
-| Launch | Flying | Cycle | Time | Memory |
-|-|-|-|-|-|
-| 60 | 10,000 on 10,000 tracks, in 200 planes | 30 days | 0.2 s | 15 MB |
-| 23 | 7,000, each in its own plane | 10 days | 0.5 s | 15 MB |
-| 150 | the same | 10 days | 4 s | 15 MB |
-| 500 | the same | 10 days | 35 s | 15 MB |
-| 23 | the same | 1,000 days | 12 s | 15 MB |
-| 23, with `--top 7000` | the same | 10 days | 7 s | 3 GB |
-| 23 | 50,000, each in its own plane | 10 days | 15 s | 50 MB |
-| 1,000 | 1 | 10,000 days | 20 s | 350 MB |
-| 30 | 1 | 1,000,000 days | 5 s | 1.1 GB |
-| 2 | 1 | 10,000,000 days | 2 s | 2.4 GB |
-
-A request is refused, and never rounded, if it needs more than 64-bit arithmetic: if a count, or the
-whole orbits that the highest rate makes in `--max-days`, is over a billion, or if a listed or
-rejected fleet's orbits × days × planes × tracks is over 2^59. For a flying fleet, that last limit
-is on orbits × days × the least number that makes each node × 2 × orbits and each phase × 2 × days
-whole, with `--node` among the nodes. A satellite's number, old or new, has to be under 2^63. Those
-limits are in turns, with or without `--degrees`. An angle in degrees is refused as too fine if, as
-a fraction of a turn in lowest terms, its denominator isn't under 2^63.
-
-If no rate repeats in time, the simplest ratio's `--max-days` is only advised if it keeps within
-these limits. Otherwise that ratio is called too large, with exit code 1. Only a search could tell
-which fleets it would list, so its advice is withheld if orbits × days × the most planes allowed ×
-the most tracks that any allowed number of planes needs, or `--tracks`, is over 2^59.
+`stet prove --thorough` checks the proofs, and `stet test --thorough --scripts` runs the tests.
+[src/proofs/README.md](src/proofs/README.md) is a guide to the proofs' files, and
+[NOTES.md](NOTES.md) has the rules that a change has to keep.

@@ -1,7 +1,7 @@
 # The proofs
 The claims that a caller relies on are beside the code in src/. These files hold the lemmas that
-prove them. search/ has the search's, launch/ has the launch's, and both use the ones in this folder.
-Most files are a `part of` the module whose claims they prove.
+prove them. search/ has the search's, launch/ has the launch's, and both use the ones in this
+folder. Most files are a `part of` the module whose claims they prove.
 
 ## The launch's terms
 Launches are ranked by their lists of gaps, longest first. The proof turns each list into a number,
