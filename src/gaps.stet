@@ -95,7 +95,6 @@ pub fn in_fleet(fleet: Fleet) -> List<Units> {
   var gaps = List<Units>()
   spec var seen: [Int] = []
   for number in 0..fleet.tracks.size {
-    invariant gaps.sum() == number * fleet.motion.turn
     invariant are_on_tracks(fleet, seen, number) and are_waits(fleet, seen, gaps)
 
     more = on_track(fleet, number)

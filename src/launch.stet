@@ -285,8 +285,6 @@ fn place(flying: Fleet, node: Units, open: [Opening], picks: [List<Units>]) -> L
   var added = List<Satellite>()
   for at, delays in picks {
     for i, delay in delays {
-      invariant added.size == picks[..at].sum(earlier => earlier.size) + i
-        and added.all_distinct(new => new)
       invariant every new in added {
         is_picked(motion, open, picks[..at], new)
           or any j in 0..i { new == behind(motion, open[at].gap.ahead, delays[j]) }

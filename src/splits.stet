@@ -69,8 +69,6 @@ pub fn best_picks(gaps: [Stops], count: Size) -> List<List<Units>> {
     prove every i, share in shares {
       share.is_sorted()
         and (share.next.size == 0 or share.gain() == gain(gaps[i], share.split.picks.size))
-    } by {
-      share_has_its_gain(share, gaps[i])
     }
 
     at = neediest(shares) else never
@@ -164,7 +162,6 @@ fn next_row(stops: Stops, row: [Split]) -> List<Split> {
 
     // A later start never has an earlier first pick, so each search goes on from the last one.
     pick = max(pick, start + 1)
-    prove is_best(stops, pick, rest, row[pick])
     var best = merge([stops[pick] - stops[start]], row[pick].gaps)
     for later in pick + 1..row.size {
       // No first pick so far is better, even among those that were skipped.

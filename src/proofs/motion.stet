@@ -145,6 +145,8 @@ pub proof fn delay_is_unique(motion: Motion, a: Satellite, b: Satellite, one: In
   spec days = motion.ratio.days
   prove motion.phase_at(b, 0 + one) == motion.phase_at(a, 0)
     and motion.phase_at(b, 0 + other) == motion.phase_at(a, 0)
+
+  // The two delays differ by whole turns of phase, and by whole turns of the Earth.
   spec phase_laps = laps(b.phase + orbits * one, b.phase + orbits * other, motion.turn)
   spec node_laps = laps(b.node - days * one, b.node - days * other, motion.turn)
   prove orbits * (one - other) == phase_laps * motion.turn

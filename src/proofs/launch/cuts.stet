@@ -84,11 +84,8 @@ proof fn cut_off_is_needless(
     spec better = open.filter(opening => outdoes(fleet, node, opening, gap))
     prove every cut in best { better.any(opening => opening.gap == cut.gap) } by {
       prove not is_cut_off(cut, best.get(count))
-      prove is_unbeaten(fleet, node, cut.gap.length, cut.delay, gap)
       if open.first_where(opening => opening.gap == cut.gap) is some(opening) {
         prove opening.stops.has(cut.delay)
-        prove outdoes(fleet, node, opening, gap)
-        prove better.has(opening)
       }
     }
 

@@ -215,12 +215,6 @@ spec fn Share.is_sorted(self) -> Bool {
   is_longest_first(@split.gaps) and (@next.size == 0 or is_longest_first(@next[0].gaps))
 }
 
-proof fn share_has_its_gain(share: Share, stops: [Units]) {
-  require share.is_for(stops)
-  claim share.is_sorted()
-  claim if share.next.size > 0 { share.gain() == gain(stops, share.split.picks.size) }
-}
-
 // Each of these picks gained at least this much.
 spec fn gained(stops: [Units], count: Int, price: Int) -> Bool {
   count <= 0 or gain(stops, count - 1) >= price

@@ -50,7 +50,6 @@ proof fn shorter_chain_joins_gaps(short: Chain, long: Chain) {
 
       // `behind` can't come before the missing one, or the first satellite's wait would be shorter.
       prove long.is_followed(0, wait - joined) and long.is_followed(last, joined - wait)
-      prove joined - wait >= long.wait(last)
     }
   }
 }
