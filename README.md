@@ -217,7 +217,7 @@ most of those, and is slow when it can't. It has no time limit, and shows no sig
 Keeping the list in order takes time that grows with the square of its length, so listing 100,000
 fleets with `--top` takes about 10 s.
 
-Checking a million flying satellites takes about 2 s and 490 MB, in turns or in degrees. A plane
+Checking a million flying satellites takes about 2 s and 450 MB, in turns or in degrees. A plane
 has a slot for a new satellite on each track for each day of the cycle. For each plane, a launch
 glances at every gap, and then weighs the slots of about as many gaps as it has satellites. So the
 time for each plane grows with the fleet, the cycle and the square of the launch's size. Each launch
